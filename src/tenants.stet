@@ -1,0 +1,23 @@
+// Staff register the data center's tenants.
+import error
+import json { Json }
+import sql { Row }
+import server/db { Tx }
+import server/http { Created, Staff }
+import server/row_ids { Id }
+import server/verbs { Verbs }
+import ./access { Tenants }
+import ./names { Name }
+
+pub fn add_routes(edit router: http.Router<Text>) { router.change("POST /tenants", add_tenant) }
+
+data NewTenant is Json { name: Name }
+data Tenant is Json, Row { id: Id<Tenants>, name: Text }
+
+fn add_tenant(staff: Staff<Text>, edit tx: Tx, new: NewTenant) -> Created<Tenant> {
+  added = tx.execute_one<Tenant>("""
+    insert into {access.tenants_for_staff(staff)} (name) values ({new.name})
+    on conflict (name) do nothing returning *
+    """)
+  Created(added else fail error.conflict("a tenant has that name", code: "name_taken"))
+}
