@@ -15,5 +15,16 @@ pub Migrations is db.Schema {
       "create_tenant",
       "create table tenant (id bigserial primary key, name text not null unique)",
     ),
+    db.step(
+      "create_account",
+      """
+        create table account (
+          id bigserial primary key,
+          name text not null,
+          role text not null check (role in ('contact', 'technician', 'staff')),
+          token_hash bytea unique);
+        insert into account (name, role) values ('admin', 'staff')
+        """,
+    ),
   ]
 }

@@ -26,3 +26,12 @@ pub fn is_refused(reply: Reply, status: Int, code: Str) -> Bool {
 pub fn new_tenant(name: Str) -> Int {
   admin().post("/tenants", json.object().put("name", name).finish()).int_at("id")
 }
+
+pub fn sign_in(name: Str, account_id: Int) -> TestClient {
+  with_token(name, admin().post("/accounts/{account_id}/token", "").text_at("token"))
+}
+
+pub fn new_technician(name: Str) -> TestClient {
+  body = json.object().put("name", name).put("role", "technician").finish()
+  sign_in(name, admin().post("/accounts", body).int_at("id"))
+}

@@ -1,0 +1,27 @@
+import server/scenarios
+import ./scenes { admin, new_technician, sign_in, with_server }
+
+with scenarios
+
+test "only staff manage accounts, and a new token ends the last one" {
+  with_server(() => {
+    tess = new_technician("tess")
+    expect tess.get("/accounts").status() == 403
+    expect tess.post("/accounts", `{"name":"tim","role":"staff"}`).status() == 403
+    expect tess.post("/accounts/1/token", "").status() == 403
+
+    listed = admin().get("/accounts")
+    expect listed.json_at("items.1") == `{"id":2,"name":"tess","role":"technician"}`
+    expect sign_in("tess", 2).get("/accounts").status() == 403
+    expect tess.get("/accounts").status() == 401
+    expect admin().post("/accounts/99/token", "").status() == 404
+  })
+}
+
+test "staff can add staff, but not a contact without a tenant" {
+  with_server(() => {
+    id = admin().post("/accounts", `{"name":"sam","role":"staff"}`).int_at("id")
+    expect sign_in("sam", id).get("/accounts").status() == 200
+    expect admin().post("/accounts", `{"name":"ann","role":"contact"}`).status() == 400
+  })
+}
