@@ -1,13 +1,17 @@
 // Who is calling, and which rows they may reach. A statement takes each table from one of these
 // functions, so a handler can't forget whose rows they are.
 
+import error
 import json { Json }
 import keys
 import sql { Row }
 import server/auth
-import server/http { Staff }
+import server/db { Tx }
+import server/http { SignedIn, Staff }
 import server/row_ids { Id }
 import server/tables
+import server/verbs
+import ./rules
 
 // ## Callers
 
@@ -36,6 +40,22 @@ pub fn sign_in(request: http.SignInRequest, admin_token: keys.Key) -> auth.SignI
     owner = Accounts.whole().find_by_token<TokenOwner>("token_hash", hash) else return :unknown
     :found("{owner.id}", Int(owner.role))
   })
+}
+
+// One of a tenant's people, as they are in the request's own transaction.
+pub check AsContact { pub readonly contact: rules.Contact }
+
+pub AsContact is verbs.Caller<Text> {
+  checks = ["contact"]
+  fn admit(take by: SignedIn<Text>, _given: (), edit tx: Tx) -> AsContact {
+    contact = tx.find<rules.Contact>(Contacts.rows(), account_id(by))
+      else fail error.forbidden("only a tenant's contact may do that")
+    AsContact { contact }
+  }
+}
+
+pub fn account_id(caller: SignedIn<Text>) -> Int {
+  caller.id.to_int() else panic("sign_in only returns accounts' ids")
 }
 
 // ## Accounts
@@ -67,3 +87,39 @@ pub Tenants is row_ids.Table {
 }
 
 pub fn tenants_for_staff(_: Staff<Text>) -> sql.Writable<Tenants, sql.Everyone> { Tenants.rows() }
+
+// Anyone who's signed in may know who the tenants are.
+pub fn tenants() -> sql.Rows<Tenants> { Tenants.rows().read_only() }
+
+pub fn require_tenant(edit tx: Tx, id: Int) {
+  if tx.one<Int>("select id from {tenants()} where id = {id}") is none {
+    fail error.not_found("there's no such tenant")
+  }
+}
+
+// ## Contacts
+
+pub type Contacts {}
+
+Contacts is tables.Shared {
+  name = "contact"
+  fixed = ["id", "tenant_id"]
+}
+
+pub fn contacts_for_staff(_: Staff<Text>) -> sql.Writable<Contacts, sql.Everyone> {
+  Contacts.rows()
+}
+
+pub fn own_contact(me: AsContact) -> sql.Writable<Contacts, sql.Everyone> {
+  Contacts.rows().where("id = {me.contact.id}")
+}
+
+// What anyone who's signed in may know of a contact, which leaves out their address.
+pub data DirectoryEntry is Json, Row { id: Int, name: Text, tenant_id: Int }
+
+pub fn directory() -> sql.Rows<DirectoryEntry> {
+  """
+    select contact.id, account.name, contact.tenant_id
+    from {Contacts.rows()} join {Accounts.rows()} on account.id = contact.id
+    """
+}

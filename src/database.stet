@@ -26,5 +26,16 @@ pub Migrations is db.Schema {
         insert into account (name, role) values ('admin', 'staff')
         """,
     ),
+    db.step(
+      "create_contact",
+      """
+        create table contact (
+          id bigint primary key references account,
+          tenant_id bigint not null references tenant,
+          email text not null,
+          is_confirmed boolean not null default false,
+          unique (tenant_id, id))
+        """,
+    ),
   ]
 }

@@ -11,12 +11,14 @@ import server/db { Db, Tx }
 import server/http
 import ./access { Role }
 import ./accounts
+import ./contacts
 import ./database
 import ./tenants
 
 fn add_routes(edit router: http.Router<Text>) {
   accounts.add_routes(edit router)
   tenants.add_routes(edit router)
+  contacts.add_routes(edit router)
   router.health("/healthz", () => true)
 }
 

@@ -35,3 +35,12 @@ pub fn new_technician(name: Str) -> TestClient {
   body = json.object().put("name", name).put("role", "technician").finish()
   sign_in(name, admin().post("/accounts", body).int_at("id"))
 }
+
+pub data Person { id: Int, tenant_id: Int, client: TestClient }
+
+pub fn new_contact(tenant_id: Int, name: Str) -> Person {
+  body =
+    json.object().put("tenant_id", tenant_id).put("name", name).put("email", "{name}@example.com")
+  id = admin().post("/contacts", body.finish()).int_at("id")
+  Person { id, tenant_id, client: sign_in(name, id) }
+}

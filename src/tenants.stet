@@ -2,17 +2,25 @@
 import error
 import json { Json }
 import sql { Row }
-import server/db { Tx }
-import server/http { Created, Staff }
+import server/db { Page, Tx }
+import server/http { Created, SignedIn, Staff }
+import server/owned
 import server/row_ids { Id }
 import server/verbs { Verbs }
 import ./access { Tenants }
 import ./names { Name }
 
-pub fn add_routes(edit router: http.Router<Text>) { router.change("POST /tenants", add_tenant) }
+pub fn add_routes(edit router: http.Router<Text>) {
+  router.read("GET /tenants", list_tenants)
+  router.change("POST /tenants", add_tenant)
+}
 
 data NewTenant is Json { name: Name }
 data Tenant is Json, Row { id: Id<Tenants>, name: Text }
+
+fn list_tenants(_: SignedIn<Text>, paging: owned.Wanted<100>) -> Page<Tenant> {
+  db.page<Tenant>(access.tenants(), "id", paging.page())
+}
 
 fn add_tenant(staff: Staff<Text>, edit tx: Tx, new: NewTenant) -> Created<Tenant> {
   added = tx.execute_one<Tenant>("""
