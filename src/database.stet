@@ -1,6 +1,9 @@
 // The tables, and the rules that the database keeps whichever route, job or program writes to it.
 import server/db
+import server/db_rules
 import server/idempotency_sql
+import server/jobs_sql
+import server/members_sql
 
 pub type Migrations {}
 
@@ -36,6 +39,13 @@ pub Migrations is db.Schema {
           is_confirmed boolean not null default false,
           unique (tenant_id, id))
         """,
+    ),
+    jobs_sql.create_calls_table,
+    members_sql.create_email_code_table,
+    db_rules.on_update(
+      "new_address_is_unconfirmed",
+      "contact",
+      "new.email = old.email or not new.is_confirmed",
     ),
   ]
 }

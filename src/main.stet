@@ -5,20 +5,28 @@
 import cores
 import keys
 import settings
+import smtp
 import system
 import server/config
 import server/db { Db, Tx }
 import server/http
+import server/mail
 import ./access { Role }
 import ./accounts
+import ./addresses
+import ./code_mail
 import ./contacts
 import ./database
 import ./tenants
 
-fn add_routes(edit router: http.Router<Text>) {
+fn add_routes(edit router: http.Router<Text>, relay: mail.Relay, sender: smtp.Address) {
+  from relay
+
   accounts.add_routes(edit router)
   tenants.add_routes(edit router)
   contacts.add_routes(edit router)
+  addresses.add_routes(edit router)
+  router.background(() => code_mail.run(relay, sender))
   router.health("/healthz", () => true)
 }
 
@@ -36,6 +44,8 @@ fn main() {
 
   // Check the settings first, since a migration can't be undone.
   http_config.validate(host)
+  sender = code_mail.sender_from_settings()
+  _ = code_mail.relay_from_settings()
 
   // Transactions behave as if they ran one at a time, across all copies of the server. So what a
   // handler has checked is still true when it commits.
@@ -45,6 +55,7 @@ fn main() {
   // Up to four cores serve requests. They share what's created above, and the database's
   // connections. Each has its own copy of anything that's created inside this call.
   cores.each(config.core_count(port), _ => {
+    relay = code_mail.relay_from_settings()
     with Db = opened {
       http.serve(
         host,
@@ -52,7 +63,7 @@ fn main() {
         http_config,
         request => access.sign_in(request, admin_token),
         http.json_errors,
-        add_routes,
+        router => add_routes(edit router, relay, sender),
       )
     }
   })

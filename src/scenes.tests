@@ -2,7 +2,9 @@
 // simulated network and clock.
 import json
 import server/db { Schema }
-import server/scenarios { Reply, TestClient, as_user }
+import server/scenarios {
+  Reply, TestClient, as_user, becomes_true, checkpoint, last_as_reply, mail_relay_address,
+}
 import server/test_db
 import ./database
 import ./main
@@ -10,7 +12,16 @@ import ./main
 const admin_token: Str = "the admin's token for tests"
 
 pub fn with_server(scene: fn()) {
-  test_db.run(main.main, database.Migrations.steps, settings: ["ADMIN_TOKEN={admin_token}"], scene)
+  test_db.run(
+    main.main,
+    database.Migrations.steps,
+    settings: [
+      "ADMIN_TOKEN={admin_token}",
+      "SMTP={mail_relay_address("smtp")}",
+      "MAIL_FROM=portal@example.com",
+    ],
+    scene,
+  )
 }
 
 pub fn with_token(name: Str, token: Str) -> TestClient {
@@ -43,4 +54,21 @@ pub fn new_contact(tenant_id: Int, name: Str) -> Person {
     json.object().put("tenant_id", tenant_id).put("name", name).put("email", "{name}@example.com")
   id = admin().post("/contacts", body.finish()).int_at("id")
   Person { id, tenant_id, client: sign_in(name, id) }
+}
+
+// Asks for a code, and reads it from the mail.
+pub fn mailed_code(person: Person) -> Text {
+  since = checkpoint()
+  inbox = "MAIL {person.client.post("/me/email/code", "").text_at("email")}"
+  expect becomes_true(20s, () => not since.outgoing_calls(inbox).is_empty())
+  mail = last_as_reply(since.outgoing_calls(inbox))
+  mail.body.words().get(3) else panic("the mail begins with: Your code is CODE")
+}
+
+pub fn send_code(person: Person, code: Str) -> Reply {
+  person.client.post("/me/email/confirm", json.object().put("code", code).finish())
+}
+
+pub fn set_address(person: Person, email: Str) -> Reply {
+  person.client.put("/me/email", json.object().put("email", email).finish())
 }

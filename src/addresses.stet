@@ -1,0 +1,66 @@
+// A contact confirms their email address with a code that's mailed to it, and may change it.
+import error
+import json { Json }
+import sql
+import server/db { Tx }
+import server/email_codes
+import server/http { Accepted, Staff }
+import server/members_sql
+import server/row
+import server/verbs { Verbs }
+import ./access { AsContact, Contacts }
+import ./contacts { Email, Profile }
+
+pub fn add_routes(edit router: http.Router<Text>) {
+  router.write("POST /me/email/code", request_code)
+  router.with(http.Options { sensitive: true }, group => {
+    group.change("POST /me/email/confirm", confirm)
+  })
+
+  router.change("PUT /me/email", change_own_address)
+  router.change("PUT /contacts/:id/email", change_contacts_address)
+}
+
+// Our accounts are in our own tables, so this only tells the library that its codes are in SQL.
+pub const code_store = members_sql.Accounts {}
+
+data CodeQueued is Json { email: Text }
+
+fn request_code(me: AsContact, request: http.Request) -> Accepted<CodeQueued> {
+  email_codes.request(request, me.contact.email, code_store)
+  Accepted(CodeQueued { email: me.contact.email })
+}
+
+data Confirmation is Json { code: Text }
+
+// The code has to be for the address that they have in this transaction, and not an earlier one.
+fn confirm(me: AsContact, edit tx: Tx, sent: Confirmation) -> Profile {
+  email_codes.use_up(edit tx, me.contact.email, sent.code, code_store)
+  own = access.own_contact(me)
+  tx.must_change("update {own} set is_confirmed = true where id = {me.contact.id}")
+  row.required(contacts.find_profile(edit tx, own.read_only(), me.contact.id))
+}
+
+data NewAddress is Json { email: Email }
+
+fn change_own_address(me: AsContact, edit tx: Tx, new: NewAddress) -> Profile {
+  change_address(edit tx, access.own_contact(me), me.contact.id, new.email)
+}
+
+fn change_contacts_address(staff: Staff<Text>, edit tx: Tx, id: Int, new: NewAddress) -> Profile {
+  change_address(edit tx, access.contacts_for_staff(staff), id, new.email)
+}
+
+fn change_address(
+  edit tx: Tx,
+  rows: sql.Writable<Contacts, sql.Everyone>,
+  id: Int,
+  new: Email,
+) -> Profile {
+  before = error.found(contacts.find_profile(edit tx, rows.read_only(), id))
+  email = new.lower_ascii()
+  if email == before.email { return before }
+
+  tx.must_change("update {rows} set email = {email}, is_confirmed = false where id = {id}")
+  Profile { ..before, email, is_confirmed: false }
+}

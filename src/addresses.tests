@@ -1,0 +1,73 @@
+import server/scenarios { becomes_true, checkpoint, move_clock, set_peer, wait }
+import ./scenes {
+  admin, is_refused, mailed_code, new_contact, new_tenant, send_code, set_address, with_server,
+}
+
+with scenarios
+
+test "a code confirms its own address once, and goes nowhere else" {
+  with_server(() => {
+    zenith = new_tenant("Zenith")
+    (zoe, zak) = (new_contact(zenith, "zoe"), new_contact(zenith, "zak"))
+    since = checkpoint()
+    code = mailed_code(zoe)
+
+    expect is_refused(send_code(zoe, "aaaa-bbbb-cccc"), 403, "bad_code")
+    expect is_refused(send_code(zak, code), 403, "bad_code")
+    expect zoe.client.get("/me").json_at("is_confirmed") == "false"
+    expect send_code(zoe, code).json_at("is_confirmed") == "true"
+    expect is_refused(send_code(zoe, code), 403, "bad_code")
+    expect zak.client.get("/me").json_at("is_confirmed") == "false"
+    expect since.places_reached(code) == [:mail("zoe@example.com")]
+  })
+}
+
+test "a code lasts an hour" {
+  with_server(() => {
+    zoe = new_contact(new_tenant("Zenith"), "zoe")
+    code = mailed_code(zoe)
+    move_clock(61m)
+    expect is_refused(send_code(zoe, code), 403, "bad_code")
+  })
+}
+
+test "a new address has to be confirmed by a code of its own" {
+  with_server(() => {
+    zoe = new_contact(new_tenant("Zenith"), "zoe")
+    expect send_code(zoe, mailed_code(zoe)).status() == 200
+    expect set_address(zoe, "ZOE@Example.com").json_at("is_confirmed") == "true"
+
+    old_code = mailed_code(zoe)
+    expect set_address(zoe, "nonsense").status() == 400
+    expect set_address(zoe, "Z@example.com").text_at("email") == "z@example.com"
+    expect is_refused(send_code(zoe, old_code), 403, "bad_code")
+    expect zoe.client.get("/me").json_at("is_confirmed") == "false"
+    expect send_code(zoe, mailed_code(zoe)).json_at("is_confirmed") == "true"
+  })
+}
+
+test "staff can change a contact's address, and a colleague can't" {
+  with_server(() => {
+    zenith = new_tenant("Zenith")
+    (zoe, zak) = (new_contact(zenith, "zoe"), new_contact(zenith, "zak"))
+    expect send_code(zoe, mailed_code(zoe)).status() == 200
+
+    body = `{"email":"noc@example.com"}`
+    expect zak.client.put("/contacts/{zoe.id}/email", body).status() == 403
+    expect admin().put("/contacts/99/email", body).status() == 404
+    changed = admin().put("/contacts/{zoe.id}/email", body)
+    expect changed.json_at("is_confirmed") == "false" and zoe.client.get("/me").body == changed.body
+  })
+}
+
+test "a code is mailed once the relay is back" {
+  with_server(() => {
+    zoe = new_contact(new_tenant("Zenith"), "zoe")
+    set_peer("smtp", :down)
+    expect zoe.client.post("/me/email/code", "").status() == 202
+    wait(10s)
+    since = checkpoint()
+    set_peer("smtp", :ok)
+    expect becomes_true(5m, () => not since.outgoing_calls("MAIL zoe@example.com").is_empty())
+  })
+}
