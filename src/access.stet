@@ -48,10 +48,26 @@ pub check AsContact { pub readonly contact: rules.Contact }
 pub AsContact is verbs.Caller<Text> {
   checks = ["contact"]
   fn admit(take by: SignedIn<Text>, _given: (), edit tx: Tx) -> AsContact {
-    contact = tx.find<rules.Contact>(Contacts.rows(), account_id(by))
-      else fail error.forbidden("only a tenant's contact may do that")
-    AsContact { contact }
+    AsContact { contact: find_contact(edit tx, by) }
   }
+}
+
+type Side = tenant(Int) | data_center
+
+// Anyone who's signed in. A contact reaches their tenant's rows, and the others reach everyone's.
+pub check User { side: Side }
+
+pub User is verbs.Caller<Text> {
+  checks = []
+  fn admit(take by: SignedIn<Text>, _given: (), edit tx: Tx) -> User {
+    if by.role >= Int(Role.technician) { return User { side: :data_center } }
+    User { side: :tenant(find_contact(edit tx, by).tenant_id) }
+  }
+}
+
+fn find_contact(edit tx: Tx, caller: SignedIn<Text>) -> rules.Contact {
+  tx.find<rules.Contact>(Contacts.rows(), account_id(caller))
+    else fail error.forbidden("only a tenant's contact may do that")
 }
 
 pub fn account_id(caller: SignedIn<Text>) -> Int {
@@ -122,4 +138,27 @@ pub fn directory() -> sql.Rows<DirectoryEntry> {
     select contact.id, account.name, contact.tenant_id
     from {Contacts.rows()} join {Accounts.rows()} on account.id = contact.id
     """
+}
+
+// ## Ports
+
+pub type Ports {}
+
+Ports is tables.Shared {
+  name = "port"
+  fixed = ["tenant_id"]
+}
+
+pub Ports is row_ids.Table {
+  Key = Int
+  fn column() -> row_ids.Column { Ports.whole().ids_in("id") }
+}
+
+pub fn ports_for_staff(_: Staff<Text>) -> sql.Writable<Ports, sql.Everyone> { Ports.rows() }
+
+pub fn visible_ports(user: User) -> sql.Rows<Ports> {
+  match user.side {
+    :tenant(id) => Ports.rows().where("tenant_id = {id}").read_only()
+    :data_center => Ports.rows().read_only()
+  }
 }

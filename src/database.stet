@@ -47,5 +47,16 @@ pub Migrations is db.Schema {
       "contact",
       "new.email = old.email or not new.is_confirmed",
     ),
+    db.step(
+      "create_port",
+      """
+        create table port (
+          id bigserial primary key,
+          tenant_id bigint not null references tenant,
+          label text not null,
+          unique (tenant_id, id));
+        create unique index port_by_label on port (lower(label))
+        """,
+    ),
   ]
 }

@@ -17,6 +17,7 @@ import ./addresses
 import ./code_mail
 import ./contacts
 import ./database
+import ./ports
 import ./tenants
 
 fn add_routes(edit router: http.Router<Text>, relay: mail.Relay, sender: smtp.Address) {
@@ -24,6 +25,7 @@ fn add_routes(edit router: http.Router<Text>, relay: mail.Relay, sender: smtp.Ad
 
   accounts.add_routes(edit router)
   tenants.add_routes(edit router)
+  ports.add_routes(edit router)
   contacts.add_routes(edit router)
   addresses.add_routes(edit router)
   router.background(() => code_mail.run(relay, sender))

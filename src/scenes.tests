@@ -72,3 +72,8 @@ pub fn send_code(person: Person, code: Str) -> Reply {
 pub fn set_address(person: Person, email: Str) -> Reply {
   person.client.put("/me/email", json.object().put("email", email).finish())
 }
+
+pub fn new_port(tenant_id: Int, label: Str) -> Int {
+  body = json.object().put("tenant_id", tenant_id).put("label", label).finish()
+  admin().post("/ports", body).int_at("id")
+}

@@ -1,0 +1,35 @@
+// Staff register each tenant's ports in the meet-me room.
+import error
+import json { Json }
+import sql { Row }
+import server/db { Page, Tx }
+import server/http { Created, Staff }
+import server/owned
+import server/row_ids { Id }
+import server/verbs { Verbs }
+import ./access { Ports, User }
+import ./names { Name }
+
+pub fn add_routes(edit router: http.Router<Text>) {
+  router.query("GET /ports", list_ports)
+  router.change("POST /ports", add_port)
+}
+
+data Port is Json, Row { id: Id<Ports>, tenant_id: Int, label: Text }
+
+fn list_ports(user: User, edit tx: Tx, paging: owned.Wanted<100>) -> Page<Port> {
+  tx.page<Port>(access.visible_ports(user), "id", paging.page())
+}
+
+data NewPort is Json { tenant_id: Int, label: Name }
+
+// A technician finds a port by its label alone, so no two in the room may share one.
+fn add_port(staff: Staff<Text>, edit tx: Tx, new: NewPort) -> Created<Port> {
+  access.require_tenant(edit tx, new.tenant_id)
+  added = tx.execute_one<Port>("""
+    insert into {access.ports_for_staff(staff)} (tenant_id, label)
+    values ({new.tenant_id}, {new.label})
+    on conflict do nothing returning *
+    """)
+  Created(added else fail error.conflict("a port has that label", code: "label_taken"))
+}
