@@ -8,4 +8,5 @@ limits src/main.stet
 
   // One file says which rows a statement can reach.
   only src/access may use server/tables
+  only src/details may use src/access.ports_for_details
   nobody may use db.unchecked

@@ -52,7 +52,7 @@ pub AsContact is verbs.Caller<Text> {
   }
 }
 
-type Side = tenant(Int) | data_center
+type Side = tenant(Int) | technician | staff
 
 // Anyone who's signed in. A contact reaches their tenant's rows, and the others reach everyone's.
 pub check User { side: Side }
@@ -60,7 +60,8 @@ pub check User { side: Side }
 pub User is verbs.Caller<Text> {
   checks = []
   fn admit(take by: SignedIn<Text>, _given: (), edit tx: Tx) -> User {
-    if by.role >= Int(Role.technician) { return User { side: :data_center } }
+    if by.role == Int(Role.staff) { return User { side: :staff } }
+    if by.role == Int(Role.technician) { return User { side: :technician } }
     User { side: :tenant(find_contact(edit tx, by).tenant_id) }
   }
 }
@@ -158,7 +159,57 @@ pub fn ports_for_staff(_: Staff<Text>) -> sql.Writable<Ports, sql.Everyone> { Po
 
 pub fn visible_ports(user: User) -> sql.Rows<Ports> {
   match user.side {
-    :tenant(id) => Ports.rows().where("tenant_id = {id}").read_only()
-    :data_center => Ports.rows().read_only()
+    :tenant(id) => ports_of(id)
+    :technician | :staff => Ports.rows().read_only()
+  }
+}
+
+pub fn own_ports(me: AsContact) -> sql.Rows<Ports> { ports_of(me.contact.tenant_id) }
+
+fn ports_of(tenant_id: Int) -> sql.Rows<Ports> {
+  Ports.rows().where("tenant_id = {tenant_id}").read_only()
+}
+
+// Everyone's, to label the two ends of a cross-connect. package.stet lets only details.stet call
+// it.
+pub fn ports_for_details() -> sql.Rows<Ports> { Ports.rows().read_only() }
+
+// ## Cross-connects
+
+pub type CrossConnects {}
+
+CrossConnects is tables.Shared {
+  name = "cross_connect"
+  fixed = ["a_tenant_id", "a_port_id", "z_tenant_id", "z_contact_id"]
+}
+
+pub CrossConnects is row_ids.Table {
+  Key = Int
+  fn column() -> row_ids.Column { CrossConnects.whole().ids_in("id") }
+}
+
+pub type CrossConnectRows = sql.Writable<CrossConnects, sql.Everyone>
+
+fn cross_connects_of(tenant_id: Int) -> CrossConnectRows {
+  CrossConnects.rows().where_any(["a_tenant_id = {tenant_id}", "z_tenant_id = {tenant_id}"])
+}
+
+// Those that have the contact's tenant on either side.
+pub fn own_cross_connects(me: AsContact) -> CrossConnectRows {
+  cross_connects_of(me.contact.tenant_id)
+}
+
+pub fn visible_cross_connects(user: User) -> sql.Rows<CrossConnects> {
+  match user.side {
+    :tenant(id) => cross_connects_of(id).read_only()
+    :technician | :staff => CrossConnects.rows().read_only()
+  }
+}
+
+pub fn cancelable_cross_connects(user: User) -> CrossConnectRows {
+  match user.side {
+    :tenant(id) => cross_connects_of(id)
+    :staff => CrossConnects.rows()
+    :technician => fail error.forbidden("a technician can't cancel a cross-connect")
   }
 }

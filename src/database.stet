@@ -58,5 +58,34 @@ pub Migrations is db.Schema {
         create unique index port_by_label on port (lower(label))
         """,
     ),
+    db.step(
+      "create_cross_connect",
+      """
+        create table cross_connect (
+          id bigserial primary key,
+          status text not null default 'requested' check (
+            status in ('requested', 'approved', 'installed', 'canceled', 'lapsed', 'removed')),
+          is_active boolean not null generated always as (
+            status in ('requested', 'approved', 'installed')) stored,
+          a_tenant_id bigint not null,
+          a_port_id bigint not null,
+          z_tenant_id bigint not null,
+          z_contact_id bigint not null,
+          requested_by bigint not null,
+          requested_at timestamptz not null default now(),
+          ended_at timestamptz,
+          constraint a_port_is_a_sides
+            foreign key (a_tenant_id, a_port_id) references port (tenant_id, id),
+          constraint requester_is_a_sides
+            foreign key (a_tenant_id, requested_by) references contact (tenant_id, id),
+          constraint contact_is_z_sides
+            foreign key (z_tenant_id, z_contact_id) references contact (tenant_id, id),
+          constraint joins_two_tenants check (a_tenant_id <> z_tenant_id),
+          constraint end_is_dated check (is_active = (ended_at is null)));
+        create unique index active_by_a_port on cross_connect (a_port_id) where is_active;
+        create index cross_connect_by_a_tenant on cross_connect (a_tenant_id, id);
+        create index cross_connect_by_z_tenant on cross_connect (z_tenant_id, id)
+        """,
+    ),
   ]
 }

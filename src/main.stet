@@ -16,6 +16,7 @@ import ./accounts
 import ./addresses
 import ./code_mail
 import ./contacts
+import ./cross_connects
 import ./database
 import ./ports
 import ./tenants
@@ -28,6 +29,7 @@ fn add_routes(edit router: http.Router<Text>, relay: mail.Relay, sender: smtp.Ad
   ports.add_routes(edit router)
   contacts.add_routes(edit router)
   addresses.add_routes(edit router)
+  cross_connects.add_routes(edit router)
   router.background(() => code_mail.run(relay, sender))
   router.health("/healthz", () => true)
 }

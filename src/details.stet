@@ -1,0 +1,44 @@
+// A cross-connect as its two tenants and the data center are shown it, with names beside its ids.
+import error
+import json { Json }
+import sql { Row }
+import server/db { Tx }
+import server/row_ids { Id }
+import ./access { CrossConnects }
+import ./rules { Status }
+
+pub data Details is Json, Row {
+  id: Id<CrossConnects>,
+  status: Status,
+  a_tenant_id: Int,
+  a_tenant: Text,
+  a_port_id: Int,
+  a_port: Text,
+  z_tenant_id: Int,
+  z_tenant: Text,
+  z_contact_id: Int,
+  z_contact: Text,
+  requested_by: Int,
+  requested_at: Moment,
+  ended_at: Moment?,
+}
+
+pub fn of(rows: sql.Rows<CrossConnects>) -> sql.Rows<Details> {
+  (tenants, ports) = (access.tenants(), access.ports_for_details())
+  """
+    select x.id, x.status,
+      x.a_tenant_id, a_tenant.name as a_tenant, x.a_port_id, a_port.label as a_port,
+      x.z_tenant_id, z_tenant.name as z_tenant, x.z_contact_id, z_contact.name as z_contact,
+      x.requested_by, x.requested_at, x.ended_at
+    from {rows} x
+      join {tenants} a_tenant on a_tenant.id = x.a_tenant_id
+      join {tenants} z_tenant on z_tenant.id = x.z_tenant_id
+      join {access.directory()} z_contact on z_contact.id = x.z_contact_id
+      join {ports} a_port on a_port.id = x.a_port_id
+    """
+}
+
+// Fails with 404 if it isn't one of `rows`.
+pub fn get(edit tx: Tx, rows: sql.Rows<CrossConnects>, id: Int) -> Details {
+  error.found(tx.find<Details>(of(rows), id))
+}
