@@ -54,9 +54,10 @@ pub fn own_port(edit tx: Tx, me: AsContact, id: Int) -> Port {
   tx.find<Port>(access.own_ports(me), id) else fail error.not_found("you have no such port")
 }
 
-// The database would refuse a port that's in use too, but couldn't say which of its rules applied.
+// The database would refuse a port that's in use too, but couldn't say what's using it.
 pub fn require_free(edit tx: Tx, me: AsContact, port: Port) {
-  on_port = access.own_cross_connects(me).where("is_active and a_port_id = {port.id}")
+  on_port = access.own_cross_connects(me)
+    .where("is_active and (a_port_id = {port.id} or z_port_id = {port.id})")
   if tx.one<Int>("select id from {on_port}") is some(id) {
     fail error.conflict("that port is part of cross-connect {id}", code: "port_in_use")
   }

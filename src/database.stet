@@ -4,6 +4,7 @@ import server/db_rules
 import server/idempotency_sql
 import server/jobs_sql
 import server/members_sql
+import server/row
 
 pub type Migrations {}
 
@@ -87,5 +88,45 @@ pub Migrations is db.Schema {
         create index cross_connect_by_z_tenant on cross_connect (z_tenant_id, id)
         """,
     ),
+    db.step(
+      "add_letter",
+      """
+        alter table cross_connect
+          add z_port_id bigint,
+          add letter_email text,
+          add issued_at timestamptz,
+          add constraint z_port_is_z_sides
+            foreign key (z_tenant_id, z_port_id) references port (tenant_id, id),
+          add constraint letter_is_whole check (
+            num_nulls(z_port_id, letter_email, issued_at) in (0, 3)),
+          add constraint letter_fits_status check (
+            status = 'canceled' or (status = 'requested') = (issued_at is null));
+        create unique index active_by_z_port on cross_connect (z_port_id) where is_active
+        """,
+    ),
+
+    // The two unique indexes can't see a port that's on the A side of one and the Z side of
+    // another.
+    db_rules.always(
+      "port_has_one_cross_connect",
+      "port",
+      """
+        (select count(*) from cross_connect where a_port_id = port.id and is_active)
+          + (select count(*) from cross_connect where z_port_id = port.id and is_active) <= 1
+        """,
+    ),
+    db_rules.on_update(
+      "letter_is_final",
+      "cross_connect",
+      """
+        old.issued_at is null
+          or (new.a_port_id, new.z_port_id, new.z_contact_id, new.letter_email, new.issued_at)
+            = (old.a_port_id, old.z_port_id, old.z_contact_id, old.letter_email, old.issued_at)
+        """,
+    ),
   ]
 }
+
+// When the transaction began. Every copy of the server goes by the database's clock, so that they
+// agree on when a letter expires.
+pub fn now(edit tx: db.Tx) -> Moment { row.required(tx.one<Moment>("select now()")) }

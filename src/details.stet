@@ -20,6 +20,11 @@ pub data Details is Json, Row {
   z_contact: Text,
   requested_by: Int,
   requested_at: Moment,
+  z_port_id: Int?,
+  z_port: Text?,
+  letter_email: Text?,
+  issued_at: Moment?,
+  expires_at: Moment?,
   ended_at: Moment?,
 }
 
@@ -29,12 +34,16 @@ pub fn of(rows: sql.Rows<CrossConnects>) -> sql.Rows<Details> {
     select x.id, x.status,
       x.a_tenant_id, a_tenant.name as a_tenant, x.a_port_id, a_port.label as a_port,
       x.z_tenant_id, z_tenant.name as z_tenant, x.z_contact_id, z_contact.name as z_contact,
-      x.requested_by, x.requested_at, x.ended_at
+      x.requested_by, x.requested_at,
+      x.z_port_id, z_port.label as z_port, x.letter_email, x.issued_at,
+      x.issued_at + {rules.letter_lifetime} as expires_at,
+      x.ended_at
     from {rows} x
       join {tenants} a_tenant on a_tenant.id = x.a_tenant_id
       join {tenants} z_tenant on z_tenant.id = x.z_tenant_id
       join {access.directory()} z_contact on z_contact.id = x.z_contact_id
       join {ports} a_port on a_port.id = x.a_port_id
+      left join {ports} z_port on z_port.id = x.z_port_id
     """
 }
 

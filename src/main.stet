@@ -18,6 +18,7 @@ import ./code_mail
 import ./contacts
 import ./cross_connects
 import ./database
+import ./letters
 import ./ports
 import ./tenants
 
@@ -30,6 +31,7 @@ fn add_routes(edit router: http.Router<Text>, relay: mail.Relay, sender: smtp.Ad
   contacts.add_routes(edit router)
   addresses.add_routes(edit router)
   cross_connects.add_routes(edit router)
+  letters.add_routes(edit router)
   router.background(() => code_mail.run(relay, sender))
   router.health("/healthz", () => true)
 }

@@ -99,3 +99,21 @@ pub fn ask(requester: Person, port_id: Int, z_contact: Person) -> Reply {
 }
 
 pub fn status_of(id: Int) -> Text { admin().get("/cross-connects/{id}").text_at("status") }
+
+pub fn confirm_address(person: Person) {
+  expect send_code(person, mailed_code(person)).status() == 200
+}
+
+pub fn send_letter(issuer: Person, id: Int, port_id: Int) -> Reply {
+  issuer.client.post(
+    "/cross-connects/{id}/letter",
+    json.object().put("z_port_id", port_id).finish(),
+  )
+}
+
+// Makes a work order between the two ports at `index`. Zoe has to have confirmed her address.
+pub fn approve(room: Room, index: Int) -> Int {
+  id = ask(room.ann, room.a_ports[index], room.zoe).int_at("id")
+  expect send_letter(room.zoe, id, room.z_ports[index]).status() == 201
+  id
+}

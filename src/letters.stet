@@ -1,0 +1,53 @@
+// The Z-side contact issues the authorization letter, which makes a request a work order.
+import error
+import json { Json }
+import server/db { Tx }
+import server/http { Created }
+import server/verbs { Verbs }
+import ./access { AsContact, CrossConnectRows }
+import ./cross_connects
+import ./database
+import ./details { Details }
+import ./rules { Authorization, CrossConnect, IssueRefusal }
+
+pub fn add_routes(edit router: http.Router<Text>) {
+  router.change("POST /cross-connects/:id/letter", issue)
+}
+
+data NewLetter is Json { z_port_id: Int }
+
+fn issue(me: AsContact, edit tx: Tx, id: Int, new: NewLetter) -> Created<Details> {
+  rows = access.own_cross_connects(me)
+  cross_connect = error.found(tx.find<CrossConnect>(rows, id))
+  port = cross_connects.own_port(edit tx, me, new.z_port_id)
+  now = database.now(edit tx)
+  permit = rules.authorize(cross_connect, me.contact, port, now) catch refusal {
+    fail explain(refusal)
+  }
+
+  cross_connects.require_free(edit tx, me, port)
+  save(edit tx, rows, permit)
+  Created(details.get(edit tx, rows.read_only(), id))
+}
+
+fn save(edit tx: Tx, rows: CrossConnectRows, permit: Authorization) {
+  tx.must_change("""
+    update {rows}
+    set status = 'approved', z_port_id = {permit.port.id}, letter_email = {permit.issuer.email},
+      issued_at = {permit.at}
+    where id = {permit.cross_connect.id}
+    """)
+}
+
+fn explain(refusal: IssueRefusal) -> error.Error {
+  match refusal {
+    :not_the_named_contact => error.forbidden(
+      "only the contact it names may issue its letter",
+      code: "not_the_named_contact",
+    )
+    :address_unconfirmed =>
+      error.forbidden("confirm your email address first", code: "address_unconfirmed")
+    :not_requested => error.conflict("it already has a letter, or has ended", code: "not_requested")
+    :not_your_port => error.not_found("you have no such port")
+  }
+}
