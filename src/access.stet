@@ -213,3 +213,6 @@ pub fn cancelable_cross_connects(user: User) -> CrossConnectRows {
     :technician => fail error.forbidden("a technician can't cancel a cross-connect")
   }
 }
+
+// Everyone's, with no caller. package.stet lets only lapses.stet call this.
+pub fn cross_connects_for_lapses() -> CrossConnectRows { CrossConnects.rows() }

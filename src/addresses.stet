@@ -10,6 +10,7 @@ import server/row
 import server/verbs { Verbs }
 import ./access { AsContact, Contacts }
 import ./contacts { Email, Profile }
+import ./lapses
 
 pub fn add_routes(edit router: http.Router<Text>) {
   router.write("POST /me/email/code", request_code)
@@ -62,5 +63,6 @@ fn change_address(
   if email == before.email { return before }
 
   tx.must_change("update {rows} set email = {email}, is_confirmed = false where id = {id}")
+  lapses.lapse_for_new_address(edit tx, id)
   Profile { ..before, email, is_confirmed: false }
 }

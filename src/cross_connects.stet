@@ -8,6 +8,7 @@ import server/row
 import server/verbs { Verbs }
 import ./access { AsContact, DirectoryEntry, User }
 import ./details { Details }
+import ./lapses
 import ./rules { Port, Status }
 
 pub fn add_routes(edit router: http.Router<Text>) {
@@ -58,6 +59,7 @@ pub fn own_port(edit tx: Tx, me: AsContact, id: Int) -> Port {
 pub fn require_free(edit tx: Tx, me: AsContact, port: Port) {
   on_port = access.own_cross_connects(me)
     .where("is_active and (a_port_id = {port.id} or z_port_id = {port.id})")
+  lapses.lapse_expired(edit tx, on_port)
   if tx.one<Int>("select id from {on_port}") is some(id) {
     fail error.conflict("that port is part of cross-connect {id}", code: "port_in_use")
   }

@@ -124,6 +124,26 @@ pub Migrations is db.Schema {
             = (old.a_port_id, old.z_port_id, old.z_contact_id, old.letter_email, old.issued_at)
         """,
     ),
+    db.step(
+      "add_lapse",
+      """
+        alter table cross_connect
+          add lapse_reason text check (lapse_reason in ('expired', 'address_changed')),
+          add constraint lapse_has_reason check ((status = 'lapsed') = (lapse_reason is not null));
+        create index work_order_by_age on cross_connect (issued_at) where status = 'approved';
+        create index work_order_by_contact on cross_connect (z_contact_id) where status = 'approved'
+        """,
+    ),
+    db_rules.always(
+      "work_order_has_confirmed_contact",
+      "cross_connect",
+      """
+        status <> 'approved' or exists (
+          select 1 from contact
+          where contact.id = cross_connect.z_contact_id
+            and contact.is_confirmed and contact.email = cross_connect.letter_email)
+        """,
+    ),
   ]
 }
 

@@ -5,6 +5,7 @@ import sql { Row }
 import server/db { Tx }
 import server/row_ids { Id }
 import ./access { CrossConnects }
+import ./lapses
 import ./rules { Status }
 
 pub data Details is Json, Row {
@@ -25,19 +26,24 @@ pub data Details is Json, Row {
   letter_email: Text?,
   issued_at: Moment?,
   expires_at: Moment?,
+  lapse_reason: lapses.Reason?,
   ended_at: Moment?,
 }
 
+// An expired letter is shown just as it will be once the nightly check has lapsed it.
 pub fn of(rows: sql.Rows<CrossConnects>) -> sql.Rows<Details> {
   (tenants, ports) = (access.tenants(), access.ports_for_details())
+  has_expired = lapses.has_expired()
   """
-    select x.id, x.status,
+    select x.id, case when {has_expired} then 'lapsed' else x.status end as status,
       x.a_tenant_id, a_tenant.name as a_tenant, x.a_port_id, a_port.label as a_port,
       x.z_tenant_id, z_tenant.name as z_tenant, x.z_contact_id, z_contact.name as z_contact,
       x.requested_by, x.requested_at,
       x.z_port_id, z_port.label as z_port, x.letter_email, x.issued_at,
       x.issued_at + {rules.letter_lifetime} as expires_at,
-      x.ended_at
+      case when {has_expired} then 'expired' else x.lapse_reason end as lapse_reason,
+      case when {has_expired} then x.issued_at + {rules.letter_lifetime}
+        else x.ended_at end as ended_at
     from {rows} x
       join {tenants} a_tenant on a_tenant.id = x.a_tenant_id
       join {tenants} z_tenant on z_tenant.id = x.z_tenant_id

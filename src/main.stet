@@ -18,6 +18,7 @@ import ./code_mail
 import ./contacts
 import ./cross_connects
 import ./database
+import ./lapses
 import ./letters
 import ./ports
 import ./tenants
@@ -33,6 +34,7 @@ fn add_routes(edit router: http.Router<Text>, relay: mail.Relay, sender: smtp.Ad
   cross_connects.add_routes(edit router)
   letters.add_routes(edit router)
   router.background(() => code_mail.run(relay, sender))
+  router.background(lapses.check_nightly)
   router.health("/healthz", () => true)
 }
 

@@ -1,0 +1,109 @@
+import tasks
+import server/scenarios { becomes_true, day, kill, move_clock, start }
+import server/test_db
+import ./scenes {
+  admin, approve, ask, confirm_address, is_refused, new_contact, send_letter, set_address,
+  status_of, with_room,
+}
+
+with scenarios
+
+fn saved_statuses() -> Text {
+  rows = test_db.rows("select status from cross_connect order by id")
+  rows.map(row => row[0] else "null").join(" ")
+}
+
+fn reason_of(id: Int) -> Text { admin().get("/cross-connects/{id}").text_at("lapse_reason") }
+
+// The clock starts at 09:00, so these letters expire 17 hours before the nightly check.
+test "a letter lapses at ninety days, and the nightly check saves that" {
+  with_room(room => {
+    confirm_address(room.zoe)
+    older = approve(room, 0)
+    move_clock(day)
+    newer = approve(room, 1)
+
+    move_clock(day * 89 - 5m)
+    expect scenarios.consistently(20s, () => status_of(older) == "approved")
+    move_clock(5m)
+    expect admin().get("/cross-connects?status=approved").int_at("items.0.id") == newer
+    shown = admin().get("/cross-connects/{older}")
+    expect shown.text_at("status") == "lapsed" and shown.text_at("lapse_reason") == "expired"
+    expect shown.text_at("ended_at") == shown.text_at("expires_at")
+    expect is_refused(admin().post("/cross-connects/{older}/cancel", ""), 409, "not_pending")
+    expect saved_statuses() == "approved approved"
+
+    move_clock(17h)
+    expect becomes_true(1m, () => saved_statuses() == "lapsed approved")
+    expect admin().get("/cross-connects/{older}").body == shown.body
+  })
+}
+
+test "a night that the server was off is made up for" {
+  with_room(room => {
+    confirm_address(room.zoe)
+    _ = (approve(room, 0), ask(room.ann, room.a_ports[1], room.zoe))
+    kill()
+    move_clock(day * 400)
+    start([])
+    expect becomes_true(1m, () => saved_statuses() == "lapsed requested")
+  })
+}
+
+test "an expired letter's ports are free before the nightly check" {
+  with_room(room => {
+    confirm_address(room.zoe)
+    _ = (approve(room, 0), approve(room, 1))
+    move_clock(day * 90 - 5m)
+    scenarios.wait(20s)
+    move_clock(5m)
+    expect saved_statuses() == "approved approved"
+
+    id = ask(room.ann, room.a_ports[0], room.zoe).int_at("id")
+    expect send_letter(room.zoe, id, room.z_ports[1]).status() == 201
+    expect saved_statuses() == "lapsed lapsed approved"
+  })
+}
+
+test "a new address lapses that contact's letters for good, whoever changes it" {
+  with_room(room => {
+    zak = new_contact(room.zoe.tenant_id, "zak")
+    for person in [room.zoe, zak] { confirm_address(person) }
+    (zoes, zaks) = (approve(room, 0), approve(scenes.Room { ..room, zoe: zak }, 1))
+
+    expect set_address(room.ann, "a@example.com").status() == 200
+    expect set_address(room.zoe, "ZOE@example.com").status() == 200
+    expect saved_statuses() == "approved approved"
+
+    expect set_address(room.zoe, "z@example.com").status() == 200
+    expect set_address(room.zoe, "zoe@example.com").status() == 200
+    confirm_address(room.zoe)
+    expect saved_statuses() == "lapsed approved" and reason_of(zoes) == "address_changed"
+    expect is_refused(send_letter(room.zoe, zoes, room.z_ports[0]), 409, "not_requested")
+
+    _ = approve(room, 0)
+    expect admin().put("/contacts/{zak.id}/email", `{"email":"noc@example.com"}`).status() == 200
+    expect saved_statuses() == "lapsed lapsed approved" and reason_of(zaks) == "address_changed"
+  })
+}
+
+test "a letter that races a change of address never stands" {
+  set_time_limit(5m)
+  with_room(room => {
+    confirm_address(room.zoe)
+    id = ask(room.ann, room.a_ports[0], room.zoe).int_at("id")
+    (letter, change) = simulate(
+      only: [],
+      () => tasks.all(
+        () => send_letter(room.zoe, id, room.z_ports[0]),
+        () => set_address(room.zoe, "z@example.com"),
+      ),
+    )
+    expect change.status() == 200
+    if letter.status() == 201 {
+      expect status_of(id) == "lapsed"
+    } else {
+      expect is_refused(letter, 403, "address_unconfirmed") and status_of(id) == "requested"
+    }
+  })
+}
