@@ -52,6 +52,17 @@ pub AsContact is verbs.Caller<Text> {
   }
 }
 
+// A technician, or staff.
+pub check Technician { pub readonly id: Int }
+
+pub Technician is verbs.Caller<Text> {
+  checks = ["technician"]
+  role = Int(Role.technician)
+  fn admit(take by: SignedIn<Text>, _given: (), edit _tx: verbs.NoDatabase) -> Technician {
+    Technician { id: account_id(by) }
+  }
+}
+
 type Side = tenant(Int) | technician | staff
 
 // Anyone who's signed in. A contact reaches their tenant's rows, and the others reach everyone's.
@@ -71,7 +82,7 @@ fn find_contact(edit tx: Tx, caller: SignedIn<Text>) -> rules.Contact {
     else fail error.forbidden("only a tenant's contact may do that")
 }
 
-pub fn account_id(caller: SignedIn<Text>) -> Int {
+fn account_id(caller: SignedIn<Text>) -> Int {
   caller.id.to_int() else panic("sign_in only returns accounts' ids")
 }
 
@@ -126,6 +137,8 @@ Contacts is tables.Shared {
 pub fn contacts_for_staff(_: Staff<Text>) -> sql.Writable<Contacts, sql.Everyone> {
   Contacts.rows()
 }
+
+pub fn contacts_for_technician(_: Technician) -> sql.Rows<Contacts> { Contacts.rows().read_only() }
 
 pub fn own_contact(me: AsContact) -> sql.Writable<Contacts, sql.Everyone> {
   Contacts.rows().where("id = {me.contact.id}")
@@ -213,6 +226,9 @@ pub fn cancelable_cross_connects(user: User) -> CrossConnectRows {
     :technician => fail error.forbidden("a technician can't cancel a cross-connect")
   }
 }
+
+pub fn cross_connects_for_technician(_: Technician) -> CrossConnectRows { CrossConnects.rows() }
+pub fn cross_connects_for_staff(_: Staff<Text>) -> CrossConnectRows { CrossConnects.rows() }
 
 // Everyone's, with no caller. package.stet lets only lapses.stet call this.
 pub fn cross_connects_for_lapses() -> CrossConnectRows { CrossConnects.rows() }

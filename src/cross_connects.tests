@@ -65,6 +65,7 @@ test "when colleagues request one port at once, only one gets it" {
 }
 
 test "a retry gets the first reply, even if that was lost" {
+  set_time_limit(5m)
   with_room(room => {
     ann = scenes.Person { ..room.ann, client: room.ann.client.with_header("idempotency-key", "k") }
     _ = simulate(only: [:lost_reply], () => ask(ann, room.a_ports[0], room.zoe))

@@ -144,6 +144,19 @@ pub Migrations is db.Schema {
             and contact.is_confirmed and contact.email = cross_connect.letter_email)
         """,
     ),
+    db.step(
+      "add_installation",
+      """
+        alter table cross_connect
+          add installed_at timestamptz,
+          add installed_by bigint references account,
+          add constraint installation_fits_status check (
+            num_nonnulls(installed_at, installed_by)
+              = case when status in ('installed', 'removed') then 2 else 0 end),
+          add constraint installed_within_ninety_days check (
+            installed_at >= issued_at and installed_at - issued_at < interval '90 days')
+        """,
+    ),
   ]
 }
 

@@ -26,6 +26,8 @@ pub data Details is Json, Row {
   letter_email: Text?,
   issued_at: Moment?,
   expires_at: Moment?,
+  installed_at: Moment?,
+  installed_by: Int?,
   lapse_reason: lapses.Reason?,
   ended_at: Moment?,
 }
@@ -40,7 +42,7 @@ pub fn of(rows: sql.Rows<CrossConnects>) -> sql.Rows<Details> {
       x.z_tenant_id, z_tenant.name as z_tenant, x.z_contact_id, z_contact.name as z_contact,
       x.requested_by, x.requested_at,
       x.z_port_id, z_port.label as z_port, x.letter_email, x.issued_at,
-      x.issued_at + {rules.letter_lifetime} as expires_at,
+      x.issued_at + {rules.letter_lifetime} as expires_at, x.installed_at, x.installed_by,
       case when {has_expired} then 'expired' else x.lapse_reason end as lapse_reason,
       case when {has_expired} then x.issued_at + {rules.letter_lifetime}
         else x.ended_at end as ended_at

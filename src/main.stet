@@ -22,6 +22,7 @@ import ./lapses
 import ./letters
 import ./ports
 import ./tenants
+import ./work_orders
 
 fn add_routes(edit router: http.Router<Text>, relay: mail.Relay, sender: smtp.Address) {
   from relay
@@ -33,6 +34,7 @@ fn add_routes(edit router: http.Router<Text>, relay: mail.Relay, sender: smtp.Ad
   addresses.add_routes(edit router)
   cross_connects.add_routes(edit router)
   letters.add_routes(edit router)
+  work_orders.add_routes(edit router)
   router.background(() => code_mail.run(relay, sender))
   router.background(lapses.check_nightly)
   router.health("/healthz", () => true)

@@ -1,5 +1,6 @@
 // The steps that the scenes share. A scene runs the real server beside an empty database, on a
 // simulated network and clock.
+import csv
 import json
 import server/db { Schema }
 import server/scenarios {
@@ -116,4 +117,17 @@ pub fn approve(room: Room, index: Int) -> Int {
   id = ask(room.ann, room.a_ports[index], room.zoe).int_at("id")
   expect send_letter(room.zoe, id, room.z_ports[index]).status() == 201
   id
+}
+
+pub fn finish(technician: TestClient, id: Int) -> Reply {
+  technician.post("/work-orders/{id}/done", "")
+}
+
+// The sheet's rows, after its heading.
+pub fn sheet_rows(technician: TestClient) -> List<List<Text>> {
+  sheet = technician.get("/work-orders.csv")
+  expect sheet.status() == 200 and sheet.header("content-type") == "text/csv; charset=utf-8"
+  rows = csv.rows(sheet.body.trim_prefix("\u{feff}"), ',') catch _ { panic("the sheet is CSV") }
+  expect rows[0].join(" ") == "work_order a_tenant a_port z_tenant z_port authorized_by expires_at"
+  copy rows[1..]
 }

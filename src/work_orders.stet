@@ -1,0 +1,87 @@
+// Technicians download the approved work orders, and mark each one done.
+import csv
+import error
+import server/db { Tx }
+import server/http { Staff }
+import server/row
+import server/sheets
+import server/verbs { Verbs }
+import ./access { Technician }
+import ./database
+import ./details { Details }
+import ./rules { Contact, CrossConnect, InstallRefusal, Installation }
+
+pub fn add_routes(edit router: http.Router<Text>) {
+  router.with(http.Options { cpu: 5s }, group => group.query("GET /work-orders.csv", download))
+  router.change("POST /work-orders/:id/done", mark_done)
+  router.change("POST /cross-connects/:id/remove", mark_removed)
+}
+
+// The letters that expire soonest come first.
+fn download(technician: Technician, edit tx: Tx) -> http.Response {
+  approved = access.cross_connects_for_technician(technician).where("status = 'approved'")
+  orders = tx.all<Details>("""
+    select * from {details.of(approved.read_only())} shown
+    where status = 'approved' and issued_at <= now() order by expires_at, id
+    """)
+
+  // Ports are codes, or a spreadsheet would show one such as 1/2/3 or DEC1 as a date.
+  var sheet = csv.Writer.for_people(',', [:general, :words, :codes, :words, :codes, :words])
+  sheet.write_row([
+    "work_order", "a_tenant", "a_port", "z_tenant", "z_port", "authorized_by", "expires_at",
+  ])
+  for order in orders {
+    sheet.write_row([
+      "{order.id}",
+      order.a_tenant,
+      order.a_port,
+      order.z_tenant,
+      order.z_port else panic("a work order has a letter"),
+      order.z_contact,
+      "{order.expires_at else panic("a work order has a letter")}",
+    ])
+  }
+
+  sheets.download("work-orders.csv", sheet)
+}
+
+fn mark_done(technician: Technician, edit tx: Tx, id: Int) -> Details {
+  rows = access.cross_connects_for_technician(technician)
+  cross_connect = error.found(tx.find<CrossConnect>(rows, id))
+  contacts = access.contacts_for_technician(technician)
+  issuer = row.required(tx.find<Contact>(contacts, cross_connect.z_contact_id))
+  now = database.now(edit tx)
+  permit = rules.install(cross_connect, issuer, now) catch refusal { fail explain(refusal) }
+
+  save(edit tx, technician, permit)
+  details.get(edit tx, rows.read_only(), id)
+}
+
+fn save(edit tx: Tx, technician: Technician, permit: Installation) {
+  tx.must_change("""
+    update {access.cross_connects_for_technician(technician)}
+    set status = 'installed', installed_at = {permit.at}, installed_by = {technician.id}
+    where id = {permit.cross_connect.id}
+    """)
+}
+
+fn explain(refusal: InstallRefusal) -> error.Error {
+  match refusal {
+    :no_letter => error.conflict("it has no letter yet", code: "no_letter")
+    :letter_lapsed => error.conflict("its letter has lapsed", code: "letter_lapsed")
+    :letter_not_valid => error.conflict("its letter isn't valid", code: "letter_not_valid")
+    :already_installed => error.conflict("it's already installed", code: "already_installed")
+    :ended => error.conflict("it has been canceled or removed", code: "ended")
+  }
+}
+
+// Records that an installed cable has been taken out, which frees its ports.
+fn mark_removed(staff: Staff<Text>, edit tx: Tx, id: Int) -> Details {
+  rows = access.cross_connects_for_staff(staff)
+  if error.found(tx.find<CrossConnect>(rows, id)).status is not :installed {
+    fail error.conflict("it isn't installed", code: "not_installed")
+  }
+
+  tx.must_change("update {rows} set status = 'removed', ended_at = now() where id = {id}")
+  details.get(edit tx, rows.read_only(), id)
+}

@@ -1,0 +1,104 @@
+import tasks
+import server/scenarios { day, move_clock, wait }
+import ./scenes {
+  Room, admin, approve, ask, confirm_address, finish, is_refused, new_contact, new_port,
+  new_technician, new_tenant, set_address, sheet_rows, status_of, with_room,
+}
+
+with scenarios
+
+test "the sheet has just the approved work orders, and each is done once" {
+  with_room(room => {
+    tess = new_technician("tess")
+    confirm_address(room.zoe)
+    (id, waiting) = (approve(room, 0), ask(room.ann, room.a_ports[1], room.zoe).int_at("id"))
+    expires_at = tess.get("/cross-connects/{id}").text_at("expires_at")
+    expect sheet_rows(tess) == [["{id}", "Acme", "'A-1", "Zenith", "'Z-1", "zoe", expires_at]]
+    expect room.zoe.client.get("/work-orders.csv").status() == 403
+    expect finish(room.ann.client, id).status() == 403 and finish(tess, 99).status() == 404
+    expect is_refused(finish(tess, waiting), 409, "no_letter")
+
+    done = finish(tess, id)
+    expect done.text_at("status") == "installed" and done.int_at("installed_by") == 4
+    expect is_refused(finish(tess, id), 409, "already_installed")
+    expect sheet_rows(tess).is_empty()
+  })
+}
+
+test "no name runs as a formula in the sheet" {
+  with_room(room => {
+    evil = new_tenant("=CMD(), \"x\"")
+    confirm_address(room.zoe)
+    _ = approve(Room { ..room, ann: new_contact(evil, "eve"), a_ports: [new_port(evil, "@a")] }, 0)
+    expect sheet_rows(admin())[0][1..3] == ["'=CMD(), \"x\"", "'@a"]
+  })
+}
+
+test "an expired letter is off the sheet and refused, before the nightly check" {
+  with_room(room => {
+    confirm_address(room.zoe)
+    (in_time, late) = (approve(room, 0), approve(room, 1))
+    move_clock(day * 90 - 1m)
+    wait(20s)
+    expect finish(admin(), in_time).status() == 200 and sheet_rows(admin()).size == 1
+    move_clock(1m)
+    expect sheet_rows(admin()).is_empty()
+    expect is_refused(finish(admin(), late), 409, "letter_lapsed")
+  })
+}
+
+test "a letter from the future is off the sheet and refused" {
+  with_room(room => {
+    confirm_address(room.zoe)
+    id = approve(room, 0)
+    move_clock(-1h)
+    expect sheet_rows(admin()).is_empty()
+      and is_refused(finish(admin(), id), 409, "letter_not_valid")
+  })
+}
+
+test "an installed cable outlasts its letter, and keeps its ports until staff remove it" {
+  with_room(room => {
+    tess = new_technician("tess")
+    confirm_address(room.zoe)
+    (id, pending) = (approve(room, 0), approve(room, 1))
+    expect finish(tess, id).status() == 200
+    expect is_refused(admin().post("/cross-connects/{pending}/remove", ""), 409, "not_installed")
+
+    expect set_address(room.zoe, "z@example.com").status() == 200
+    expect is_refused(finish(tess, pending), 409, "letter_lapsed")
+    move_clock(day * 100)
+    wait(20s)
+    expect is_refused(room.zoe.client.post("/cross-connects/{id}/cancel", ""), 409, "not_pending")
+    expect is_refused(ask(room.ann, room.a_ports[0], room.zoe), 409, "port_in_use")
+    expect is_refused(ask(room.zoe, room.z_ports[0], room.ann), 409, "port_in_use")
+    expect status_of(id) == "installed"
+
+    for client in [tess, room.ann.client] {
+      expect client.post("/cross-connects/{id}/remove", "").status() == 403
+    }
+
+    expect admin().post("/cross-connects/{id}/remove", "").text_at("status") == "removed"
+    expect is_refused(finish(tess, id), 409, "ended")
+    expect ask(room.zoe, room.z_ports[0], room.ann).status() == 201
+  })
+}
+
+test "of an installation, a cancellation and a change of address at once, one decides" {
+  set_time_limit(5m)
+  with_room(room => {
+    confirm_address(room.zoe)
+    id = approve(room, 0)
+    (done, canceled, changed) = simulate(
+      only: [],
+      () => tasks.all(
+        () => finish(admin(), id).status(),
+        () => room.ann.client.post("/cross-connects/{id}/cancel", "").status(),
+        () => set_address(room.zoe, "z@example.com").status(),
+      ),
+    )
+    expect changed == 200
+    expect "{done} {canceled} {status_of(id)}" is "200 409 installed" | "409 200 canceled"
+      | "409 409 lapsed"
+  })
+}
