@@ -157,6 +157,30 @@ pub Migrations is db.Schema {
             installed_at >= issued_at and installed_at - issued_at < interval '90 days')
         """,
     ),
+    db_rules.on_insert("starts_as_request", "cross_connect", "new.status = 'requested'"),
+    db_rules.on_update(
+      "status_only_advances",
+      "cross_connect",
+      """
+        new.status = old.status
+          or (old.status = 'requested' and new.status in ('approved', 'canceled'))
+          or (old.status = 'approved' and new.status in ('installed', 'canceled', 'lapsed'))
+          or (old.status = 'installed' and new.status = 'removed')
+        """,
+    ),
+
+    // The rule about work orders wouldn't see one that's approved and installed in one transaction.
+    db_rules.on_update(
+      "installed_under_confirmed_contact",
+      "cross_connect",
+      """
+        new.status <> 'installed' or old.status = 'installed' or exists (
+          select 1 from contact
+          where contact.id = new.z_contact_id
+            and contact.is_confirmed and contact.email = new.letter_email)
+        """,
+    ),
+    db_rules.on_delete("active_stays_on_record", "cross_connect", "not old.is_active"),
   ]
 }
 
