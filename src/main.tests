@@ -1,0 +1,222 @@
+// Tests of the whole server: against a model of the spec, and as every kind of caller.
+import random
+import server/access_test { Customer }
+import server/request_search
+import server/scenarios { day, kill, move_clock, start }
+import ./scenes {
+  Person, Room, admin, approve, ask, confirm_address, finish, new_contact, new_port, new_technician,
+  new_tenant, send_letter, set_address, sheet_rows, with_server,
+}
+
+with scenarios
+
+// ## A model, written from SPEC.md and NOTES.md
+// There are three tenants with one contact each, so a number stands for both. Port p is tenant
+// p % 3's.
+
+const tenant_count = 3
+const port_count = 9
+
+data Link { a: Int, z: Int, ports: List<Int>, status: Text = "requested", letter_days: Int = 0 }
+data Model { links: List<Link> = [], confirmed: List<Bool> = [false, false, false] }
+
+type Action =
+  | ask(who: Int, port: Int, to: Int)
+  | issue(who: Int, link: Int, port: Int)
+  | cancel(who: Int, link: Int)
+  | install(link: Int)
+  | remove(link: Int)
+  | confirm(who: Int)
+  | change_address(who: Int)
+  | pass_thirty_days
+  | crash
+
+fn Link.is_active(self) -> Bool { @status is "requested" | "approved" | "installed" }
+
+fn Model.may_use(self, who: Int, port: Int) -> Bool {
+  port % tenant_count == who and not @links.any(link => link.is_active() and link.ports.has(port))
+}
+
+// Returns whether the action is allowed.
+fn Model.apply(edit self, action: Action) -> Bool {
+  match action {
+    :ask(who, port, to) => {
+      if who == to or not @may_use(who, port) { return false }
+      @links.push(Link { a: who, z: to, ports: [port] })
+    }
+    :issue(who, at, port) => {
+      if @links[at].z != who or not @confirmed[who] or not @may_use(who, port) { return false }
+      if @links[at].status != "requested" { return false }
+      @links[at].status = "approved"
+      @links[at].ports.push(port)
+    }
+    :cancel(who, at) => {
+      edit link = @links[at]
+      if who != link.a and who != link.z { return false }
+      if link.status is not ("requested" | "approved") { return false }
+      link.status = "canceled"
+    }
+    :install(at) => {
+      if @links[at].status != "approved" { return false }
+      @links[at].status = "installed"
+    }
+    :remove(at) => {
+      if @links[at].status != "installed" { return false }
+      @links[at].status = "removed"
+    }
+    :confirm(who) => @confirmed[who] = true
+    :change_address(who) => {
+      @confirmed[who] = false
+      for edit link in @links {
+        if link.z == who and link.status == "approved" { link.status = "lapsed" }
+      }
+    }
+    :pass_thirty_days => for edit link in @links {
+      if link.status != "approved" { continue }
+      link.letter_days += 30
+      if link.letter_days >= 90 { link.status = "lapsed" }
+    }
+    :crash => {}
+  }
+
+  true
+}
+
+// Leans toward what's allowed, or a walk would seldom get as far as a letter.
+fn Model.next_action(self, edit rng: random.Rng) -> Action {
+  active = List.filled_by(@links.size, at => at).filter(at => @links[at].is_active())
+  is_sensible = rng.below(5) > 0 and not active.is_empty()
+  kind = if @links.is_empty() { 0 } else { rng.below(30) }
+  at = if is_sensible { active[rng.below(active.size)] } else { rng.below(max(@links.size, 1)) }
+  who = if is_sensible and kind >= 7 { @links[at].z } else { rng.below(tenant_count) }
+  port = if is_sensible { who + tenant_count * rng.below(3) } else { rng.below(port_count) }
+  match kind {
+    0..=6 => :ask(who, port, rng.below(tenant_count))
+    7..=15 => :issue(who, at, port)
+    16 => :cancel(who, at)
+    17..=18 => :install(at)
+    19..=21 => :remove(at)
+    22..=27 => if @confirmed[who] { :pass_thirty_days } else { :confirm(who) }
+    28 => :change_address(who)
+    else => :crash
+  }
+}
+
+data World {
+  people: List<Person>,
+  port_ids: List<Int>,
+  link_ids: List<Int> = [],
+  addresses: Int = 0,
+}
+
+// Returns whether the server allowed the action.
+fn World.apply(edit self, action: Action) -> Bool {
+  reply = match action {
+    :ask(who, port, to) => ask(@people[who], @port_ids[port], @people[to])
+    :issue(who, at, port) => send_letter(@people[who], @link_ids[at], @port_ids[port])
+    :cancel(who, at) => @people[who].client.post("/cross-connects/{@link_ids[at]}/cancel", "")
+    :install(at) => finish(admin(), @link_ids[at])
+    :remove(at) => admin().post("/cross-connects/{@link_ids[at]}/remove", "")
+    :change_address(who) => {
+      @addresses += 1
+      set_address(@people[who], "new{@addresses}@example.com")
+    }
+    :confirm(who) => {
+      confirm_address(@people[who])
+      return true
+    }
+    :pass_thirty_days => {
+      move_clock(day * 30)
+      return true
+    }
+    :crash => {
+      kill()
+      start([])
+      return true
+    }
+  }
+
+  expect reply.status() < 500
+  if action is :ask(_, _, _) and reply.status() == 201 { @link_ids.push(reply.int_at("id")) }
+  reply.status() < 300
+}
+
+test "the server agrees with the model on a long walk" {
+  set_time_limit(5m)
+  var rng = random.new(each(1, 2, 3)), model = Model {}
+  with_server(() => {
+    tenant_ids = List.filled_by(tenant_count, i => new_tenant("tenant{i}"))
+    var world = World {
+      people: List.filled_by(tenant_count, i => new_contact(tenant_ids[i], "person{i}")),
+      port_ids: List.filled_by(port_count, i => new_port(tenant_ids[i % tenant_count], "P{i}")),
+    }
+
+    for _ in 0..300 {
+      action = model.next_action(edit rng)
+      expect world.apply(action) == model.apply(action)
+
+      listed = admin().get("/cross-connects")
+      expect listed.int_at("items.size") == model.links.size
+      for at, link in model.links { expect listed.text_at("items.{at}.status") == link.status }
+
+      on_sheet = sheet_rows(admin()).map(row => row[0])
+      for at, link in model.links {
+        expect on_sheet.has("{world.link_ids[at]}") == (link.status == "approved")
+      }
+    }
+
+    // The walk went far enough to be worth comparing.
+    for ending in ["canceled", "lapsed", "removed"] {
+      expect model.links.any(link => link.status == ending)
+    }
+  })
+}
+
+// ## Every route, as every kind of caller
+
+// A customer is two tenants with cross-connects between them, in each state that's active.
+fn set_up_customer(name: Str) -> Customer {
+  (acme, zenith) = (new_tenant("a-{name}"), new_tenant("z-{name}"))
+  room = Room {
+    ann: new_contact(acme, "ann-{name}"),
+    zoe: new_contact(zenith, "zoe-{name}"),
+    a_ports: List.filled_by(5, i => new_port(acme, "A{i}-{name}")),
+    z_ports: List.filled_by(5, i => new_port(zenith, "Z{i}-{name}")),
+  }
+
+  tess = new_technician("tess-{name}")
+  expect set_address(room.zoe, "z-{name}@example.com").status() == 200
+  confirm_address(room.zoe)
+  expect finish(tess, approve(room, 0)).status() == 200
+  _ = (approve(room, 1), ask(room.ann, room.a_ports[2], room.zoe))
+
+  Customer {
+    people: [room.zoe.client, room.ann.client],
+    staff: [admin(), tess],
+    staff_only: [
+      "/accounts/*",
+      "/contacts/*",
+      "POST /tenants",
+      "POST /ports",
+      "/work-orders.csv",
+      "/work-orders/*",
+      "POST /cross-connects/:id/remove",
+    ],
+  }
+}
+
+test "each route keeps tenants apart" {
+  set_time_limit(10m)
+  access_test.run(with_server, set_up_customer, [
+    // The directory is for everyone, and a request may name anyone in it.
+    :shared("GET /tenants"),
+    :shared("GET /tenants/:id/contacts"),
+    :shared_input("POST /cross-connects", "z_contact_id"),
+  ])
+}
+
+// The search can't read mail, so it never confirms an address or issues a letter. The walk does.
+test "no request breaks one of the database's rules or gets a 500" (seed: request_search.Seed) {
+  set_time_limit(10m)
+  request_search.run(with_server, seed, set_up_customer)
+}
