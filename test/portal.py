@@ -1,0 +1,144 @@
+#!/usr/bin/env python3
+"""Runs two copies of the built server on one database: a whole cross-connect, a race for one port
+through both copies, and a sheet of 20,000 work orders with the longest names."""
+import concurrent.futures
+import csv
+import io
+import json
+import os
+import re
+import subprocess
+import time
+import urllib.error
+import urllib.request
+
+ADMIN = "the-admin-token-for-this-script"
+PORTS = [int(os.environ["PORT"]), int(os.environ["PORT"]) + 1]
+ORDERS = 20_000
+
+
+def call(token, method, path, body=None, copy=0):
+    request = urllib.request.Request(
+        f"http://127.0.0.1:{PORTS[copy]}{path}",
+        data=None if body is None else json.dumps(body).encode(),
+        headers={"authorization": f"Bearer {token}", "content-type": "application/json"},
+        method=method,
+    )
+    try:
+        with urllib.request.urlopen(request, timeout=60) as reply:
+            return reply.status, reply.read().decode("utf-8-sig")
+    except urllib.error.HTTPError as refusal:
+        return refusal.code, refusal.read().decode()
+
+
+def post(token, path, body=None):
+    status, text = call(token, "POST", path, body)
+    assert status < 300, (path, status, text)
+    return json.loads(text)
+
+
+def wait_for(find):
+    deadline = time.monotonic() + 60
+    while not (found := find()):
+        assert time.monotonic() < deadline, f"gave up on {find.__name__}:\n{logs()}"
+        time.sleep(0.1)
+    return found
+
+
+def logs():
+    return "".join(open(f"{port}.log").read() for port in PORTS)
+
+
+def both_are_up():
+    try:
+        return all(call(ADMIN, "GET", "/tenants", copy=copy)[0] == 200 for copy in (0, 1))
+    except OSError:
+        return False
+
+
+def mailed_code():
+    return re.search(r"Your code is (\w{4}-\w{4}-\w{4})", logs())
+
+
+def add_tenant(name):
+    tenant = post(ADMIN, "/tenants", {"name": name})["id"]
+    contact = post(ADMIN, "/contacts", {"tenant_id": tenant, "name": name, "email": "noc@example.com"})
+    token = post(ADMIN, f"/accounts/{contact['id']}/token")["token"]
+    return tenant, contact["id"], token
+
+
+def add_port(tenant, label):
+    return post(ADMIN, "/ports", {"tenant_id": tenant, "label": label})["id"]
+
+
+def sheet():
+    status, text = call(ADMIN, "GET", "/work-orders.csv", copy=1)
+    assert status == 200, (status, text)
+    return list(csv.DictReader(io.StringIO(text)))
+
+
+def check():
+    wait_for(both_are_up)
+    acme, ann_id, ann = add_tenant("Ä" * 100)
+    zenith, zoe_id, zoe = add_tenant("Ž" * 100)
+    post(zoe, "/me/email/code")
+    post(zoe, "/me/email/confirm", {"code": wait_for(mailed_code)[1]})
+
+    # Seven letters and one request of Zoe's own all want her one port.
+    z_port = add_port(zenith, "Z")
+    racers = [("/cross-connects", {"a_port_id": z_port, "z_contact_id": ann_id})]
+    for n in range(7):
+        asked = post(ann, "/cross-connects", {"a_port_id": add_port(acme, f"A{n}"), "z_contact_id": zoe_id})
+        racers.append((f"/cross-connects/{asked['id']}/letter", {"z_port_id": z_port}))
+    with concurrent.futures.ThreadPoolExecutor(8) as pool:
+        replies = list(pool.map(lambda n: call(zoe, "POST", *racers[n], copy=n % 2), range(8)))
+    assert sorted(status for status, _ in replies) == [201] + [409] * 7, replies
+    winner = next(json.loads(text) for status, text in replies if status == 201)
+    post(zoe, f"/cross-connects/{winner['id']}/cancel")
+
+    order = post(ann, "/cross-connects", {"a_port_id": add_port(acme, "A"), "z_contact_id": zoe_id})["id"]
+    post(zoe, f"/cross-connects/{order}/letter", {"z_port_id": z_port})
+    assert [(row["work_order"], row["a_port"], row["z_port"]) for row in sheet()] == [(str(order), "A", "Z")]
+    assert post(ADMIN, f"/work-orders/{order}/done")["status"] == "installed"
+    assert sheet() == []
+
+    # Making these by HTTP would take minutes.
+    subprocess.run(["psql", os.environ["DATABASE_URL"], "-q", "-v", "ON_ERROR_STOP=1"], check=True, text=True, input=f"""
+        insert into port (id, tenant_id, label)
+          select 1000 + n, case when n < {ORDERS} then {acme} else {zenith} end, lpad(n::text, 100, 'P')
+          from generate_series(0, 2 * {ORDERS} - 1) n;
+        analyze;
+        insert into cross_connect (a_tenant_id, a_port_id, requested_by, z_tenant_id, z_contact_id)
+          select {acme}, 1000 + n, {ann_id}, {zenith}, {zoe_id} from generate_series(0, {ORDERS} - 1) n;
+        analyze;
+        update cross_connect set status = 'approved', z_port_id = a_port_id + {ORDERS},
+          letter_email = 'noc@example.com', issued_at = now() where a_port_id >= 1000;
+        analyze;
+        """)
+    began = time.monotonic()
+    assert len(sheet()) == ORDERS
+    print(f"the sheet took {time.monotonic() - began:.1f} s")
+
+    began = time.monotonic()
+    assert call(zoe, "PUT", "/me/email", {"email": "zoe@example.com"})[0] == 200
+    print(f"lapsing them all took {time.monotonic() - began:.1f} s")
+    assert sheet() == []
+
+
+settings = {"ADMIN_TOKEN": ADMIN, "SMTP": "log", "MAIL_FROM": "portal@example.com"}
+servers = [
+    subprocess.Popen(
+        [os.environ["PROGRAM"]],
+        env={**os.environ, **settings, "PORT": str(port)},
+        stdout=open(f"{port}.log", "w"),
+        stderr=subprocess.STDOUT,
+    )
+    for port in PORTS
+]
+try:
+    check()
+finally:
+    for server in servers:
+        server.terminate()
+    for server in servers:
+        server.wait()
