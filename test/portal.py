@@ -107,13 +107,13 @@ def check():
         insert into port (id, tenant_id, label)
           select 1000 + n, case when n < {ORDERS} then {acme} else {zenith} end, lpad(n::text, 100, 'P')
           from generate_series(0, 2 * {ORDERS} - 1) n;
-        analyze;
+        analyze port;
         insert into cross_connect (a_tenant_id, a_port_id, requested_by, z_tenant_id, z_contact_id)
           select {acme}, 1000 + n, {ann_id}, {zenith}, {zoe_id} from generate_series(0, {ORDERS} - 1) n;
-        analyze;
+        analyze cross_connect;
         update cross_connect set status = 'approved', z_port_id = a_port_id + {ORDERS},
           letter_email = 'noc@example.com', issued_at = now() where a_port_id >= 1000;
-        analyze;
+        analyze cross_connect;
         """)
     began = time.monotonic()
     assert len(sheet()) == ORDERS
