@@ -8,6 +8,7 @@ import sql { Row }
 import server/auth
 import server/db { Tx }
 import server/http { SignedIn, Staff }
+import server/rate
 import server/row_ids { Id }
 import server/tables
 import server/verbs
@@ -42,11 +43,19 @@ pub fn sign_in(request: http.SignInRequest, admin_token: keys.Key) -> auth.SignI
   })
 }
 
+const contact_writes = rate.Rate { name: "a contact's writes", n: 1000, per: 1h }
+
 // One of a tenant's people, as they are in the request's own transaction.
 pub check AsContact { pub readonly contact: rules.Contact }
 
 pub AsContact is verbs.Caller<Text> {
   checks = ["contact"]
+
+  // Requests are kept for good, so this limits how fast one contact can fill the database.
+  fn enter(by: SignedIn<Text>, request: http.Request) {
+    if request.method != "GET" { rate.enforce(contact_writes, by.id) }
+  }
+
   fn admit(take by: SignedIn<Text>, _given: (), edit tx: Tx) -> AsContact {
     AsContact { contact: find_contact(edit tx, by) }
   }

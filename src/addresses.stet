@@ -6,6 +6,7 @@ import server/db { Tx }
 import server/email_codes
 import server/http { Accepted, Staff }
 import server/members_sql
+import server/rate
 import server/row
 import server/verbs { Verbs }
 import ./access { AsContact, Contacts }
@@ -25,9 +26,13 @@ pub fn add_routes(edit router: http.Router<Text>) {
 // Our accounts are in our own tables, so this only tells the library that its codes are in SQL.
 pub const code_store = members_sql.Accounts {}
 
+// The library limits the mail to each address, but a contact can keep changing theirs.
+const code_requests = rate.Rate { name: "a contact's codes", n: 20, per: 1h }
+
 data CodeQueued is Json { email: Text }
 
 fn request_code(me: AsContact, request: http.Request) -> Accepted<CodeQueued> {
+  rate.enforce(code_requests, "{me.contact.id}")
   email_codes.request(request, me.contact.email, code_store)
   Accepted(CodeQueued { email: me.contact.email })
 }

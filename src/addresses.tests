@@ -71,3 +71,16 @@ test "a code is mailed once the relay is back" {
     expect becomes_true(5m, () => not since.outgoing_calls("MAIL zoe@example.com").is_empty())
   })
 }
+
+test "a contact can't have codes mailed to stranger after stranger" {
+  with_server(() => {
+    zenith = new_tenant("Zenith")
+    zoe = new_contact(zenith, "zoe")
+    for n in 0..=20 {
+      expect set_address(zoe, "stranger{n}@example.com").status() == 200
+      expect zoe.client.post("/me/email/code", "").status() == if n < 20 { 202 } else { 429 }
+    }
+
+    expect new_contact(zenith, "zak").client.post("/me/email/code", "").status() == 202
+  })
+}

@@ -73,3 +73,18 @@ test "a retry gets the first reply, even if that was lost" {
     expect admin().get("/cross-connects").int_at("items.size") == 1
   })
 }
+
+test "a contact who is past their quota of writes can still read and cancel" {
+  set_time_limit(5m)
+  with_room(room => {
+    id = ask(room.ann, room.a_ports[0], room.zoe).int_at("id")
+    for _ in 1..1000 {
+      expect room.ann.client.post("/cross-connects", `{}`).status() == 400
+    }
+
+    expect ask(room.ann, room.a_ports[1], room.zoe).status() == 429
+    expect room.ann.client.get("/me").status() == 200
+    expect room.ann.client.post("/cross-connects/{id}/cancel", "").status() == 200
+    expect ask(room.zoe, room.z_ports[0], room.ann).status() == 201
+  })
+}
