@@ -21,7 +21,8 @@ pub fn add_routes(edit router: http.Router<Text>) {
 }
 
 // It's stored in lower case, so that another spelling isn't taken for a change of address.
-pub type Email = Text where smtp.Address.parse(it) is not none, "must be an email address"
+pub type Email = Text
+  where smtp.Address.parse(it.lower_ascii()) is not none, "must be an email address"
 
 // A contact's id is their account's.
 pub data Profile is Json, Row {

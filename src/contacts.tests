@@ -37,3 +37,6 @@ test "a contact needs a tenant and an address, and only staff add one" {
     expect admin().get("/accounts").int_at("items.size") == 2
   })
 }
+
+// The mail library only takes this tag with its capitals, so no code could be sent to it.
+test "an address has to be one in lower case too" { expect Email.of("bo@[IPv6:::1]") is none }
