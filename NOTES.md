@@ -5,6 +5,7 @@
 - **When is a cross-connect "active"?** From its request until it's canceled, lapses or is removed. So a request holds the requester's port, and a letter holds the Z-side port too.
 - **How does one end?** The spec has no way to withdraw a request or to take a cable out, so a port would be held for ever. Either tenant, or staff, may cancel before installation, and staff record a cable's removal.
 - **May tenants know of each other?** A requester has to name a contact, so everyone who's signed in can list the tenants and their contacts' names. They can't list another tenant's ports or addresses.
+- **How do people sign in?** The spec doesn't say. Staff add each account and hand over its token, so staff are trusted: one who kept a contact's token could act as that contact. To shut out someone who has left, replace their token, and change their address to lapse their letters.
 - **What if a letter lapses after the sheet was downloaded?** The portal can't stop a technician's hands. It refuses to mark the order done, and the cable has to come out again. The sheet gives each letter's expiry, and an order can be looked up just before the work.
 
 ## Rules that must always hold
@@ -14,3 +15,18 @@
 4. No port is ever part of more than one active cross-connect.
 5. A cable that's installed stays on record, and keeps its ports, whatever happens to its letter later.
 6. Other tenants can't see or change my cross-connects, or ask for one from my ports.
+
+## Other rules
+- Ninety days is 2,160 hours by the database's clock, and at that instant the letter has lapsed. It's shown as lapsed, is off the sheet and gives up its ports straight away. The nightly check, at 02:00 UTC, saves that, and a missed night is made up at the next start.
+- A letter whose date is in the future, because the clock was put back, is off the sheet and can't be installed until that date.
+- A lapse ends the whole cross-connect, so the requester has to ask again. A request with no letter never expires, and outlasts a change of its contact's address.
+- The two sides have to be different tenants. A requester needn't have confirmed their address.
+- Any of a tenant's contacts can see and cancel its cross-connects. Both tenants see both ports' labels, and the address on the letter.
+- Nobody is mailed about a request or a lapse. They're found in the list of cross-connects.
+- Addresses are ASCII and are stored in lower case, so a change of case isn't a change. Contacts may share one, but each confirms it with a code of their own.
+- A new address takes effect at once, unconfirmed, whether the contact or staff changed it.
+- A code lasts an hour, and using it ends that address's other codes. An address is sent at most 5 an hour, and further requests succeed without a mail.
+- In an hour, a contact may ask for 20 codes and make 1,000 writes, not counting cancellations. Past that they get 429. Each copy of the server counts for itself.
+- Names and labels have 1 to 100 printable characters, with no space at either end. Tenants' names are unique, and so are ports' labels across the room, ignoring case.
+- The sheet lists the letters that expire soonest first. A cell that a spreadsheet would run or alter, including any port's label with a digit, begins with a `'`, which isn't part of it.
+- `ADMIN_TOKEN` works until the setting changes, even if account 1 is given a token too.

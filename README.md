@@ -1,3 +1,82 @@
 # Cross-Connect Authorization Portal
 
-An HTTP service on Postgres, in which a data center's tenants request cross-connects and authorize each other's. SPEC.md is the brief, and NOTES.md has the rules.
+An HTTP service on Postgres for a data center's meet-me room. A tenant requests a cross-connect from one of its ports to a contact at another tenant, the Z side. That contact confirms their email address and issues an authorization letter for one of their own ports. Technicians download the approved work orders as a sheet, and mark each one done. A letter lapses after ninety days, or when its contact's address changes before installation. NOTES.md has the finer rules and the open questions.
+
+## Running it
+`stet build` writes the program to tmp/main. It needs Postgres 14 or later, and creates its own tables. Several copies can share a database.
+
+| Setting | What it is |
+|-|-|
+| `DATABASE_URL` | The Postgres database |
+| `ADMIN_TOKEN` | The first staff account's token, of 16 bytes or more |
+| `SMTP` | The mail relay's HOST:PORT, which has to offer TLS. In development, `log` prints each mail instead |
+| `SMTP_LOGIN` | user:password@HOST, if the relay needs a login |
+| `MAIL_FROM` | The address that codes are sent from |
+| `HOST`, `PORT`, `HOSTS` | Where it listens, by default 127.0.0.1:8080, and the names that it answers to |
+
+With `DATABASE_URL` set to an empty database:
+
+    export ADMIN_TOKEN=$(openssl rand -hex 16)
+    SMTP=log MAIL_FROM=portal@example.com tmp/main > portal.log 2>&1 &
+
+Once it's up, staff register two tenants, each with a port and a contact:
+
+    post() { curl -s "127.0.0.1:8080$2" -H "Authorization: Bearer $1" --json "$3"; echo; }
+    post $ADMIN_TOKEN /tenants '{"name": "Acme"}'
+    post $ADMIN_TOKEN /tenants '{"name": "Zenith"}'
+    post $ADMIN_TOKEN /ports '{"tenant_id": 1, "label": "A-1"}'
+    post $ADMIN_TOKEN /ports '{"tenant_id": 2, "label": "Z-1"}'
+    post $ADMIN_TOKEN /contacts '{"tenant_id": 1, "name": "Ann", "email": "ann@example.com"}'
+    post $ADMIN_TOKEN /contacts '{"tenant_id": 2, "name": "Zoe", "email": "zoe@example.com"}'
+    ANN=$(post $ADMIN_TOKEN /accounts/2/token '' | cut -d '"' -f 4)
+    ZOE=$(post $ADMIN_TOKEN /accounts/3/token '' | cut -d '"' -f 4)
+
+Ann asks, Zoe confirms her address and issues the letter, and the cable is installed:
+
+    post $ANN /cross-connects '{"a_port_id": 1, "z_contact_id": 3}'
+    post $ZOE /me/email/code ''
+    sleep 2; CODE=$(grep -o 'Your code is [a-z0-9-]*' portal.log | cut -d ' ' -f 4)
+    post $ZOE /me/email/confirm "{\"code\": \"$CODE\"}"
+    post $ZOE /cross-connects/1/letter '{"z_port_id": 2}'
+    curl -s 127.0.0.1:8080/work-orders.csv -H "Authorization: Bearer $ADMIN_TOKEN"
+    post $ADMIN_TOKEN /work-orders/1/done ''
+
+## Routes
+Each takes a bearer token, apart from `GET /healthz`. A refusal is `{"error": …}`, with a `code` where there's something to tell apart, such as `port_in_use` or `letter_lapsed`. A list has up to 100 `items`, and a `next` to pass as `?after=`. Send an `idempotency-key` header to make a retry safe.
+
+| Route | Who | What it does |
+|-|-|-|
+| `POST /tenants` `{name}` | staff | Adds a tenant |
+| `POST /ports` `{tenant_id, label}` | staff | Adds a port |
+| `POST /contacts` `{tenant_id, name, email}` | staff | Adds one of a tenant's people. Their id is their account's |
+| `GET /contacts/:id`, `PUT /contacts/:id/email` `{email}` | staff | Shows a contact, or changes their address |
+| `GET /accounts`, `POST /accounts` `{name, role}` | staff | Lists accounts, or adds a `technician` or `staff` |
+| `POST /accounts/:id/token` | staff | Makes a token, which ends the account's last one |
+| `GET /tenants`, `GET /tenants/:id/contacts` | all | The directory |
+| `GET /ports` | all | Lists ports. A contact gets their tenant's |
+| `GET /me`, `PUT /me/email` `{email}` | contact | Shows the caller, or changes their address |
+| `POST /me/email/code`, `POST /me/email/confirm` `{code}` | contact | Mails a code, and takes it |
+| `POST /cross-connects` `{a_port_id, z_contact_id}` | contact | Requests a cross-connect |
+| `GET /cross-connects?status=`, `GET /cross-connects/:id` | all | Shows cross-connects with their letters. A contact gets their tenant's |
+| `POST /cross-connects/:id/letter` `{z_port_id}` | the named contact | Issues the letter |
+| `POST /cross-connects/:id/cancel` | either tenant, staff | Cancels or declines it, before installation |
+| `GET /work-orders.csv` | technician, staff | The sheet of approved work orders |
+| `POST /work-orders/:id/done` | technician, staff | Records the installation. The id is the cross-connect's |
+| `POST /cross-connects/:id/remove` | staff | Records that the cable was taken out |
+
+A status goes from `requested` to `approved` to `installed`, and ends as `canceled`, `lapsed` or `removed`.
+
+## What's proved, checked and tested
+**Proved,** of the two decisions in src/rules.stet, for any rows and time that they're given:
+- A letter is allowed exactly when the request is still waiting, its issuer is the named contact of the Z-side tenant, their address is confirmed, and the port is that tenant's.
+- An installation is allowed exactly when the order is approved, its letter was issued less than ninety days before, and the Z-side contact still has the letter's address, confirmed.
+
+Loading those rows and saving the decisions is only tested.
+
+**Checked by the database at every commit,** and each tested with a write that breaks it:
+- No port is part of two active cross-connects, on either side, and a letter's port is the Z-side tenant's.
+- No order is approved or installed unless its contact has the letter's address, confirmed. A changed address is unconfirmed.
+- An installation's date is within its letter's ninety days, and a letter can't be altered.
+- A status never goes back, and an active cross-connect can't be deleted.
+
+**Only tested:** who may see and do what, the mailed codes, the nightly check, what's on the sheet, the quotas, and races between callers. The server is also compared with a model of the spec, and a script runs two built copies through a race and a sheet of 20,000 orders. No test uses a real mail relay or `SMTP_LOGIN`.

@@ -1,5 +1,5 @@
 // When a letter may be issued, and when a cable may be installed. Each decision returns a permit
-// that only this module can make, and the code that saves it takes nothing else.
+// that only this module can make, and the code that saves it needs one.
 import json { Json }
 import sql { Row }
 
