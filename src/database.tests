@@ -1,24 +1,9 @@
 // These send what no route should, straight to the database, to see that it refuses.
 import sql
-import server/db { Db }
 import server/scenarios
-import server/test_db
-import ./scenes { approve, ask, confirm_address, with_room }
+import ./scenes { approve, ask, complaint, confirm_address, with_room }
 
 with scenarios
-
-// Runs the statements as one transaction, and returns the database's complaint.
-fn complaint(statements: [Sql]) -> Text {
-  with db.Pool = db.new_pool(), Db = test_db.of_scene() {
-    db.transaction(
-      tx => for statement in statements { tx.execute(db.unchecked(statement)) }
-    ) catch e {
-      return e.operator_message()
-    }
-  }
-
-  "none"
-}
 
 // Cross-connect 1 is a work order from port 1 to port 3, and 2 is a request from port 2. Ann is
 // contact 2 of tenant 1, and Zoe, who is confirmed, is contact 3 of tenant 2.

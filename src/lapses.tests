@@ -87,6 +87,25 @@ test "a new address lapses that contact's letters for good, whoever changes it" 
   })
 }
 
+test "a letter that had already expired keeps that reason when its contact's address changes" {
+  with_room(room => {
+    confirm_address(room.zoe)
+    older = approve(room, 0)
+    move_clock(day)
+    newer = approve(room, 1)
+    move_clock(day * 89 - 5m)
+    scenarios.wait(20s)
+    move_clock(10m)
+    shown = admin().get("/cross-connects/{older}")
+    expect saved_statuses() == "approved approved"
+
+    expect set_address(room.zoe, "z@example.com").status() == 200
+    expect saved_statuses() == "lapsed lapsed"
+    expect reason_of(older) == "expired" and reason_of(newer) == "address_changed"
+    expect admin().get("/cross-connects/{older}").body == shown.body
+  })
+}
+
 test "a letter that races a change of address never stands" {
   set_time_limit(5m)
   with_room(room => {

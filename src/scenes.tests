@@ -2,7 +2,8 @@
 // simulated network and clock.
 import csv
 import json
-import server/db { Schema }
+import sql
+import server/db { Db, Schema }
 import server/scenarios {
   Reply, TestClient, as_user, becomes_true, checkpoint, last_as_reply, mail_relay_address,
 }
@@ -131,3 +132,18 @@ pub fn sheet_rows(technician: TestClient) -> List<List<Text>> {
   expect rows[0].join(" ") == "work_order a_tenant a_port z_tenant z_port authorized_by expires_at"
   copy rows[1..]
 }
+
+// Runs the statements as one transaction, straight on the database, and returns its complaint.
+pub fn complaint(statements: [Sql]) -> Text {
+  with db.Pool = db.new_pool(), Db = test_db.of_scene() {
+    db.transaction(
+      tx => for statement in statements { tx.execute(db.unchecked(statement)) }
+    ) catch e {
+      return e.operator_message()
+    }
+  }
+
+  "none"
+}
+
+pub fn write_rows(statements: [Sql]) { expect complaint(statements) == "none" }

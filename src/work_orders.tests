@@ -2,7 +2,7 @@ import tasks
 import server/scenarios { day, move_clock, wait }
 import ./scenes {
   Room, admin, approve, ask, confirm_address, finish, is_refused, new_contact, new_port,
-  new_technician, new_tenant, set_address, sheet_rows, status_of, with_room,
+  new_technician, new_tenant, send_letter, set_address, sheet_rows, status_of, with_room,
 }
 
 with scenarios
@@ -22,6 +22,22 @@ test "the sheet has just the approved work orders, and each is done once" {
     expect done.text_at("status") == "installed" and done.int_at("installed_by") == 4
     expect is_refused(finish(tess, id), 409, "already_installed")
     expect sheet_rows(tess).is_empty()
+  })
+}
+
+// The order of the letters is neither that of the requests nor its reverse.
+test "the sheet lists the letters that expire soonest first" {
+  with_room(room => {
+    confirm_address(room.zoe)
+    a_ports = room.a_ports + [new_port(room.ann.tenant_id, "A-3")]
+    z_ports = room.z_ports + [new_port(room.zoe.tenant_id, "Z-3")]
+    ids = a_ports.map(port => ask(room.ann, port, room.zoe).int_at("id"))
+    for at in [1, 2, 0] {
+      expect send_letter(room.zoe, ids[at], z_ports[at]).status() == 201
+      move_clock(1h)
+    }
+
+    expect sheet_rows(admin()).map(row => row[0]) == ["{ids[1]}", "{ids[2]}", "{ids[0]}"]
   })
 }
 
