@@ -1,3 +1,4 @@
+import tasks
 import server/scenarios { becomes_true, checkpoint, move_clock, set_peer, wait }
 import ./scenes {
   admin, is_refused, mailed_code, new_contact, new_tenant, send_code, set_address, with_server,
@@ -28,6 +29,63 @@ test "a code lasts an hour" {
     code = mailed_code(zoe)
     move_clock(61m)
     expect is_refused(send_code(zoe, code), 403, "bad_code")
+  })
+}
+
+test "using a code ends its address's other codes, and no other address's" {
+  with_server(() => {
+    zenith = new_tenant("Zenith")
+    (zoe, zak) = (new_contact(zenith, "zoe"), new_contact(zenith, "zak"))
+    (codes, zaks) = (List.filled_by(3, _ => mailed_code(zoe)), mailed_code(zak))
+    expect send_code(zoe, codes[1]).status() == 200
+    for code in codes { expect is_refused(send_code(zoe, code), 403, "bad_code") }
+    expect send_code(zak, zaks).status() == 200
+  })
+}
+
+test "when contacts who share an address race to use one code, only one is confirmed" {
+  set_time_limit(5m)
+  with_server(() => {
+    zenith = new_tenant("Zenith")
+    people = [new_contact(zenith, "zoe"), new_contact(zenith, "zak")]
+    expect set_address(people[1], "zoe@example.com").status() == 200
+    code = mailed_code(people[0])
+    statuses =
+      simulate(only: [], () => tasks.map_index(2, i => send_code(people[i], code).status()))
+
+    expect statuses.sorted() == [200, 403]
+    for i, person in people {
+      expect person.client.get("/me").json_at("is_confirmed") == "{statuses[i] == 200}"
+    }
+  })
+}
+
+test "a code that races a change of address never confirms the new one" {
+  set_time_limit(5m)
+  is_by_staff = each(false, true)
+  with_server(() => {
+    zoe = new_contact(new_tenant("Zenith"), "zoe")
+    code = mailed_code(zoe)
+    (confirmed, changed) = simulate(
+      only: [],
+      () => tasks.all(
+        () => send_code(zoe, code),
+        () => {
+          if not is_by_staff { return set_address(zoe, "z@example.com") }
+          admin().put("/contacts/{zoe.id}/email", `{"email":"z@example.com"}`)
+        },
+      ),
+    )
+
+    if confirmed.status() == 200 {
+      expect confirmed.text_at("email") == "zoe@example.com"
+    } else {
+      expect is_refused(confirmed, 403, "bad_code")
+    }
+
+    me = zoe.client.get("/me")
+    expect me.text_at("email") == "z@example.com" and me.json_at("is_confirmed") == "false"
+    expect changed.body == me.body
   })
 }
 
