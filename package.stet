@@ -8,6 +8,7 @@ limits src/main.stet
 
   // One file says which rows a statement can reach.
   only src/access may use server/tables
+  only src/code_limit may use src/access.code_requests
   only src/details may use src/access.ports_for_details
   only src/lapses may use src/access.cross_connects_for_lapses
   nobody may use db.unchecked

@@ -163,6 +163,14 @@ pub fn directory() -> sql.Rows<DirectoryEntry> {
     """
 }
 
+// ## Requests for codes
+
+pub type CodeRequests {}
+CodeRequests is tables.Shared { name = "code_request" }
+
+// Everyone's, since contacts may share an address. package.stet lets only code_limit.stet call it.
+pub fn code_requests() -> sql.Writable<CodeRequests, sql.Everyone> { CodeRequests.rows() }
+
 // ## Ports
 
 pub type Ports {}

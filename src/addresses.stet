@@ -10,6 +10,7 @@ import server/rate
 import server/row
 import server/verbs { Verbs }
 import ./access { AsContact, Contacts }
+import ./code_limit
 import ./contacts { Email, Profile }
 import ./lapses
 
@@ -26,14 +27,18 @@ pub fn add_routes(edit router: http.Router<Text>) {
 // Our accounts are in our own tables, so this only tells the library that its codes are in SQL.
 pub const code_store = members_sql.Accounts {}
 
-// The library limits the mail to each address, but a contact can keep changing theirs.
+// The mail to each address is limited, but a contact can keep changing theirs.
 const code_requests = rate.Rate { name: "a contact's codes", n: 20, per: 1h }
 
 data CodeQueued is Json { email: Text }
 
 fn request_code(me: AsContact, request: http.Request) -> Accepted<CodeQueued> {
   rate.enforce(code_requests, "{me.contact.id}")
-  email_codes.request(request, me.contact.email, code_store)
+  if code_limit.spend(me.contact.email) {
+    email_codes.request(request, me.contact.email, code_store)
+  }
+
+  // The reply is the same past the limit, or it would tell who else has been using the address.
   Accepted(CodeQueued { email: me.contact.email })
 }
 

@@ -1,5 +1,5 @@
 import tasks
-import server/scenarios { becomes_true, checkpoint, move_clock, set_peer, wait }
+import server/scenarios { becomes_true, checkpoint, kill, move_clock, set_peer, start, wait }
 import ./scenes {
   admin, is_refused, mailed_code, new_contact, new_tenant, send_code, set_address, with_server,
 }
@@ -140,5 +140,44 @@ test "a contact can't have codes mailed to stranger after stranger" {
     }
 
     expect new_contact(zenith, "zak").client.post("/me/email/code", "").status() == 202
+  })
+}
+
+test "an address is sent 5 codes in an hour and no more, whoever asks" {
+  set_time_limit(5m)
+  with_server(() => {
+    zenith = new_tenant("Zenith")
+    people = [new_contact(zenith, "zoe"), new_contact(zenith, "zak")]
+    expect set_address(people[1], "zoe@example.com").status() == 200
+    since = checkpoint()
+    for n in 0..5 { _ = mailed_code(people[n % 2]) }
+
+    for n in 0..4 {
+      wait(14m, jumps: 2)
+      if n == 2 {
+        kill()
+        start([])
+      }
+
+      expect people[n % 2].client.post("/me/email/code", "").status() == 202
+      wait(10s)
+      expect since.outgoing_calls("MAIL zoe@example.com").size == 5
+    }
+
+    wait(5m)
+    expect send_code(people[0], mailed_code(people[0])).status() == 200
+  })
+}
+
+test "requests for codes that come at once can't pass the limit together" {
+  with_server(() => {
+    zoe = new_contact(new_tenant("Zenith"), "zoe")
+    since = checkpoint()
+    for _ in 0..4 { _ = mailed_code(zoe) }
+    kill()  // The library forgets its own count.
+    start([])
+    expect tasks.map_index(4, _ => zoe.client.post("/me/email/code", "").status()) == [202; 4]
+    wait(20s)
+    expect since.outgoing_calls("MAIL zoe@example.com").size == 5
   })
 }

@@ -181,6 +181,14 @@ pub Migrations is db.Schema {
         """,
     ),
     db_rules.on_delete("active_stays_on_record", "cross_connect", "not old.is_active"),
+    db.step(
+      "create_code_request",
+      """
+        create table code_request (email text not null, requested_at timestamptz not null);
+        create index code_request_by_email on code_request (email);
+        create index code_request_by_age on code_request (requested_at)
+        """,
+    ),
   ]
 }
 
