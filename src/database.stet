@@ -189,6 +189,66 @@ pub Migrations is db.Schema {
         create index code_request_by_age on code_request (requested_at)
         """,
     ),
+
+    // The constraint on an installation's date only means something if both dates are true.
+    db_rules.on_update(
+      "letter_is_dated_now",
+      "cross_connect",
+      """
+        old.issued_at is not null or new.issued_at is null
+          or (new.status = 'approved' and new.issued_at = now())
+        """,
+    ),
+    db_rules.on_update(
+      "installation_is_dated_now",
+      "cross_connect",
+      "old.installed_at is not null or new.installed_at is null or new.installed_at = now()",
+    ),
+
+    // A work order that has run out ends as expired, when it ran out. Nothing else ends that way.
+    db_rules.on_update(
+      "ending_fits_the_clock",
+      "cross_connect",
+      """
+        new.is_active or not old.is_active or case
+          when old.status = 'approved' and now() - old.issued_at >= interval '90 days'
+          then new.lapse_reason = 'expired' and new.ended_at - old.issued_at = interval '90 days'
+          else new.lapse_reason is distinct from 'expired' and new.ended_at = now() end
+        """,
+    ),
+    db_rules.on_update(
+      "history_is_final",
+      "cross_connect",
+      """
+        (new.id, new.a_port_id, new.z_contact_id, new.requested_by, new.requested_at)
+            = (old.id, old.a_port_id, old.z_contact_id, old.requested_by, old.requested_at)
+          and (old.installed_at is null
+            or (new.installed_at = old.installed_at and new.installed_by = old.installed_by))
+          and (old.is_active or (
+            new.ended_at = old.ended_at and new.lapse_reason is not distinct from old.lapse_reason))
+        """,
+    ),
+    db_rules.on_delete("cable_stays_on_record", "cross_connect", "old.installed_at is null"),
+    db_rules.on_update(
+      "lapse_follows_new_address",
+      "cross_connect",
+      """
+        new.lapse_reason is distinct from 'address_changed' or not old.is_active or not exists (
+          select 1 from contact where contact.id = new.z_contact_id and contact.is_confirmed)
+        """,
+    ),
+
+    // The rule about work orders wouldn't see an address that's changed back before the commit.
+    db_rules.on_update(
+      "new_address_ends_letters",
+      "contact",
+      """
+        new.email = old.email or not exists (
+          select 1 from cross_connect
+          where cross_connect.z_contact_id = new.id and cross_connect.status = 'approved')
+        """,
+    ),
+    db_rules.on_insert("contact_starts_unconfirmed", "contact", "not new.is_confirmed"),
   ]
 }
 

@@ -1,7 +1,7 @@
 // These send what no route should, straight to the database, to see that it refuses.
 import sql
 import server/scenarios
-import ./scenes { approve, ask, complaint, confirm_address, with_room }
+import ./scenes { age_letters, approve, ask, complaint, confirm_address, with_room, write_rows }
 
 with scenarios
 
@@ -30,6 +30,16 @@ fn install_after(id: Int, time: Duration) -> Sql {
     """
 }
 
+fn install_now(id: Int) -> Sql {
+  "update cross_connect set status = 'installed', installed_by = 1, installed_at = now() where id = {id}"
+}
+
+fn end_first(status: Str, reason: Str?, at: Sql) -> Sql {
+  "update cross_connect set status = {status}, lapse_reason = {reason}, ended_at = {at} where id = 1"
+}
+
+const at_expiry: Sql = "issued_at + interval '2160 hours'"
+
 fn zoe_asks_from(port: Int) -> Sql {
   """
     insert into cross_connect (a_tenant_id, a_port_id, requested_by, z_tenant_id, z_contact_id)
@@ -55,11 +65,18 @@ test "the database keeps a letter to its contact's confirmed address" {
       "update contact set email = 'z@example.com', is_confirmed = false where id = 3",
     ]).contains("work_order_has_confirmed_contact")
     expect complaint([
-      install_after(1, 1h),
+      install_now(1),
       "update contact set is_confirmed = false where id = 3",
       approve_second(4),
-      install_after(2, 1h),
+      install_now(2),
     ]).contains("installed_under_confirmed_contact")
+    expect complaint([
+      "update contact set email = 'z@example.com', is_confirmed = false where id = 3",
+      "update contact set email = 'zoe@example.com' where id = 3",
+      "update contact set is_confirmed = true where id = 3",
+    ]).contains("new_address_ends_letters")
+    expect complaint(["insert into contact values (1, 2, 'admin@example.com', true)"])
+      .contains("contact_starts_unconfirmed")
   })
 }
 
@@ -71,19 +88,85 @@ test "the database refuses an installation outside a letter's ninety days" {
     expect complaint([
       "update cross_connect set issued_at = issued_at + interval '1 day' where id = 1",
     ]).contains("letter_is_final")
-    expect complaint([install_after(1, 2160h - 1s)]) == "none"
+    expect complaint(age_letters(2160h) + [install_now(1)]).contains("installed_within_ninety_days")
+    expect complaint(age_letters(2160h - 1us) + [install_now(1)]) == "none"
+  })
+}
+
+test "the database takes no date on trust" {
+  with_rows(() => {
+    letter: Sql = "z_port_id = 4, letter_email = 'zoe@example.com'"
+    for skew in [-1us, 1us] {
+      expect complaint([
+        "update cross_connect set status = 'approved', {letter}, issued_at = now() + {skew} where id = 2",
+      ]).contains("letter_is_dated_now")
+    }
+
+    expect complaint([
+      """
+        update cross_connect set status = 'canceled', ended_at = now(), {letter}, issued_at = now()
+        where id = 2
+        """,
+    ]).contains("letter_is_dated_now")
+    expect complaint([install_after(1, 1h)]).contains("installation_is_dated_now")
+    expect complaint(age_letters(2400h) + [install_after(1, 0s)])
+      .contains("installation_is_dated_now")
+    expect complaint([end_first("canceled", none, "now() - interval '1 day'")])
+      .contains("ending_fits_the_clock")
+  })
+}
+
+test "the database lapses a letter only for a true reason" {
+  with_rows(() => {
+    unconfirm: Sql = "update contact set email = 'z@example.com', is_confirmed = false where id = 3"
+    expired = end_first("lapsed", "expired", at_expiry)
+    changed = end_first("lapsed", "address_changed", "now()")
+    for statements in [
+      age_letters(5s) + [end_first("lapsed", "expired", "now()")],
+      age_letters(2160h - 1us) + [expired],
+      age_letters(2400h) + [end_first("lapsed", "expired", "now()")],
+      age_letters(2160h) + [end_first("canceled", none, at_expiry)],
+      age_letters(2160h) + [unconfirm, changed],
+    ] {
+      expect complaint(statements).contains("ending_fits_the_clock")
+    }
+
+    expect complaint([changed]).contains("lapse_follows_new_address")
+    expect complaint(
+      each(age_letters(2160h) + [expired], age_letters(2160h - 1us) + [unconfirm, changed])
+    ) == "none"
+  })
+}
+
+test "the database doesn't let history be rewritten" {
+  with_rows(() => {
+    write_rows([install_now(1)])
+    write_rows(["update cross_connect set status = 'canceled', ended_at = now() where id = 2"])
+    rewrites: List<Sql> = [
+      "installed_by = 2 where id = 1",
+      "installed_at = now() where id = 1",
+      "requested_at = now() where id = 1",
+      "id = 9 where id = 1",
+      "a_port_id = 1 where id = 2",
+      "ended_at = now() where id = 2",
+    ]
+
+    for rewrite in rewrites {
+      expect complaint(["update cross_connect set {rewrite}"]).contains("history_is_final")
+    }
   })
 }
 
 test "the database neither revives what has ended nor forgets a cable" {
   with_rows(() => {
-    expect complaint([approve_second(4), install_after(2, 1h)]) == "none"
     expect complaint(["delete from cross_connect where id = 2"]).contains("active_stays_on_record")
+    expect complaint([approve_second(4), install_now(2)]) == "none"
+    expect complaint(["delete from cross_connect where id = 2"]).contains("active_stays_on_record")
+    write_rows(["update cross_connect set status = 'removed', ended_at = now() where id = 2"])
+    expect complaint(["delete from cross_connect where id = 2"]).contains("cable_stays_on_record")
 
-    expect complaint([
-      "update cross_connect set status = 'lapsed', lapse_reason = 'expired', ended_at = now() where id = 1",
-      "update cross_connect set status = 'approved', lapse_reason = null, ended_at = null where id = 1",
-    ]).contains("status_only_advances")
+    write_rows(age_letters(2160h) + [end_first("lapsed", "expired", at_expiry)])
+    expect complaint([end_first("approved", none, "null")]).contains("status_only_advances")
     expect complaint([
       """
         insert into cross_connect (status, a_tenant_id, a_port_id, requested_by, z_tenant_id,

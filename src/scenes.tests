@@ -147,3 +147,13 @@ pub fn complaint(statements: [Sql]) -> Text {
 }
 
 pub fn write_rows(statements: [Sql]) { expect complaint(statements) == "none" }
+
+// The clock moves between a scene's steps, but not within a transaction. So one that begins with
+// these finds each work order's letter exactly this old. The rules are only off while it's set.
+pub fn age_letters(age: Duration) -> List<Sql> {
+  [
+    "alter table cross_connect disable trigger user",
+    "update cross_connect set issued_at = now() - {age} where status = 'approved'",
+    "alter table cross_connect enable trigger user",
+  ]
+}
