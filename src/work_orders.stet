@@ -1,12 +1,13 @@
 // Technicians download the approved work orders, and mark each one done.
 import csv
 import error
+import sql
 import server/db { Tx }
 import server/http { Staff }
 import server/row
 import server/sheets
 import server/verbs { Verbs }
-import ./access { Technician }
+import ./access { CrossConnects, Technician }
 import ./database
 import ./details { Details }
 import ./rules { Contact, CrossConnect, InstallRefusal, Installation }
@@ -18,12 +19,15 @@ pub fn add_routes(edit router: http.Router<Text>) {
 }
 
 // The letters that expire soonest come first.
-fn download(technician: Technician, edit tx: Tx) -> http.Response {
-  approved = access.cross_connects_for_technician(technician).where("status = 'approved'")
-  orders = tx.all<Details>("""
-    select * from {details.of(approved.read_only())} shown
+fn installable(edit tx: Tx, rows: sql.Rows<CrossConnects>) -> List<Details> {
+  tx.all<Details>("""
+    select * from {details.of(rows.where("status = 'approved'"))} shown
     where status = 'approved' and issued_at <= now() order by expires_at, id
     """)
+}
+
+fn download(technician: Technician, edit tx: Tx) -> http.Response {
+  orders = installable(edit tx, access.cross_connects_for_technician(technician).read_only())
 
   // Ports are codes, or a spreadsheet would show one such as 1/2/3 or DEC1 as a date.
   var sheet = csv.Writer.for_people(',', [:general, :words, :codes, :words, :codes, :words])

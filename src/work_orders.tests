@@ -1,8 +1,11 @@
 import tasks
+import server/db { Db }
 import server/scenarios { day, move_clock, wait }
+import server/test_db
+import ./lapses
 import ./scenes {
-  Room, admin, approve, ask, confirm_address, finish, is_refused, new_contact, new_port,
-  new_technician, new_tenant, send_letter, set_address, sheet_rows, status_of, with_room,
+  Room, admin, age_letters, approve, ask, confirm_address, finish, is_refused, new_contact,
+  new_port, new_technician, new_tenant, send_letter, set_address, sheet_rows, status_of, with_room,
 }
 
 with scenarios
@@ -60,6 +63,59 @@ test "an expired letter is off the sheet and refused, before the nightly check" 
     move_clock(1m)
     expect sheet_rows(admin()).is_empty()
     expect is_refused(finish(admin(), late), 409, "letter_lapsed")
+  })
+}
+
+// What each part of the server makes of work order 1, at one and the same instant.
+data Verdicts { is_installable: Bool, is_on_sheet: Bool, shown: Details, saved: Details }
+
+fn verdicts_at(age: Duration, time_zone: Str) -> Verdicts {
+  with db.Pool = db.new_pool(), Db = test_db.of_scene() {
+    db.transaction(tx => {
+      for statement in age_letters(age) { tx.execute(db.unchecked(statement)) }
+      tx.execute(db.unchecked("select set_config('timezone', {time_zone}, true)"))
+      rows = access.cross_connects_for_lapses()
+      (order, now) = (row.required(tx.find<CrossConnect>(rows, 1)), database.now(edit tx))
+      shown = details.get(edit tx, rows.read_only(), 1)
+      expect order.issued_at == some(now - age) and shown.expires_at == some(now - age + 2160h)
+
+      zoe = Contact { id: 3, tenant_id: 2, email: "zoe@example.com", is_confirmed: true }
+      is_installable = {
+        _ = rules.install(order, zoe, now)
+        true
+      } catch _ {
+        false
+      }
+
+      is_on_sheet = not installable(edit tx, rows.read_only()).is_empty()
+      lapses.lapse_expired(edit tx, rows)
+      expect row.required(tx.find<CrossConnect>(rows, 1)).status == shown.status
+      Verdicts {
+        is_installable,
+        is_on_sheet,
+        shown,
+        saved: details.get(edit tx, rows.read_only(), 1),
+      }
+    }) catch e {
+      panic("the transaction failed: {e.operator_message()}")
+    }
+  }
+}
+
+// New York's clocks go forward on March 14, so ninety of its days are an hour short.
+test "the list, the sheet and the nightly check agree with the decision to the microsecond" {
+  time_zone = each("UTC", "America/New_York")
+  with_room(room => {
+    move_clock(day * 30)
+    confirm_address(room.zoe)
+    _ = approve(room, 0)
+    for age in [-1us, 0s, 2159h, 2160h - 1us, 2160h] {
+      found = verdicts_at(age, time_zone)
+      expect found.is_installable == (0s <= age < 2160h)
+      expect found.is_on_sheet == found.is_installable
+      expect found.shown.status == if age < 2160h { :approved } else { :lapsed }
+      expect found.saved == found.shown
+    }
   })
 }
 
