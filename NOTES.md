@@ -5,6 +5,7 @@
 - **When is a cross-connect "active"?** From its request until it's canceled, lapses or is removed. So a request holds the requester's port, and a letter holds the Z-side port too.
 - **How does one end?** The spec has no way to withdraw a request or to take a cable out, so a port would be held for ever. Either tenant, or staff, may cancel before installation, and staff record a cable's removal.
 - **May tenants know of each other?** A requester has to name a contact, so everyone who's signed in can list the tenants and their contacts' names. They can't list another tenant's ports or addresses.
+- **May a tenant tell how busy the room is?** Ids come from counters, so the gaps between a tenant's own show how many cross-connects and ports were added for others, though not whose or which. Random ids would hide that, but make work orders' numbers long, so they're left as they are.
 - **How do people sign in?** The spec doesn't say. Staff add each account and hand over its token, so staff are trusted: one who kept a contact's token could act as that contact. To shut out someone who has left, replace their token, and change their address to lapse their letters.
 - **What if a letter lapses after the sheet was downloaded?** The portal can't stop a technician's hands. It refuses to mark the order done, and the cable has to come out again. The sheet gives each letter's expiry, and an order can be looked up just before the work.
 

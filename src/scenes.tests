@@ -83,17 +83,17 @@ pub fn new_port(tenant_id: Int, label: Str) -> Int {
 // Ann works for Acme, whose ports are A-1 and A-2, and Zoe for Zenith, which has Z-1 and Z-2.
 pub data Room { ann: Person, zoe: Person, a_ports: List<Int>, z_ports: List<Int> }
 
-pub fn with_room(scene: fn(Room)) {
-  with_server(() => {
-    (acme, zenith) = (new_tenant("Acme"), new_tenant("Zenith"))
-    scene(Room {
-      ann: new_contact(acme, "ann"),
-      zoe: new_contact(zenith, "zoe"),
-      a_ports: [new_port(acme, "A-1"), new_port(acme, "A-2")],
-      z_ports: [new_port(zenith, "Z-1"), new_port(zenith, "Z-2")],
-    })
-  })
+pub fn new_room() -> Room {
+  (acme, zenith) = (new_tenant("Acme"), new_tenant("Zenith"))
+  Room {
+    ann: new_contact(acme, "ann"),
+    zoe: new_contact(zenith, "zoe"),
+    a_ports: [new_port(acme, "A-1"), new_port(acme, "A-2")],
+    z_ports: [new_port(zenith, "Z-1"), new_port(zenith, "Z-2")],
+  }
 }
+
+pub fn with_room(scene: fn(Room)) { with_server(() => scene(new_room())) }
 
 pub fn ask(requester: Person, port_id: Int, z_contact: Person) -> Reply {
   body = json.object().put("a_port_id", port_id).put("z_contact_id", z_contact.id).finish()
