@@ -1,7 +1,5 @@
 // A contact confirms their email address with a code that's mailed to it, and may change it.
-import error
 import json { Json }
-import sql
 import server/db { Tx }
 import server/email_codes
 import server/http { Accepted, Staff }
@@ -9,10 +7,12 @@ import server/members_sql
 import server/rate
 import server/row
 import server/verbs { Verbs }
-import ./access { AsContact, Contacts }
+import ./access { AsContact }
 import ./code_limit
 import ./contacts { Email, Profile }
 import ./lapses
+import ./ledger { ContactRows }
+import ./rules { Contact }
 
 pub fn add_routes(edit router: http.Router<Text>) {
   router.write("POST /me/email/code", request_code)
@@ -48,7 +48,7 @@ data Confirmation is Json { code: Text }
 fn confirm(me: AsContact, edit tx: Tx, sent: Confirmation) -> Profile {
   email_codes.use_up(edit tx, me.contact.email, sent.code, code_store)
   own = access.own_contact(me)
-  tx.must_change("update {own} set is_confirmed = true where id = {me.contact.id}")
+  ledger.save_contact(edit tx, own, me.contact, Contact { ..me.contact, is_confirmed: true })
   row.required(contacts.find_profile(edit tx, own.read_only(), me.contact.id))
 }
 
@@ -62,17 +62,13 @@ fn change_contacts_address(staff: Staff<Text>, edit tx: Tx, id: Int, new: NewAdd
   change_address(edit tx, access.contacts_for_staff(staff), id, new.email)
 }
 
-fn change_address(
-  edit tx: Tx,
-  rows: sql.Writable<Contacts, sql.Everyone>,
-  id: Int,
-  new: Email,
-) -> Profile {
-  before = error.found(contacts.find_profile(edit tx, rows.read_only(), id))
+fn change_address(edit tx: Tx, rows: ContactRows, id: Int, new: Email) -> Profile {
+  was = ledger.find_contact(edit tx, rows.read_only(), id)
   email = new.lower_ascii()
-  if email == before.email { return before }
+  if email != was.email {
+    lapses.lapse_for_new_address(edit tx, id)
+    ledger.save_contact(edit tx, rows, was, Contact { ..was, email, is_confirmed: false })
+  }
 
-  tx.must_change("update {rows} set email = {email}, is_confirmed = false where id = {id}")
-  lapses.lapse_for_new_address(edit tx, id)
-  Profile { ..before, email, is_confirmed: false }
+  row.required(contacts.find_profile(edit tx, rows.read_only(), id))
 }

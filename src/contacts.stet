@@ -11,7 +11,9 @@ import server/row_ids { Id }
 import server/verbs { Verbs }
 import ./access { Accounts, AsContact, DirectoryEntry }
 import ./accounts
+import ./ledger
 import ./names { Name }
+import ./rules { Contact }
 
 pub fn add_routes(edit router: http.Router<Text>) {
   router.change("POST /contacts", add_contact)
@@ -39,10 +41,14 @@ fn add_contact(staff: Staff<Text>, edit tx: Tx, new: NewContact) -> Created<Prof
   access.require_tenant(edit tx, new.tenant_id)
   id = accounts.insert(staff, edit tx, new.name, :contact).id.value
   contacts = access.contacts_for_staff(staff)
-  tx.execute("""
-    insert into {contacts} (id, tenant_id, email)
-    values ({id}, {new.tenant_id}, {new.email.lower_ascii()})
-    """)
+  email = new.email.lower_ascii()
+  ledger.add_contact(edit tx, contacts, Contact {
+    id,
+    tenant_id: new.tenant_id,
+    email,
+    is_confirmed: false,
+  })
+
   Created(row.required(find_profile(edit tx, contacts.read_only(), id)))
 }
 

@@ -4,12 +4,13 @@ import json { Json }
 import server/db { Page, Tx }
 import server/http { Created }
 import server/owned
-import server/row
 import server/verbs { Verbs }
 import ./access { AsContact, DirectoryEntry, User }
+import ./database
 import ./details { Details }
 import ./lapses
-import ./rules { Port, Status }
+import ./ledger
+import ./rules { CrossConnect, Port, Status }
 
 pub fn add_routes(edit router: http.Router<Text>) {
   router.query("GET /cross-connects", list)
@@ -41,13 +42,8 @@ fn request(me: AsContact, edit tx: Tx, new: NewRequest) -> Created<Details> {
   }
 
   require_free(edit tx, me, port)
-  rows = access.own_cross_connects(me)
-  id = row.required(tx.execute_one<Int>("""
-    insert into {rows} (a_tenant_id, a_port_id, requested_by, z_tenant_id, z_contact_id)
-    values ({port.tenant_id}, {port.id}, {me.contact.id}, {z_contact.tenant_id}, {z_contact.id})
-    returning id
-    """))
-  Created(details.get(edit tx, rows.read_only(), id))
+  id = ledger.add(edit tx, me, port, z_contact.tenant_id, z_contact.id)
+  Created(details.get(edit tx, access.own_cross_connects(me).read_only(), id))
 }
 
 // Another tenant's port gets 404, as if it didn't exist.
@@ -68,11 +64,12 @@ pub fn require_free(edit tx: Tx, me: AsContact, port: Port) {
 // For the Z side, this is also how to decline a request or to withdraw a letter.
 fn cancel(user: User, edit tx: Tx, id: Int) -> Details {
   rows = access.cancelable_cross_connects(user)
-  status = details.get(edit tx, rows.read_only(), id).status
-  if status is not (:requested | :approved) {
+  was = ledger.find(edit tx, rows, id)
+  now = database.now(edit tx)
+  if not was.is_pending(now) {
     fail error.conflict("it has been installed, or has already ended", code: "not_pending")
   }
 
-  tx.must_change("update {rows} set status = 'canceled', ended_at = now() where id = {id}")
+  ledger.save(edit tx, rows, was, CrossConnect { ..was, status: :canceled, ended_at: now })
   details.get(edit tx, rows.read_only(), id)
 }

@@ -8,6 +8,7 @@ import ./access { AsContact, CrossConnectRows }
 import ./cross_connects
 import ./database
 import ./details { Details }
+import ./ledger
 import ./rules { Authorization, CrossConnect, IssueRefusal }
 
 pub fn add_routes(edit router: http.Router<Text>) {
@@ -18,7 +19,7 @@ data NewLetter is Json { z_port_id: Int }
 
 fn issue(me: AsContact, edit tx: Tx, id: Int, new: NewLetter) -> Created<Details> {
   rows = access.own_cross_connects(me)
-  cross_connect = error.found(tx.find<CrossConnect>(rows, id))
+  cross_connect = ledger.find(edit tx, rows, id)
   port = cross_connects.own_port(edit tx, me, new.z_port_id)
   now = database.now(edit tx)
   permit = rules.authorize(cross_connect, me.contact, port, now) catch refusal {
@@ -31,12 +32,13 @@ fn issue(me: AsContact, edit tx: Tx, id: Int, new: NewLetter) -> Created<Details
 }
 
 fn save(edit tx: Tx, rows: CrossConnectRows, permit: Authorization) {
-  tx.must_change("""
-    update {rows}
-    set status = 'approved', z_port_id = {permit.port.id}, letter_email = {permit.issuer.email},
-      issued_at = {permit.at}
-    where id = {permit.cross_connect.id}
-    """)
+  ledger.save(edit tx, rows, permit.cross_connect, CrossConnect {
+    ..permit.cross_connect,
+    status: :approved,
+    z_port_id: permit.port.id,
+    letter_email: permit.issuer.email,
+    issued_at: permit.at,
+  })
 }
 
 fn explain(refusal: IssueRefusal) -> error.Error {

@@ -19,8 +19,23 @@ pub data CrossConnect is Row {
   status: Status,
   z_tenant_id: Int,
   z_contact_id: Int,
+  z_port_id: Int? = none,
   letter_email: Text?,  // the address that the contact had confirmed when they issued the letter
   issued_at: Moment?,
+  installed_at: Moment? = none,
+  installed_by: Int? = none,
+  ended_at: Moment? = none,
+}
+
+// ## Expiry
+
+// Whether it's a work order whose letter has run out, though that may not have been saved yet.
+pub fn CrossConnect.has_expired(self, now: Moment) -> Bool {
+  @status is :approved and @issued_at is some(issued_at) and now - issued_at >= letter_lifetime
+}
+
+pub fn CrossConnect.is_pending(self, now: Moment) -> Bool {
+  @status is :requested | :approved and not @has_expired(now)
 }
 
 // ## Issuing a letter
@@ -119,7 +134,7 @@ pub fn install(cross_connect: CrossConnect, issuer: Contact, now: Moment) -> Ins
   }
 
   issued_at = cross_connect.issued_at else fail InstallRefusal.no_letter
-  if now - issued_at >= letter_lifetime or cross_connect.letter_email != some(issuer.email) {
+  if cross_connect.has_expired(now) or cross_connect.letter_email != some(issuer.email) {
     fail InstallRefusal.letter_lapsed
   }
 

@@ -40,6 +40,14 @@ test "dates at the ends of time don't make a letter valid" {
   expect install(approved_at(last), zoe, first) fails :letter_not_valid
 }
 
+test "only a request, or a work order that hasn't expired, is pending" {
+  order = approved_at(new_year)
+  expect request.is_pending(new_year) and order.is_pending(new_year + 2160h - 1us)
+  expect not order.is_pending(new_year + 2160h)
+  status = each(Status.installed, :canceled, :lapsed, :removed)
+  expect not CrossConnect { ..order, status }.is_pending(new_year)
+}
+
 test "a letter doesn't outlast its contact's confirmed address" {
   order = approved_at(new_year)
   expect install(order, Contact { ..zoe, email: "z@zenith.example" }, new_year) fails :letter_lapsed

@@ -4,13 +4,13 @@ import error
 import sql
 import server/db { Tx }
 import server/http { Staff }
-import server/row
 import server/sheets
 import server/verbs { Verbs }
 import ./access { CrossConnects, Technician }
 import ./database
 import ./details { Details }
-import ./rules { Contact, CrossConnect, InstallRefusal, Installation }
+import ./ledger
+import ./rules { CrossConnect, InstallRefusal, Installation }
 
 pub fn add_routes(edit router: http.Router<Text>) {
   router.with(http.Options { cpu: 5s }, group => group.query("GET /work-orders.csv", download))
@@ -51,9 +51,9 @@ fn download(technician: Technician, edit tx: Tx) -> http.Response {
 
 fn mark_done(technician: Technician, edit tx: Tx, id: Int) -> Details {
   rows = access.cross_connects_for_technician(technician)
-  cross_connect = error.found(tx.find<CrossConnect>(rows, id))
+  cross_connect = ledger.find(edit tx, rows, id)
   contacts = access.contacts_for_technician(technician)
-  issuer = row.required(tx.find<Contact>(contacts, cross_connect.z_contact_id))
+  issuer = ledger.find_contact(edit tx, contacts, cross_connect.z_contact_id)
   now = database.now(edit tx)
   permit = rules.install(cross_connect, issuer, now) catch refusal { fail explain(refusal) }
 
@@ -62,11 +62,13 @@ fn mark_done(technician: Technician, edit tx: Tx, id: Int) -> Details {
 }
 
 fn save(edit tx: Tx, technician: Technician, permit: Installation) {
-  tx.must_change("""
-    update {access.cross_connects_for_technician(technician)}
-    set status = 'installed', installed_at = {permit.at}, installed_by = {technician.id}
-    where id = {permit.cross_connect.id}
-    """)
+  rows = access.cross_connects_for_technician(technician)
+  ledger.save(edit tx, rows, permit.cross_connect, CrossConnect {
+    ..permit.cross_connect,
+    status: :installed,
+    installed_at: permit.at,
+    installed_by: technician.id,
+  })
 }
 
 fn explain(refusal: InstallRefusal) -> error.Error {
@@ -82,10 +84,12 @@ fn explain(refusal: InstallRefusal) -> error.Error {
 // Records that an installed cable has been taken out, which frees its ports.
 fn mark_removed(staff: Staff<Text>, edit tx: Tx, id: Int) -> Details {
   rows = access.cross_connects_for_staff(staff)
-  if error.found(tx.find<CrossConnect>(rows, id)).status is not :installed {
+  cable = ledger.find(edit tx, rows, id)
+  if cable.status is not :installed {
     fail error.conflict("it isn't installed", code: "not_installed")
   }
 
-  tx.must_change("update {rows} set status = 'removed', ended_at = now() where id = {id}")
+  now = database.now(edit tx)
+  ledger.save(edit tx, rows, cable, CrossConnect { ..cable, status: :removed, ended_at: now })
   details.get(edit tx, rows.read_only(), id)
 }

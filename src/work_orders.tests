@@ -1,8 +1,10 @@
 import tasks
 import server/db { Db }
+import server/row
 import server/scenarios { day, move_clock, wait }
 import server/test_db
 import ./lapses
+import ./rules { Contact }
 import ./scenes {
   Room, admin, age_letters, approve, ask, confirm_address, finish, is_refused, new_contact,
   new_port, new_technician, new_tenant, send_letter, set_address, sheet_rows, status_of, with_room,
