@@ -8,7 +8,6 @@ import server/verbs { Verbs }
 import ./access { AsContact, DirectoryEntry, User }
 import ./database
 import ./details { Details }
-import ./lapses
 import ./ledger
 import ./rules { CrossConnect, Port, Status }
 
@@ -53,12 +52,12 @@ pub fn own_port(edit tx: Tx, me: AsContact, id: Int) -> Port {
 
 // The database would refuse a port that's in use too, but couldn't say what's using it.
 pub fn require_free(edit tx: Tx, me: AsContact, port: Port) {
-  on_port = access.own_cross_connects(me)
-    .where("is_active and (a_port_id = {port.id} or z_port_id = {port.id})")
-  lapses.lapse_expired(edit tx, on_port)
-  if tx.one<Int>("select id from {on_port}") is some(id) {
-    fail error.conflict("that port is part of cross-connect {id}", code: "port_in_use")
+  holder = ledger.find_holder(edit tx, me, port) else return
+  if not holder.has_expired(database.now(edit tx)) {
+    fail error.conflict("that port is part of cross-connect {holder.id}", code: "port_in_use")
   }
+
+  ledger.lapse(edit tx, access.own_cross_connects(me), [holder], :expired)
 }
 
 // For the Z side, this is also how to decline a request or to withdraw a letter.

@@ -5,8 +5,8 @@ import sql { Row }
 import server/db { Tx }
 import server/row_ids { Id }
 import ./access { CrossConnects }
-import ./lapses
-import ./rules { Status }
+import ./ledger
+import ./rules { LapseReason, Status }
 
 pub data Details is Json, Row {
   id: Id<CrossConnects>,
@@ -28,14 +28,14 @@ pub data Details is Json, Row {
   expires_at: Moment?,
   installed_at: Moment?,
   installed_by: Int?,
-  lapse_reason: lapses.Reason?,
+  lapse_reason: LapseReason?,
   ended_at: Moment?,
 }
 
 // An expired letter is shown just as it will be once the nightly check has lapsed it.
 pub fn of(rows: sql.Rows<CrossConnects>) -> sql.Rows<Details> {
   (tenants, ports) = (access.tenants(), access.ports_for_details())
-  has_expired = lapses.has_expired()
+  has_expired = ledger.has_expired()
   """
     select x.id, case when {has_expired} then 'lapsed' else x.status end as status,
       x.a_tenant_id, a_tenant.name as a_tenant, x.a_port_id, a_port.label as a_port,

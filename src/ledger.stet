@@ -1,16 +1,45 @@
-// Reads the rows that decisions rest on, and saves what was decided.
+// Reads the rows that decisions rest on, and saves what was decided. Nothing else writes a
+// cross-connect or a contact.
 import error
 import sql
 import server/db { Tx }
 import server/row
-import ./access { AsContact, Contacts, CrossConnectRows }
-import ./rules { Contact, CrossConnect, Port }
+import ./access { AsContact, Contacts, CrossConnectRows, CrossConnects }
+import ./rules { Contact, CrossConnect, LapseReason, Port }
 
 // ## Cross-connects
 
 // Fails with 404 if it isn't one of `rows`.
 pub fn find(edit tx: Tx, rows: CrossConnectRows, id: Int) -> CrossConnect {
   error.found(tx.find<CrossConnect>(rows, id))
+}
+
+// The active cross-connect that one of the contact's own ports is part of, on either side.
+pub fn find_holder(edit tx: Tx, me: AsContact, port: Port) -> CrossConnect? {
+  tx.one<CrossConnect>("""
+    select * from {access.own_cross_connects(me)}
+    where is_active and (a_port_id = {port.id} or z_port_id = {port.id})
+    """)
+}
+
+// CrossConnect.has_expired, for the statements that have too many rows to ask it. Whatever reads a
+// status has to allow for these, since the nightly check may be almost a day away.
+pub fn has_expired() -> sql.Fragment<CrossConnects> {
+  "(status = 'approved' and issued_at <= now() - {rules.letter_lifetime})"
+}
+
+pub fn find_expired(edit tx: Tx, rows: CrossConnectRows) -> List<CrossConnect> {
+  tx.all<CrossConnect>("select * from {rows} where {has_expired()}")
+}
+
+pub fn find_work_orders(
+  edit tx: Tx,
+  rows: CrossConnectRows,
+  contact_id: Int,
+) -> List<CrossConnect> {
+  tx.all<CrossConnect>(
+    "select * from {rows} where status = 'approved' and z_contact_id = {contact_id}"
+  )
 }
 
 pub fn add(edit tx: Tx, me: AsContact, a_port: Port, z_tenant_id: Int, z_contact_id: Int) -> Int {
@@ -25,6 +54,16 @@ pub fn add(edit tx: Tx, me: AsContact, a_port: Port, z_tenant_id: Int, z_contact
 // Writes the fields that differ.
 pub fn save(edit tx: Tx, rows: CrossConnectRows, was: CrossConnect, new: CrossConnect) {
   tx.save(rows, was, new)
+}
+
+// This is one statement, since there may be thousands.
+pub fn lapse(edit tx: Tx, rows: CrossConnectRows, orders: [CrossConnect], reason: LapseReason) {
+  if orders.is_empty() { return }
+  tx.execute("""
+    update {rows}
+    set status = 'lapsed', lapse_reason = {reason}, ended_at = least(now(), issued_at + {rules.letter_lifetime})
+    where id = any({orders.map(order => order.id)})
+    """)
 }
 
 // ## Contacts

@@ -27,7 +27,11 @@ pub data CrossConnect is Row {
   ended_at: Moment? = none,
 }
 
-// ## Expiry
+// ## Lapsing
+
+pub type LapseReason = expired | address_changed
+pub LapseReason is Json
+pub LapseReason is Row
 
 // Whether it's a work order whose letter has run out, though that may not have been saved yet.
 pub fn CrossConnect.has_expired(self, now: Moment) -> Bool {
