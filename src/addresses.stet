@@ -46,23 +46,30 @@ data Confirmation is Json { code: Text }
 
 // The code has to be for the address that they have in this transaction, and not an earlier one.
 fn confirm(me: AsContact, edit tx: Tx, sent: Confirmation) -> Profile {
-  email_codes.use_up(edit tx, me.contact.email, sent.code, code_store)
+  was = ledger.find_caller(edit tx, me)
+  email_codes.use_up(edit tx, was.email, sent.code, code_store)
   own = access.own_contact(me)
-  ledger.save_contact(edit tx, own, me.contact, Contact { ..me.contact, is_confirmed: true })
+  ledger.save_contact(edit tx, own, was, Contact { ..was, is_confirmed: true })
   row.required(contacts.find_profile(edit tx, own.read_only(), me.contact.id))
 }
 
 data NewAddress is Json { email: Email }
 
-fn change_own_address(me: AsContact, edit tx: Tx, new: NewAddress) -> Profile {
+// These are inline so that the proofs of main.stet's claims look inside them.
+inline fn change_own_address(me: AsContact, edit tx: Tx, new: NewAddress) -> Profile {
   change_address(edit tx, access.own_contact(me), me.contact.id, new.email)
 }
 
-fn change_contacts_address(staff: Staff<Text>, edit tx: Tx, id: Int, new: NewAddress) -> Profile {
+inline fn change_contacts_address(
+  staff: Staff<Text>,
+  edit tx: Tx,
+  id: Int,
+  new: NewAddress,
+) -> Profile {
   change_address(edit tx, access.contacts_for_staff(staff), id, new.email)
 }
 
-fn change_address(edit tx: Tx, rows: ContactRows, id: Int, new: Email) -> Profile {
+inline fn change_address(edit tx: Tx, rows: ContactRows, id: Int, new: Email) -> Profile {
   was = ledger.find_contact(edit tx, rows.read_only(), id)
   email = new.lower_ascii()
   if email != was.email {

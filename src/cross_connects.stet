@@ -33,7 +33,7 @@ fn show(user: User, edit tx: Tx, id: Int) -> Details {
 data NewRequest is Json { a_port_id: Int, z_contact_id: Int }
 
 fn request(me: AsContact, edit tx: Tx, new: NewRequest) -> Created<Details> {
-  port = own_port(edit tx, me, new.a_port_id)
+  port = ledger.find_own_port(edit tx, me, new.a_port_id)
   z_contact = tx.find<DirectoryEntry>(access.directory(), new.z_contact_id)
     else fail error.not_found("there's no such contact")
   if z_contact.tenant_id == me.contact.tenant_id {
@@ -43,11 +43,6 @@ fn request(me: AsContact, edit tx: Tx, new: NewRequest) -> Created<Details> {
   require_free(edit tx, me, port)
   id = ledger.add(edit tx, me, port, z_contact.tenant_id, z_contact.id)
   Created(details.get(edit tx, access.own_cross_connects(me).read_only(), id))
-}
-
-// Another tenant's port gets 404, as if it didn't exist.
-pub fn own_port(edit tx: Tx, me: AsContact, id: Int) -> Port {
-  tx.find<Port>(access.own_ports(me), id) else fail error.not_found("you have no such port")
 }
 
 // The database would refuse a port that's in use too, but couldn't say what's using it.

@@ -66,6 +66,17 @@ pub fn lapse(edit tx: Tx, rows: CrossConnectRows, orders: [CrossConnect], reason
     """)
 }
 
+// ## Ports
+
+// Another tenant's port gets 404, as if it didn't exist. A proof can't see that the statement
+// leaves those out, so this tests it again.
+pub fn find_own_port(edit tx: Tx, me: AsContact, id: Int) -> Port {
+  match tx.find<Port>(access.own_ports(me), id) {
+    some(port) if port.tenant_id == me.contact.tenant_id => port
+    else => fail error.not_found("you have no such port")
+  }
+}
+
 // ## Contacts
 
 pub type ContactRows = sql.Writable<Contacts, sql.Everyone>
@@ -73,6 +84,11 @@ pub type ContactRows = sql.Writable<Contacts, sql.Everyone>
 // Fails with 404 if they aren't one of `rows`.
 pub fn find_contact(edit tx: Tx, rows: sql.Rows<Contacts>, id: Int) -> Contact {
   error.found(tx.find<Contact>(rows, id))
+}
+
+// A proof can't tell when `me` was admitted, so whatever rests on their address reads it again.
+pub fn find_caller(edit tx: Tx, me: AsContact) -> Contact {
+  find_contact(edit tx, access.own_contact(me).read_only(), me.contact.id)
 }
 
 pub fn add_contact(edit tx: Tx, rows: ContactRows, new: Contact) { tx.insert(rows, new) }

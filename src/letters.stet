@@ -20,18 +20,18 @@ data NewLetter is Json { z_port_id: Int }
 fn issue(me: AsContact, edit tx: Tx, id: Int, new: NewLetter) -> Created<Details> {
   rows = access.own_cross_connects(me)
   cross_connect = ledger.find(edit tx, rows, id)
-  port = cross_connects.own_port(edit tx, me, new.z_port_id)
+  port = ledger.find_own_port(edit tx, me, new.z_port_id)
+  issuer = ledger.find_caller(edit tx, me)
   now = database.now(edit tx)
-  permit = rules.authorize(cross_connect, me.contact, port, now) catch refusal {
-    fail explain(refusal)
-  }
+  permit = rules.authorize(cross_connect, issuer, port, now) catch refusal { fail explain(refusal) }
 
   cross_connects.require_free(edit tx, me, port)
   save(edit tx, rows, permit)
   Created(details.get(edit tx, rows.read_only(), id))
 }
 
-fn save(edit tx: Tx, rows: CrossConnectRows, permit: Authorization) {
+// It's inline so that the proofs of main.stet's claims look inside it.
+inline fn save(edit tx: Tx, rows: CrossConnectRows, permit: Authorization) {
   ledger.save(edit tx, rows, permit.cross_connect, CrossConnect {
     ..permit.cross_connect,
     status: :approved,

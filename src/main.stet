@@ -26,15 +26,53 @@ import server/mail
 import ./access { Role }
 import ./accounts
 import ./addresses
+import ./code_limit
 import ./code_mail
 import ./contacts
 import ./cross_connects
 import ./database
 import ./lapses
+import ./ledger
 import ./letters
 import ./ports
+import ./promises
 import ./tenants
 import ./work_orders
+
+// Only the ledger writes a cross-connect or a contact. The others here write other tables, and one
+// that's added has to as well, or the claims below won't cover it.
+claim never uses Db.write except [
+  ledger.add,
+  ledger.save,
+  ledger.lapse,
+  ledger.add_contact,
+  ledger.save_contact,
+  accounts.insert,
+  accounts.replace_token,
+  code_limit.spend,
+  ports.add_port,
+  tenants.add_tenant,
+]
+
+// Each change starts from the row as it is in that transaction.
+claim before ledger.save(_, _, was, _) inside db.change { promises.is_current(was) }
+claim before ledger.save_contact(_, _, was, _) inside db.change { promises.is_current_contact(was) }
+
+// Rule 1
+claim before ledger.save(_, _, was, new) inside db.change {
+  promises.installs_only_under_valid_letter(was, new)
+}
+
+// Rule 2
+claim before ledger.save(_, _, was, new) inside db.change {
+  promises.only_confirmed_contact_authorizes(was, new)
+}
+
+claim before ledger.add_contact(_, _, new) { not new.is_confirmed }
+
+claim before ledger.save_contact(_, _, was, new) inside db.change {
+  promises.confirms_only_by_code(was, new)
+}
 
 fn add_routes(edit router: http.Router<Text>, relay: mail.Relay, sender: smtp.Address) {
   from relay

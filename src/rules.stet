@@ -99,7 +99,7 @@ pub type InstallRefusal = no_letter | letter_lapsed | letter_not_valid | already
 
 // Written from the spec's words, apart from the code: issued by the Z side's confirmed contact,
 // whose address is still the same, less than ninety days ago.
-spec fn has_valid_letter(cross_connect: CrossConnect, issuer: Contact, at: Moment) -> Bool {
+pub spec fn has_valid_letter(cross_connect: CrossConnect, issuer: Contact, at: Moment) -> Bool {
   issued_at = cross_connect.issued_at else return false
   issuer.id == cross_connect.z_contact_id
     and issuer.tenant_id == cross_connect.z_tenant_id

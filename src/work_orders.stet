@@ -61,7 +61,8 @@ fn mark_done(technician: Technician, edit tx: Tx, id: Int) -> Details {
   details.get(edit tx, rows.read_only(), id)
 }
 
-fn save(edit tx: Tx, technician: Technician, permit: Installation) {
+// It's inline so that the proofs of main.stet's claims look inside it.
+inline fn save(edit tx: Tx, technician: Technician, permit: Installation) {
   rows = access.cross_connects_for_technician(technician)
   ledger.save(edit tx, rows, permit.cross_connect, CrossConnect {
     ..permit.cross_connect,
