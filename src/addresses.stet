@@ -55,7 +55,7 @@ fn confirm(me: AsContact, edit tx: Tx, sent: Confirmation) -> Profile {
 
 data NewAddress is Json { email: Email }
 
-// These are inline so that the proofs of main.stet's claims look inside them.
+// These two are inline so that the proofs of main.stet's claims look inside them.
 inline fn change_own_address(me: AsContact, edit tx: Tx, new: NewAddress) -> Profile {
   change_address(edit tx, access.own_contact(me), me.contact.id, new.email)
 }
@@ -69,11 +69,11 @@ inline fn change_contacts_address(
   change_address(edit tx, access.contacts_for_staff(staff), id, new.email)
 }
 
-inline fn change_address(edit tx: Tx, rows: ContactRows, id: Int, new: Email) -> Profile {
+fn change_address(edit tx: Tx, rows: ContactRows, id: Int, new: Email) -> Profile {
   was = ledger.find_contact(edit tx, rows.read_only(), id)
   email = new.lower_ascii()
   if email != was.email {
-    lapses.lapse_for_new_address(edit tx, id)
+    lapses.lapse_for_new_address(edit tx, was.id)
     ledger.save_contact(edit tx, rows, was, Contact { ..was, email, is_confirmed: false })
   }
 

@@ -6,13 +6,27 @@ import server/jobs_sql
 import ./access
 import ./database
 import ./ledger
+import ./rules { CrossConnect }
 
 // Age is all that's left to check, since a change of address lapses its letters as it's saved.
 pub fn check_nightly() {
   jobs_sql.daily("lapse expired letters", Zone.new_utc(), hour: 2, tx => lapse_expired(edit tx))
 }
 
+spec fn was_lapsed(order: CrossConnect) -> Bool {
+  any ledger.lapse(_, _, orders, _) returned _ { orders.has(order) }
+}
+
 pub fn lapse_expired(edit tx: Tx) {
+  // No work order that it finds is left standing once it has run out.
+  claim if succeeds {
+    last ledger.find_expired returned orders
+      and last database.now returned at
+      and every order in orders {
+        if order.status is :approved and rules.has_run_out(order, at) { was_lapsed(order) }
+      }
+  }
+
   rows = access.cross_connects_for_lapses()
   found = ledger.find_expired(edit tx, rows)
   now = database.now(edit tx)
@@ -20,11 +34,19 @@ pub fn lapse_expired(edit tx: Tx) {
 }
 
 pub fn lapse_for_new_address(edit tx: Tx, contact_id: Int) {
+  // None of the contact's work orders that it finds is left standing.
+  claim if succeeds {
+    last ledger.find_work_orders(_, _, contact_id) returned orders and every order in orders {
+      if order.status is :approved { was_lapsed(order) }
+    }
+  }
+
   rows = access.cross_connects_for_lapses()
   found = ledger.find_work_orders(edit tx, rows, contact_id)
   now = database.now(edit tx)
 
   // Any that had already run out keep that as their reason.
   ledger.lapse(edit tx, rows, found.filter(order => order.has_expired(now)), :expired)
-  ledger.lapse(edit tx, rows, found.filter(order => order.is_pending(now)), :address_changed)
+  in_time = found.filter(order => order.status is :approved and not order.has_expired(now))
+  ledger.lapse(edit tx, rows, in_time, :address_changed)
 }

@@ -71,6 +71,8 @@ pub fn lapse(edit tx: Tx, rows: CrossConnectRows, orders: [CrossConnect], reason
 // Another tenant's port gets 404, as if it didn't exist. A proof can't see that the statement
 // leaves those out, so this tests it again.
 pub fn find_own_port(edit tx: Tx, me: AsContact, id: Int) -> Port {
+  claim if succeeds { result.tenant_id == me.contact.tenant_id }
+
   match tx.find<Port>(access.own_ports(me), id) {
     some(port) if port.tenant_id == me.contact.tenant_id => port
     else => fail error.not_found("you have no such port")

@@ -74,6 +74,33 @@ claim before ledger.save_contact(_, _, was, new) inside db.change {
   promises.confirms_only_by_code(was, new)
 }
 
+// Rule 3
+claim before ledger.save(_, _, was, new) inside db.change { promises.only_advances(was, new) }
+
+claim before ledger.lapse(_, _, orders, reason) inside db.change, lapses.lapse_expired {
+  promises.lapses_for_true_reason(orders, reason)
+}
+
+claim before ledger.save_contact(_, _, was, new) inside db.change {
+  promises.new_address_lapses_letters(was, new)
+}
+
+// Rule 4
+claim before ledger.add(_, me, port, _, _) inside db.change {
+  promises.requests_only_own_free_port(me, port)
+}
+
+claim before ledger.save(_, _, was, new) inside db.change {
+  promises.authorizes_only_free_port(was, new)
+}
+
+// Rule 5
+claim before ledger.save(_, _, was, new) { promises.keeps_installed_cable(was, new) }
+
+claim before ledger.lapse(_, _, orders, _) {
+  every order in orders { order.status is :approved }
+}
+
 fn add_routes(edit router: http.Router<Text>, relay: mail.Relay, sender: smtp.Address) {
   from relay
 

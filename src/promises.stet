@@ -2,9 +2,11 @@
 // main.stet claims them of every route and job. They're written apart from the code that decides,
 // so don't call that from here.
 import server/email_codes
+import ./access { AsContact }
 import ./database
+import ./lapses
 import ./ledger
-import ./rules { Contact, CrossConnect }
+import ./rules { Contact, CrossConnect, LapseReason, Port }
 
 // ## What was read is still true
 // A transaction is run again after a conflict, and a claim also sees the calls of its earlier
@@ -74,5 +76,79 @@ pub spec fn confirms_only_by_code(was: Contact, new: Contact) -> Bool {
   if new.is_confirmed {
     new == Contact { ..was, is_confirmed: true }
       and any email_codes.use_up(_, email, _, _) returned _ { email == was.email }
+  }
+}
+
+// ## 3. A letter lapses at ninety days or at a change of address, and never comes back
+
+// Nothing but a lapse can follow a letter's ninety days, and nothing follows an ending.
+pub spec fn only_advances(was: CrossConnect, new: CrossConnect) -> Bool {
+  new.id == was.id
+    and new.z_tenant_id == was.z_tenant_id
+    and new.z_contact_id == was.z_contact_id
+    and match was.status {
+      :requested => new.status is :approved | :canceled
+      :approved => new.status is :installed | :canceled
+        and any database.now(_) returned now { not rules.has_run_out(was, now) }
+      :installed => new.status is :removed
+      :canceled | :lapsed | :removed => false
+    }
+}
+
+// Nothing that was saved earlier in the transaction was a work order, so these still are.
+pub spec fn lapses_for_true_reason(orders: [CrossConnect], reason: LapseReason) -> Bool {
+  last database.now returned now
+    and every order in orders {
+      was_read(order) and (reason is :expired) == rules.has_run_out(order, now)
+    }
+    and every ledger.save(_, _, was, _) returned _ { was.status is :requested }
+}
+
+spec fn was_read(order: CrossConnect) -> Bool {
+  (last ledger.find_holder returned holder and holder == some(order))
+    or (last ledger.find_expired returned expired and expired.has(order))
+    or (last ledger.find_work_orders returned issued and issued.has(order))
+}
+
+pub spec fn new_address_lapses_letters(was: Contact, new: Contact) -> Bool {
+  if new.email != was.email {
+    lapses.lapse_for_new_address(_, was.id) returned _ and ledger.save never called
+  }
+}
+
+// ## 4. No port is ever part of more than one active cross-connect
+
+// It was looked up as one of its own tenant's, who sees all that it's part of.
+spec fn is_free(port_id: Int?) -> Bool {
+  last ledger.find_holder(_, me, port) returned found
+    and port_id == some(port.id)
+    and port.tenant_id == me.contact.tenant_id
+    and if found is some(holder) {
+      any ledger.lapse(_, _, orders, _) returned _ { orders.has(holder) }
+    }
+}
+
+pub spec fn requests_only_own_free_port(me: AsContact, port: Port) -> Bool {
+  last ledger.find_own_port returned found
+    and found == port
+    and port.tenant_id == me.contact.tenant_id
+    and is_free(port.id)
+    and after ledger.add(_, _, _, _, _) returned _ { ledger.find_holder called }
+    and ledger.save never called
+}
+
+pub spec fn authorizes_only_free_port(was: CrossConnect, new: CrossConnect) -> Bool {
+  if new.z_port_id != was.z_port_id {
+    is_free(new.z_port_id)
+      and after ledger.save(_, _, _, _) returned _ { ledger.find_holder called }
+      and ledger.add never called
+  }
+}
+
+// ## 5. A cable that's installed stays on record, and keeps its ports
+
+pub spec fn keeps_installed_cable(was: CrossConnect, new: CrossConnect) -> Bool {
+  if was.status is :installed {
+    new == CrossConnect { ..was, status: :removed, ended_at: new.ended_at }
   }
 }

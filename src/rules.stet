@@ -33,8 +33,16 @@ pub type LapseReason = expired | address_changed
 pub LapseReason is Json
 pub LapseReason is Row
 
+// Written from the spec's words, apart from the code.
+pub spec fn has_run_out(cross_connect: CrossConnect, at: Moment) -> Bool {
+  cross_connect.issued_at is some(issued_at)
+    and at.micros() - issued_at.micros() >= 90 * 24 * 60 * 60 * 1_000_000
+}
+
 // Whether it's a work order whose letter has run out, though that may not have been saved yet.
 pub fn CrossConnect.has_expired(self, now: Moment) -> Bool {
+  claim result == (@status is :approved and has_run_out(self, now))
+
   @status is :approved and @issued_at is some(issued_at) and now - issued_at >= letter_lifetime
 }
 
