@@ -25,3 +25,9 @@ test "staff can add staff, but not a contact without a tenant" {
     expect admin().post("/accounts", `{"name":"ann","role":"contact"}`).status() == 400
   })
 }
+
+test "ADMIN_TOKEN still works once its account is given a token" {
+  with_server(() => {
+    for client in [sign_in("deputy", 1), admin()] { expect client.get("/accounts").status() == 200 }
+  })
+}
