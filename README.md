@@ -67,16 +67,30 @@ Each takes a bearer token, apart from `GET /healthz`. A refusal is `{"error": â€
 A status goes from `requested` to `approved` to `installed`, and ends as `canceled`, `lapsed` or `removed`.
 
 ## What's proved, checked and tested
-**Proved,** of the two decisions in src/rules.stet, for any rows and time that they're given:
-- A letter is allowed exactly when the request is still waiting, its issuer is the named contact of the Z-side tenant, their address is confirmed, and the port is that tenant's.
-- An installation is allowed exactly when the order is approved, its letter was issued less than ninety days before, and the Z-side contact still has the letter's address, confirmed.
+**Proved of every route and the nightly check,** including any that are added later (src/main.stet and src/promises.stet). Each is about the rows and the time that were read in the transaction that saves the change, and is numbered as in NOTES.md:
+1. A cable is saved as installed only if its order is approved, its letter was issued less than ninety days before, and the Z-side contact still has the letter's address, confirmed. It's dated at that moment.
+2. A letter is saved only for a waiting request, when the caller is the contact it names, their address is confirmed and the port is their tenant's. It bears that address and that moment. A contact starts unconfirmed, and is confirmed only by using up a code for the address that they then have.
+3. A letter is never altered, and what has ended never comes back. A work order whose letter is ninety days old can only lapse, as `expired`, and no younger one lapses for that reason. A new address is saved only after all of the work orders that were found for that contact have lapsed. The nightly check lapses every expired one that it finds.
+4. A request or a letter takes a port only if no active cross-connect was found on it, or the one that was found has just been lapsed. A request's port is the caller's tenant's.
+5. An installed cable never lapses, and can only become removed, with its ports, letter and installation unchanged.
 
-Loading those rows and saving the decisions is only tested.
+**Proved of the two decisions** in src/rules.stet: an installation is allowed exactly when the conditions in 1 are met, and a letter exactly when those in 2 are.
 
-**Checked by the database at every commit,** and each tested with a write that breaks it:
+**Where the proofs stop.** They can't see what a SQL statement does. That the statements in src/ledger.stet find the right rows and save what they're given is only tested. The compiler checks that no other function writes to the database, apart from five for accounts, tenants, ports and requests for codes, and nothing proves that those keep to their own tables. The proofs rely on sign-in, on the library's check of a code, and on transactions being serializable. They don't say that a valid request gets through its route, that the nightly check is started, or anything about a reply.
+
+**Checked by the database at every commit,** whichever program writes, and each tested with a write that breaks it:
 - No port is part of two active cross-connects, on either side, and a letter's port is the Z-side tenant's.
-- No order is approved or installed unless its contact has the letter's address, confirmed. A changed address is unconfirmed.
-- An installation's date is within its letter's ninety days, and a letter can't be altered.
-- A status never goes back, and an active cross-connect can't be deleted.
+- No order is approved or installed unless its contact has the letter's address, confirmed. A new contact or a changed address is unconfirmed, and a change of address leaves none of that contact's work orders standing.
+- A letter and an installation are dated by the database's clock, and the installation is within the letter's ninety days.
+- A work order ends as `expired` exactly when its letter has run out, and as `address_changed` only if its contact is left unconfirmed.
+- A status never goes back. A request, a letter, an installation and an ending can't be rewritten, and a cross-connect that's active or was ever installed can't be deleted.
 
-**Only tested:** who may see and do what, the mailed codes, the nightly check, what's on the sheet, the quotas, and races between callers. The server is also compared with a model of the spec, and a script runs two built copies through a race and a sheet of 20,000 orders. No test uses a real mail relay or `SMTP_LOGIN`.
+The tables' owner can still turn those checks off, or truncate a table.
+
+**Only tested:**
+- Who may see and do what (rule 6). Each route is tried as each kind of caller, and long lists page by page. A contact gets the same replies, refusals included, with and without other tenants' cross-connects, ports and addresses. That leaves out how long a reply takes, and the gaps between ids (NOTES.md).
+- That the SQL for the list, the sheet and the nightly check agrees with the proved decision, at the instant of expiry and a microsecond before, and across a change to summer time.
+- The mailed codes and their limits, the sheet's contents and order, the quotas, and races between callers, including a code against a change of address.
+- That valid requests are accepted. The server is compared with a model of the spec, and a script runs two built copies through a race and a sheet of 20,000 orders.
+
+No test uses a real mail relay or `SMTP_LOGIN`.

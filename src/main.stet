@@ -2,17 +2,18 @@
 // number of copies can share the database. database.stet has the tables, and access.stet says who
 // may reach which rows.
 //
-// What must never happen, in the order of NOTES.md, and what stops it:
+// What must never happen, in the order of NOTES.md, and what stops it. The claims below also cover
+// the first five, for every route and job, given the rows that ledger.stet reads.
 // 1. A cable is installed without a valid letter. Saving one takes a permit from rules.install, and
-//    the database checks the date and the contact again.
+//    the database checks the dates against its clock, and the contact again.
 // 2. The wrong person authorizes a cable. Saving a letter takes a permit from rules.authorize, and
 //    foreign keys tie the contact and the port to the Z-side tenant.
 // 3. A letter outlives its ninety days or its contact's address. lapses.stet ends it, and the
 //    database refuses a new address that leaves one standing, or a status that goes back.
 // 4. A port is in two active cross-connects. The database refuses that.
 // 5. An installed cable lapses or is forgotten. The database only lets it become removed.
-// 6. A tenant reaches another's rows. A statement can only name a table through access.stet, and
-//    main.tests tries each route as each kind of caller.
+// 6. A tenant reaches another's rows. A statement can only name a table through access.stet.
+//    main.tests tries each route as each kind of caller, and privacy.tests looks for leaks.
 
 import cores
 import keys
