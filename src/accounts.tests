@@ -1,4 +1,5 @@
-import server/scenarios
+import tasks
+import server/scenarios { Reply, TestClient, wait }
 import ./scenes { admin, new_technician, sign_in, with_server }
 
 with scenarios
@@ -29,5 +30,27 @@ test "staff can add staff, but not a contact without a tenant" {
 test "ADMIN_TOKEN still works once its account is given a token" {
   with_server(() => {
     for client in [sign_in("deputy", 1), admin()] { expect client.get("/accounts").status() == 200 }
+  })
+}
+
+// Sends a request whose body is still on its way when staff replace the sender's token. Returns its
+// reply, and a client with the new token.
+fn straddle(account_id: Int, send: concurrent fn(TestClient) -> Reply) -> (Reply, TestClient) {
+  leaver = sign_in("leaver", account_id).with_slow_body(1s)
+  tasks.all(
+    () => send(leaver),
+    () => {
+      wait(300ms)
+      sign_in("successor", account_id)
+    },
+  )
+}
+
+test "staff who are being shut out can't make themselves a new token" {
+  with_server(() => {
+    id = admin().post("/accounts", `{"name":"sam","role":"staff"}`).int_at("id")
+    (late, successor) = straddle(id, sam => sam.post("/accounts/{id}/token", `{          }`))
+    expect late.status() == 401
+    expect successor.get("/accounts").status() == 200
   })
 }
