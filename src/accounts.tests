@@ -1,6 +1,6 @@
 import tasks
-import server/scenarios { Reply, TestClient, wait }
-import ./scenes { admin, new_technician, sign_in, with_server }
+import server/scenarios { Reply, TestClient, served_routes, wait }
+import ./scenes { admin, new_contact, new_technician, new_tenant, sign_in, with_server }
 
 with scenarios
 
@@ -52,5 +52,32 @@ test "staff who are being shut out can't make themselves a new token" {
     (late, successor) = straddle(id, sam => sam.post("/accounts/{id}/token", `{          }`))
     expect late.status() == 401
     expect successor.get("/accounts").status() == 200
+  })
+}
+
+// A caller whose role the route isn't for may get 403 instead, but each route is for one of them.
+test "no route serves a request whose token was replaced while it was on its way" {
+  set_time_limit(5m)
+  with_server(() => {
+    accounts = [
+      new_contact(new_tenant("Acme"), "ann").id,
+      admin().post("/accounts", `{"name":"tess","role":"technician"}`).int_at("id"),
+      admin().post("/accounts", `{"name":"sam","role":"staff"}`).int_at("id"),
+    ]
+
+    var served: List<Text> = []
+    for (method, pattern) in served_routes() {
+      if pattern == "/healthz" { continue }
+      path = pattern.replace(":id", "99")
+      statuses = accounts.map(id => {
+        straddle(id, leaver => leaver.call(method, path, `{          }`)).0.status()
+      })
+
+      if not statuses.has(401) or statuses.any(status => status is not (401 | 403)) {
+        served.push("{method} {pattern}")
+      }
+    }
+
+    expect served == []
   })
 }
