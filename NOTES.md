@@ -16,6 +16,7 @@
 4. No port is ever part of more than one active cross-connect.
 5. A cable that's installed stays on record, and keeps its ports, whatever happens to its letter later.
 6. Other tenants can't see or change my cross-connects, or ask for one from my ports.
+7. A token that has been replaced does nothing more, even in a request that was already on its way.
 
 ## Other rules
 - Ninety days is 2,160 hours by the database's clock, and at that instant the letter has lapsed. It's shown as lapsed, is off the sheet and gives up its ports straight away. The nightly check, at 02:00 UTC, saves that, and a missed night is made up at the next start.

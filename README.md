@@ -89,6 +89,7 @@ The tables' owner can still turn those checks off, or truncate a table.
 
 **Only tested:**
 - Who may see and do what (rule 6). Each route is tried as each kind of caller, and long lists page by page. A contact gets the same replies, refusals included, with and without other tenants' cross-connects, ports and addresses. That leaves out how long a reply takes, and the gaps between ids (NOTES.md).
+- That a replaced token is refused (rule 7), on each route, by a request that began before it was replaced.
 - That the SQL for the list, the sheet and the nightly check agrees with the proved decision, at the instant of expiry and a microsecond before, and across a change to summer time.
 - The mailed codes and their limits, the sheet's contents and order, the quotas, and races between callers, including a code against a change of address.
 - That valid requests are accepted. The server is compared with a model of the spec, and a script runs two built copies through a race and a sheet of 20,000 orders.

@@ -12,3 +12,6 @@ limits src/main.stet
   only src/details may use src/access.ports_for_details
   only src/lapses may use src/access.cross_connects_for_lapses
   nobody may use db.unchecked
+
+  // The library's callers don't look at their token again. Take one from src/access.stet.
+  nobody may use http.SignedIn.admit, http.Staff.admit, verbs.HasRole.admit

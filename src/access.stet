@@ -7,7 +7,7 @@ import keys
 import sql { Row }
 import server/auth
 import server/db { Tx }
-import server/http { SignedIn, Staff }
+import server/http { SignedIn }
 import server/rate
 import server/row_ids { Id }
 import server/tables
@@ -23,24 +23,46 @@ pub Role is Json
 pub Role is Row
 
 // A migration adds this account, which is staff.
-const admin_id: Str = "1"
+const admin_id = 1
 
 data TokenOwner is Row { id: Int, role: Role }
 
+// Whose token a request came with. The admin's has no hash, since it can't be replaced while the
+// server runs.
+pub type Session { account_id: Int, token_hash: [u8; 32]? }
+
+fn Session.account(self) -> Text { "{@account_id}" }
+
 // The admin's token is a setting. Every other is stored, as its hash.
-pub fn sign_in(request: http.SignInRequest, admin_token: keys.Key) -> auth.SignIn<Text> {
+pub fn sign_in(request: http.SignInRequest, admin_token: keys.Key) -> auth.SignIn<Session> {
   proof = auth.verify_key("ADMIN_TOKEN", request.bearer(), admin_token) catch e {
     return auth.key_unavailable(e)
   }
 
   if proof is not none {
-    return auth.by_proof_lookup(proof, _ => :found(copy admin_id, Int(Role.staff)))
+    return auth.by_proof_lookup_with_id(
+      proof,
+      _ => :found(Session { account_id: admin_id, token_hash: none }, Int(Role.staff)),
+      session => session.account(),
+    )
   }
 
-  auth.by_hash(request.bearer(), hash => {
-    owner = Accounts.whole().find_by_token<TokenOwner>("token_hash", hash) else return :unknown
-    :found("{owner.id}", Int(owner.role))
-  })
+  auth.by_hash_with_id(
+    request.bearer(),
+    hash => {
+      owner = Accounts.whole().find_by_token<TokenOwner>("token_hash", hash) else return :unknown
+      :found(Session { account_id: owner.id, token_hash: hash }, Int(owner.role))
+    },
+    session => session.account(),
+  )
+}
+
+// Returns the caller's account's id. Their token may have been replaced since they were signed in,
+// so each kind of caller asks this in the request's own transaction.
+fn require_current(edit tx: Tx, session: Session) -> Int {
+  hash = session.token_hash else return session.account_id
+  tx.one<Int>("select id from {Accounts.rows()} where token_hash = {hash}")
+    else fail error.new(401, code: "token_replaced")
 }
 
 const contact_writes = rate.Rate { name: "a contact's writes", n: 1000, per: 1h }
@@ -48,27 +70,36 @@ const contact_writes = rate.Rate { name: "a contact's writes", n: 1000, per: 1h 
 // One of a tenant's people, as they are in the request's own transaction.
 pub check AsContact { pub readonly contact: rules.Contact }
 
-pub AsContact is verbs.Caller<Text> {
+pub AsContact is verbs.Caller<Session> {
   checks = ["contact"]
 
   // Requests are kept for good, so this limits how fast one contact can fill the database.
-  fn enter(by: SignedIn<Text>, request: http.Request) {
-    if request.method != "GET" { rate.enforce(contact_writes, by.id) }
+  fn enter(by: SignedIn<Session>, request: http.Request) {
+    if request.method != "GET" { rate.enforce(contact_writes, by.id.account()) }
   }
 
-  fn admit(take by: SignedIn<Text>, _given: (), edit tx: Tx) -> AsContact {
-    AsContact { contact: find_contact(edit tx, by) }
+  fn admit(take by: SignedIn<Session>, _given: (), edit tx: Tx) -> AsContact {
+    AsContact { contact: find_contact(edit tx, require_current(edit tx, by.id)) }
   }
 }
 
 // A technician, or staff.
 pub check Technician { pub readonly id: Int }
 
-pub Technician is verbs.Caller<Text> {
+pub Technician is verbs.Caller<Session> {
   checks = ["technician"]
   role = Int(Role.technician)
-  fn admit(take by: SignedIn<Text>, _given: (), edit _tx: verbs.NoDatabase) -> Technician {
-    Technician { id: account_id(by) }
+  fn admit(take by: SignedIn<Session>, _given: (), edit tx: Tx) -> Technician {
+    Technician { id: require_current(edit tx, by.id) }
+  }
+}
+
+pub check Staff { pub readonly id: Int }
+
+pub Staff is verbs.Caller<Session> {
+  checks = ["staff"]
+  fn admit(take by: http.Staff<Session>, _given: (), edit tx: Tx) -> Staff {
+    Staff { id: require_current(edit tx, by.id) }
   }
 }
 
@@ -77,22 +108,19 @@ type Side = tenant(Int) | technician | staff
 // Anyone who's signed in. A contact reaches their tenant's rows, and the others reach everyone's.
 pub check User { side: Side }
 
-pub User is verbs.Caller<Text> {
+pub User is verbs.Caller<Session> {
   checks = []
-  fn admit(take by: SignedIn<Text>, _given: (), edit tx: Tx) -> User {
+  fn admit(take by: SignedIn<Session>, _given: (), edit tx: Tx) -> User {
+    id = require_current(edit tx, by.id)
     if by.role == Int(Role.staff) { return User { side: :staff } }
     if by.role == Int(Role.technician) { return User { side: :technician } }
-    User { side: :tenant(find_contact(edit tx, by).tenant_id) }
+    User { side: :tenant(find_contact(edit tx, id).tenant_id) }
   }
 }
 
-fn find_contact(edit tx: Tx, caller: SignedIn<Text>) -> rules.Contact {
-  tx.find<rules.Contact>(Contacts.rows(), account_id(caller))
+fn find_contact(edit tx: Tx, id: Int) -> rules.Contact {
+  tx.find<rules.Contact>(Contacts.rows(), id)
     else fail error.forbidden("only a tenant's contact may do that")
-}
-
-fn account_id(caller: SignedIn<Text>) -> Int {
-  caller.id.to_int() else panic("sign_in only returns accounts' ids")
 }
 
 // ## Accounts
@@ -109,9 +137,7 @@ pub Accounts is row_ids.Table {
   fn column() -> row_ids.Column { Accounts.whole().ids_in("id") }
 }
 
-pub fn accounts_for_staff(_: Staff<Text>) -> sql.Writable<Accounts, sql.Everyone> {
-  Accounts.rows()
-}
+pub fn accounts_for_staff(_: Staff) -> sql.Writable<Accounts, sql.Everyone> { Accounts.rows() }
 
 // ## Tenants
 
@@ -123,7 +149,7 @@ pub Tenants is row_ids.Table {
   fn column() -> row_ids.Column { Tenants.whole().ids_in("id") }
 }
 
-pub fn tenants_for_staff(_: Staff<Text>) -> sql.Writable<Tenants, sql.Everyone> { Tenants.rows() }
+pub fn tenants_for_staff(_: Staff) -> sql.Writable<Tenants, sql.Everyone> { Tenants.rows() }
 
 // Anyone who's signed in may know who the tenants are.
 pub fn tenants() -> sql.Rows<Tenants> { Tenants.rows().read_only() }
@@ -143,9 +169,7 @@ Contacts is tables.Shared {
   fixed = ["id", "tenant_id"]
 }
 
-pub fn contacts_for_staff(_: Staff<Text>) -> sql.Writable<Contacts, sql.Everyone> {
-  Contacts.rows()
-}
+pub fn contacts_for_staff(_: Staff) -> sql.Writable<Contacts, sql.Everyone> { Contacts.rows() }
 
 pub fn contacts_for_technician(_: Technician) -> sql.Rows<Contacts> { Contacts.rows().read_only() }
 
@@ -185,7 +209,7 @@ pub Ports is row_ids.Table {
   fn column() -> row_ids.Column { Ports.whole().ids_in("id") }
 }
 
-pub fn ports_for_staff(_: Staff<Text>) -> sql.Writable<Ports, sql.Everyone> { Ports.rows() }
+pub fn ports_for_staff(_: Staff) -> sql.Writable<Ports, sql.Everyone> { Ports.rows() }
 
 pub fn visible_ports(user: User) -> sql.Rows<Ports> {
   match user.side {
@@ -245,7 +269,7 @@ pub fn cancelable_cross_connects(user: User) -> CrossConnectRows {
 }
 
 pub fn cross_connects_for_technician(_: Technician) -> CrossConnectRows { CrossConnects.rows() }
-pub fn cross_connects_for_staff(_: Staff<Text>) -> CrossConnectRows { CrossConnects.rows() }
+pub fn cross_connects_for_staff(_: Staff) -> CrossConnectRows { CrossConnects.rows() }
 
 // Everyone's, with no caller. package.stet lets only lapses.stet call this.
 pub fn cross_connects_for_lapses() -> CrossConnectRows { CrossConnects.rows() }

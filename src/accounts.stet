@@ -3,16 +3,16 @@ import json { Json }
 import sql { Row }
 import server/auth
 import server/db { Page, Tx }
-import server/http { Created, Staff }
+import server/http { Created }
 import server/owned
 import server/row
 import server/row_ids { Id }
 import server/verbs { Verbs }
-import ./access { Accounts, Role }
+import ./access { Accounts, Role, Session, Staff }
 import ./names { Name }
 
-pub fn add_routes(edit router: http.Router<Text>) {
-  router.read("GET /accounts", list_accounts)
+pub fn add_routes(edit router: http.Router<Session>) {
+  router.query("GET /accounts", list_accounts)
   router.change("POST /accounts", add_account)
 
   // A token is never stored, so a retry can't be sent the same one. It gets a new one.
@@ -21,19 +21,19 @@ pub fn add_routes(edit router: http.Router<Text>) {
 
 pub data Account is Json, Row { id: Id<Accounts>, name: Text, role: Role }
 
-fn list_accounts(staff: Staff<Text>, paging: owned.Wanted<100>) -> Page<Account> {
-  db.page<Account>(access.accounts_for_staff(staff), "id", paging.page())
+fn list_accounts(staff: Staff, edit tx: Tx, paging: owned.Wanted<100>) -> Page<Account> {
+  tx.page<Account>(access.accounts_for_staff(staff), "id", paging.page())
 }
 
 // A contact needs a tenant and an address, so contacts.stet adds those.
 type DataCenterRole = Role where it is not :contact, "must be technician or staff"
 data NewAccount is Json { name: Name, role: DataCenterRole }
 
-fn add_account(staff: Staff<Text>, edit tx: Tx, new: NewAccount) -> Created<Account> {
+fn add_account(staff: Staff, edit tx: Tx, new: NewAccount) -> Created<Account> {
   Created(insert(staff, edit tx, new.name, new.role))
 }
 
-pub fn insert(staff: Staff<Text>, edit tx: Tx, name: Name, role: Role) -> Account {
+pub fn insert(staff: Staff, edit tx: Tx, name: Name, role: Role) -> Account {
   row.required(tx.execute_one<Account>("""
     insert into {access.accounts_for_staff(staff)} (name, role) values ({name}, {role})
     returning id, name, role
@@ -41,7 +41,7 @@ pub fn insert(staff: Staff<Text>, edit tx: Tx, name: Name, role: Role) -> Accoun
 }
 
 // The account's last token stops working.
-fn replace_token(staff: Staff<Text>, edit tx: Tx, id: Int) -> http.Response {
+fn replace_token(staff: Staff, edit tx: Tx, id: Int) -> http.Response {
   token = auth.new_token()
   tx.must_change(
     "update {access.accounts_for_staff(staff)} set token_hash = {token.hash} where id = {id}"

@@ -2,19 +2,19 @@
 import json { Json }
 import server/db { Tx }
 import server/email_codes
-import server/http { Accepted, Staff }
+import server/http { Accepted }
 import server/members_sql
 import server/rate
 import server/row
 import server/verbs { Verbs }
-import ./access { AsContact }
+import ./access { AsContact, Session, Staff }
 import ./code_limit
 import ./contacts { Email, Profile }
 import ./lapses
 import ./ledger { ContactRows }
 import ./rules { Contact }
 
-pub fn add_routes(edit router: http.Router<Text>) {
+pub fn add_routes(edit router: http.Router<Session>) {
   router.write("POST /me/email/code", request_code)
   router.with(http.Options { sensitive: true }, group => {
     group.change("POST /me/email/confirm", confirm)
@@ -60,12 +60,7 @@ inline fn change_own_address(me: AsContact, edit tx: Tx, new: NewAddress) -> Pro
   change_address(edit tx, access.own_contact(me), me.contact.id, new.email)
 }
 
-inline fn change_contacts_address(
-  staff: Staff<Text>,
-  edit tx: Tx,
-  id: Int,
-  new: NewAddress,
-) -> Profile {
+inline fn change_contacts_address(staff: Staff, edit tx: Tx, id: Int, new: NewAddress) -> Profile {
   change_address(edit tx, access.contacts_for_staff(staff), id, new.email)
 }
 

@@ -4,18 +4,18 @@ import json { Json }
 import smtp
 import sql { Row }
 import server/db { Page, Tx }
-import server/http { Created, SignedIn, Staff }
+import server/http { Created }
 import server/owned
 import server/row
 import server/row_ids { Id }
 import server/verbs { Verbs }
-import ./access { Accounts, AsContact, DirectoryEntry }
+import ./access { Accounts, AsContact, DirectoryEntry, Session, Staff, User }
 import ./accounts
 import ./ledger
 import ./names { Name }
 import ./rules { Contact }
 
-pub fn add_routes(edit router: http.Router<Text>) {
+pub fn add_routes(edit router: http.Router<Session>) {
   router.change("POST /contacts", add_contact)
   router.query("GET /contacts/:id", show_contact)
   router.query("GET /tenants/:id/contacts", list_contacts)
@@ -37,7 +37,7 @@ pub data Profile is Json, Row {
 
 data NewContact is Json { tenant_id: Int, name: Name, email: Email }
 
-fn add_contact(staff: Staff<Text>, edit tx: Tx, new: NewContact) -> Created<Profile> {
+fn add_contact(staff: Staff, edit tx: Tx, new: NewContact) -> Created<Profile> {
   access.require_tenant(edit tx, new.tenant_id)
   id = accounts.insert(staff, edit tx, new.name, :contact).id.value
   contacts = access.contacts_for_staff(staff)
@@ -52,7 +52,7 @@ fn add_contact(staff: Staff<Text>, edit tx: Tx, new: NewContact) -> Created<Prof
   Created(row.required(find_profile(edit tx, contacts.read_only(), id)))
 }
 
-fn show_contact(staff: Staff<Text>, edit tx: Tx, id: Int) -> Profile {
+fn show_contact(staff: Staff, edit tx: Tx, id: Int) -> Profile {
   error.found(find_profile(edit tx, access.contacts_for_staff(staff).read_only(), id))
 }
 
@@ -68,12 +68,7 @@ pub fn find_profile(edit tx: Tx, contacts: sql.Rows<access.Contacts>, id: Int) -
     """)
 }
 
-fn list_contacts(
-  _: SignedIn<Text>,
-  edit tx: Tx,
-  id: Int,
-  paging: owned.Wanted<100>,
-) -> Page<DirectoryEntry> {
+fn list_contacts(_: User, edit tx: Tx, id: Int, paging: owned.Wanted<100>) -> Page<DirectoryEntry> {
   access.require_tenant(edit tx, id)
   tx.page<DirectoryEntry>(access.directory().where("tenant_id = {id}"), "id", paging.page())
 }

@@ -5,13 +5,13 @@ import server/db { Page, Tx }
 import server/http { Created }
 import server/owned
 import server/verbs { Verbs }
-import ./access { AsContact, DirectoryEntry, User }
+import ./access { AsContact, DirectoryEntry, Session, User }
 import ./database
 import ./details { Details }
 import ./ledger
 import ./rules { CrossConnect, Port, Status }
 
-pub fn add_routes(edit router: http.Router<Text>) {
+pub fn add_routes(edit router: http.Router<Session>) {
   router.query("GET /cross-connects", list)
   router.query("GET /cross-connects/:id", show)
   router.change("POST /cross-connects", request)

@@ -4,14 +4,14 @@ import json { Json }
 import server/db { Tx }
 import server/http { Created }
 import server/verbs { Verbs }
-import ./access { AsContact, CrossConnectRows }
+import ./access { AsContact, CrossConnectRows, Session }
 import ./cross_connects
 import ./database
 import ./details { Details }
 import ./ledger
 import ./rules { Authorization, CrossConnect, IssueRefusal }
 
-pub fn add_routes(edit router: http.Router<Text>) {
+pub fn add_routes(edit router: http.Router<Session>) {
   router.change("POST /cross-connects/:id/letter", issue)
 }
 

@@ -14,6 +14,8 @@
 // 5. An installed cable lapses or is forgotten. The database only lets it become removed.
 // 6. A tenant reaches another's rows. A statement can only name a table through access.stet.
 //    main.tests tries each route as each kind of caller, and privacy.tests looks for leaks.
+// 7. A replaced token still acts. Each caller in access.stet looks at it again in the request's
+//    transaction, and package.stet rules out the library's callers, which don't.
 
 import cores
 import keys
@@ -24,7 +26,7 @@ import server/config
 import server/db { Db, Tx }
 import server/http
 import server/mail
-import ./access { Role }
+import ./access { Role, Session }
 import ./accounts
 import ./addresses
 import ./code_limit
@@ -102,7 +104,7 @@ claim before ledger.lapse(_, _, orders, _) {
   every order in orders { order.status is :approved }
 }
 
-fn add_routes(edit router: http.Router<Text>, relay: mail.Relay, sender: smtp.Address) {
+fn add_routes(edit router: http.Router<Session>, relay: mail.Relay, sender: smtp.Address) {
   from relay
 
   accounts.add_routes(edit router)

@@ -3,14 +3,14 @@ import error
 import json { Json }
 import sql { Row }
 import server/db { Page, Tx }
-import server/http { Created, Staff }
+import server/http { Created }
 import server/owned
 import server/row_ids { Id }
 import server/verbs { Verbs }
-import ./access { Ports, User }
+import ./access { Ports, Session, Staff, User }
 import ./names { Name }
 
-pub fn add_routes(edit router: http.Router<Text>) {
+pub fn add_routes(edit router: http.Router<Session>) {
   router.query("GET /ports", list_ports)
   router.change("POST /ports", add_port)
 }
@@ -24,7 +24,7 @@ fn list_ports(user: User, edit tx: Tx, paging: owned.Wanted<100>) -> Page<Port> 
 data NewPort is Json { tenant_id: Int, label: Name }
 
 // A technician finds a port by its label alone, so no two in the room may share one.
-fn add_port(staff: Staff<Text>, edit tx: Tx, new: NewPort) -> Created<Port> {
+fn add_port(staff: Staff, edit tx: Tx, new: NewPort) -> Created<Port> {
   access.require_tenant(edit tx, new.tenant_id)
   added = tx.execute_one<Port>("""
     insert into {access.ports_for_staff(staff)} (tenant_id, label)

@@ -3,16 +3,16 @@ import csv
 import error
 import sql
 import server/db { Tx }
-import server/http { Staff }
+import server/http
 import server/sheets
 import server/verbs { Verbs }
-import ./access { CrossConnects, Technician }
+import ./access { CrossConnects, Session, Staff, Technician }
 import ./database
 import ./details { Details }
 import ./ledger
 import ./rules { CrossConnect, InstallRefusal, Installation }
 
-pub fn add_routes(edit router: http.Router<Text>) {
+pub fn add_routes(edit router: http.Router<Session>) {
   router.with(http.Options { cpu: 5s }, group => group.query("GET /work-orders.csv", download))
   router.change("POST /work-orders/:id/done", mark_done)
   router.change("POST /cross-connects/:id/remove", mark_removed)
@@ -83,7 +83,7 @@ fn explain(refusal: InstallRefusal) -> error.Error {
 }
 
 // Records that an installed cable has been taken out, which frees its ports.
-fn mark_removed(staff: Staff<Text>, edit tx: Tx, id: Int) -> Details {
+fn mark_removed(staff: Staff, edit tx: Tx, id: Int) -> Details {
   rows = access.cross_connects_for_staff(staff)
   cable = ledger.find(edit tx, rows, id)
   if cable.status is not :installed {
