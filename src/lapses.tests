@@ -126,3 +126,12 @@ test "a letter that races a change of address never stands" {
     }
   })
 }
+
+test "a mistyped address that can't be confirmed is refused, and lapses nothing" {
+  with_room(room => {
+    confirm_address(room.zoe)
+    id = approve(room, 0)
+    expect set_address(room.zoe, "zoe@example").status() == 400
+    expect status_of(id) == "approved"
+  })
+}
