@@ -181,3 +181,31 @@ test "requests for codes that come at once can't pass the limit together" {
     expect since.outgoing_calls("MAIL zoe@example.com").size == 5
   })
 }
+
+test "whatever address is accepted can be sent a code and confirmed" {
+  set_time_limit(5m)
+  local = each("zoe", "Zoe+x", "o'neil", "z..e", "zoé", "z".repeat(64), "z".repeat(65))
+  domains = [
+    "example.com",
+    "Example.COM",
+    "example",
+    "example.",
+    ".example",
+    "example..com",
+    "-x.example",
+    "x_y.example",
+    "exämple.com",
+    "192.0.2.1",
+    "[192.0.2.1]",
+    "{"x".repeat(60)}.".repeat(4) + "com",
+  ]
+
+  with_server(() => {
+    zoe = new_contact(new_tenant("Zenith"), "zoe")
+    for domain in domains {
+      status = set_address(zoe, "{local}@{domain}").status()
+      if status == 400 { continue }
+      expect status == 200 and send_code(zoe, mailed_code(zoe)).status() == 200
+    }
+  })
+}
