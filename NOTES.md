@@ -25,7 +25,7 @@
 - The two sides have to be different tenants. A requester needn't have confirmed their address.
 - Any of a tenant's contacts can see and cancel its cross-connects. Both tenants see both ports' labels, and the address on the letter.
 - Nobody is mailed about a request or a lapse. They're found in the list of cross-connects.
-- Addresses are ASCII and are stored in lower case, so a change of case isn't a change. Contacts may share one, but each confirms it with a code of their own.
+- Addresses are ASCII, need a domain with a dot in it, and are stored in lower case, so a change of case isn't a change. Contacts may share one, but each confirms it with a code of their own.
 - A new address takes effect at once, unconfirmed, whether the contact or staff changed it.
 - A code lasts an hour, and using it ends that address's other codes. An address is sent at most 5 in any hour, counted across all copies of the server as they're asked for, and further requests succeed without a mail.
 - In an hour, a contact may ask for 20 codes and make 1,000 writes, not counting cancellations. Past that they get 429. Each copy of the server counts for itself.

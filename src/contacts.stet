@@ -3,6 +3,7 @@ import error
 import json { Json }
 import smtp
 import sql { Row }
+import server/account
 import server/db { Page, Tx }
 import server/http { Created }
 import server/owned
@@ -23,8 +24,12 @@ pub fn add_routes(edit router: http.Router<Session>) {
 }
 
 // It's stored in lower case, so that another spelling isn't taken for a change of address.
-pub type Email = Text
-  where smtp.Address.parse(it.lower_ascii()) is not none, "must be an email address"
+pub type Email = Text where can_be_sent_a_code(it.lower_ascii()), "must be an email address"
+
+// The library for codes and the one for mail each refuse some addresses that the other takes.
+fn can_be_sent_a_code(email: Str) -> Bool {
+  account.is_email(email) and smtp.Address.parse(email) is not none
+}
 
 // A contact's id is their account's.
 pub data Profile is Json, Row {

@@ -2,6 +2,7 @@
 // simulated network and clock.
 import csv
 import json
+import smtp
 import sql
 import server/db { Db, Schema }
 import server/scenarios {
@@ -61,7 +62,9 @@ pub fn new_contact(tenant_id: Int, name: Str) -> Person {
 // Asks for a code, and reads it from the mail.
 pub fn mailed_code(person: Person) -> Text {
   since = checkpoint()
-  inbox = "MAIL {person.client.post("/me/email/code", "").text_at("email")}"
+  email = person.client.post("/me/email/code", "").text_at("email")
+  address = smtp.Address.parse(email) else panic("a contact's address is one")
+  inbox = "MAIL {address.smtp_text()}"
   expect becomes_true(20s, () => not since.outgoing_calls(inbox).is_empty())
   mail = last_as_reply(since.outgoing_calls(inbox))
   mail.body.words().get(3) else panic("the mail begins with: Your code is CODE")
