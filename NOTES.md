@@ -29,6 +29,6 @@
 - A new address takes effect at once, unconfirmed, whether the contact or staff changed it.
 - A code lasts an hour, and using it ends that address's other codes. An address is sent at most 5 in any hour, counted across all copies of the server as they're asked for, and further requests succeed without a mail.
 - In an hour, a contact may ask for 20 codes and make 1,000 writes, not counting cancellations. Past that they get 429. Each copy of the server counts for itself.
-- Names and labels have 1 to 100 printable characters, with no space at either end. Tenants' names are unique, and so are ports' labels across the room, ignoring case.
+- Names and labels have 1 to 100 visible characters, with only plain spaces, and none at either end. Tenants' names are unique, and so are ports' labels across the room, however an accented letter was typed. Labels ignore case too, as far as the database's locale knows it.
 - The sheet lists the letters that expire soonest first. A cell that a spreadsheet would run or alter, including any port's label with a digit, begins with a `'`, which isn't part of it.
 - `ADMIN_TOKEN` works until the setting changes, even if account 1 is given a token too.

@@ -2,6 +2,7 @@
 import error
 import json { Json }
 import sql { Row }
+import unicode
 import server/db { Page, Tx }
 import server/http { Created }
 import server/owned
@@ -28,7 +29,7 @@ fn add_port(staff: Staff, edit tx: Tx, new: NewPort) -> Created<Port> {
   access.require_tenant(edit tx, new.tenant_id)
   added = tx.execute_one<Port>("""
     insert into {access.ports_for_staff(staff)} (tenant_id, label)
-    values ({new.tenant_id}, {new.label})
+    values ({new.tenant_id}, {unicode.nfc(new.label)})
     on conflict do nothing returning *
     """)
   Created(added else fail error.conflict("a port has that label", code: "label_taken"))
