@@ -83,7 +83,10 @@ test "a contact who is past their quota of writes can still read and cancel" {
     }
 
     expect ask(room.ann, room.a_ports[1], room.zoe).status() == 429
-    expect room.ann.client.get("/me").status() == 200
+    for method in ["GET", "HEAD"] {
+      expect room.ann.client.call(method, "/me", "").status() == 200
+    }
+
     expect room.ann.client.post("/cross-connects/{id}/cancel", "").status() == 200
     expect ask(room.zoe, room.z_ports[0], room.ann).status() == 201
   })
