@@ -75,7 +75,7 @@ pub AsContact is verbs.Caller<Session> {
 
   // Requests are kept for good, so this limits how fast one contact can fill the database.
   fn enter(by: SignedIn<Session>, request: http.Request) {
-    if request.method != "GET" { rate.enforce(contact_writes, by.id.account()) }
+    if request.may_write() { rate.enforce(contact_writes, by.id.account()) }
   }
 
   fn admit(take by: SignedIn<Session>, _given: (), edit tx: Tx) -> AsContact {
