@@ -6,8 +6,10 @@
 - **How does one end?** The spec has no way to withdraw a request or to take a cable out, so a port would be held for ever. Either tenant, or staff, may cancel before installation, and staff record a cable's removal.
 - **May tenants know of each other?** A requester has to name a contact, so everyone who's signed in can list the tenants and their contacts' names. They can't list another tenant's ports or addresses.
 - **May a tenant tell how busy the room is?** Ids come from counters, so the gaps between a tenant's own show how many cross-connects and ports were added for others, though not whose or which. Random ids would hide that, but make work orders' numbers long, so they're left as they are.
-- **How do people sign in?** The spec doesn't say. Staff add each account and hand over its token, so staff are trusted: one who kept a contact's token could act as that contact. To shut out someone who has left, replace their token, and change their address to lapse their letters.
-- **What if a letter lapses after the sheet was downloaded?** The portal can't stop a technician's hands. It refuses to mark the order done, and the cable has to come out again. The sheet gives each letter's expiry, and an order can be looked up just before the work.
+- **How do people sign in?** The spec doesn't say. Staff add each account and hand over its token, so staff are trusted: any of them can make a token for a confirmed contact, and issue letters as that contact without their mailbox. A new token could also make the address unconfirmed, but a lost token would then cost the contact their letters.
+- **How is someone who has left shut out?** Replace their token, and for a contact, change their address to lapse their letters. For staff, also replace every token that they made, since those go on working, and look for accounts that they added. No account can be closed, so a contact stays in the directory and can still be named in a request.
+- **How alike may two names be?** Acme and ACME can be two tenants, and two labels can differ only by letters that look the same, such as a Latin and a Cyrillic A. Staff enter both, and neither can be renamed. Holding labels to ASCII would rule out the second.
+- **What if a letter lapses after the sheet was downloaded?** The portal can't stop a technician's hands. It refuses to mark the order done, and the cable has to come out again. Its ports are free from the lapse, so they may already be on another order. The sheet gives each letter's expiry, and an order can be looked up just before the work.
 
 ## Rules that must always hold
 1. No cable is recorded as installed unless its letter is valid at that moment.
@@ -16,7 +18,7 @@
 4. No port is ever part of more than one active cross-connect.
 5. A cable that's installed stays on record, and keeps its ports, whatever happens to its letter later.
 6. Other tenants can't see or change my cross-connects, or ask for one from my ports.
-7. A token that has been replaced does nothing more, even in a request that was already on its way.
+7. A token that has been replaced is refused, even in a request that was still on its way.
 
 ## Other rules
 - Ninety days is 2,160 hours by the database's clock, and at that instant the letter has lapsed. It's shown as lapsed, is off the sheet and gives up its ports straight away. The nightly check, at 02:00 UTC, saves that, and a missed night is made up at the next start.
@@ -30,5 +32,6 @@
 - A code lasts an hour, and using it ends that address's other codes. An address is sent at most 5 in any hour, counted across all copies of the server as they're asked for, and further requests succeed without a mail.
 - In an hour, a contact may ask for 20 codes and make 1,000 writes, not counting cancellations. Past that they get 429. Each copy of the server counts for itself.
 - Names and labels have 1 to 100 visible characters, with only plain spaces, and none at either end. Tenants' names are unique, and so are ports' labels across the room, however an accented letter was typed. Labels ignore case too, as far as the database's locale knows it.
-- The sheet lists the letters that expire soonest first. A cell that a spreadsheet would run or alter, including any port's label with a digit, begins with a `'`, which isn't part of it.
+- The sheet lists the letters that expire soonest first. A cell that a spreadsheet would run or alter, such as the label A-1 or 007, begins with a `'`, which isn't part of it. One is also put before a formula that follows a comma or a semicolon. So a label that really has a `'` in either place is best checked in `GET /cross-connects/:id`.
+- A request that the server was already carrying out when its token was replaced may still finish.
 - `ADMIN_TOKEN` works until the setting changes, even if account 1 is given a token too.

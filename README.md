@@ -42,7 +42,7 @@ Ann asks, Zoe confirms her address and issues the letter, and the cable is insta
     post $ADMIN_TOKEN /work-orders/1/done ''
 
 ## Routes
-Each takes a bearer token, apart from `GET /healthz`. A refusal is `{"error": …}`, with a `code` where there's something to tell apart, such as `port_in_use` or `letter_lapsed`. A list has up to 100 `items`, and a `next` to pass as `?after=`. Send an `idempotency-key` header to make a retry safe.
+Each takes a bearer token, apart from `GET /healthz`. A refusal is `{"error": …}`, with a `code` where there's something to tell apart, such as `port_in_use` or `letter_lapsed`. A list has up to 100 `items`, and a `next` to pass as `?after=`. Send an `idempotency-key` header to make a retry safe. Asking for a code or a token ignores it and makes another, and a repeated confirmation gets 409 `already_done`.
 
 | Route | Who | What it does |
 |-|-|-|
@@ -76,7 +76,7 @@ A status goes from `requested` to `approved` to `installed`, and ends as `cancel
 
 **Proved of the two decisions** in src/rules.stet: an installation is allowed exactly when the conditions in 1 are met, and a letter exactly when those in 2 are.
 
-**Where the proofs stop.** They can't see what a SQL statement does. That the statements in src/ledger.stet find the right rows and save what they're given is only tested. The compiler checks that no other function of this program writes to the database, apart from five for accounts, tenants, ports and requests for codes, and nothing proves that those keep to their own tables. The proofs rely on sign-in, on the library's check of a code, and on transactions being serializable. They don't say that a valid request gets through its route, that the nightly check is started, or anything about a reply.
+**Where the proofs stop.** They can't see what a SQL statement does. That the statements in src/ledger.stet and src/access.stet find the right rows, including the caller's own, and save what they're given is only tested. The compiler checks that no other function of this program writes to the database, apart from five for accounts, tenants, ports and requests for codes, and nothing proves that those keep to their own tables. The proofs rely on sign-in, on the library's check of a code, and on transactions being serializable. They don't say that a valid request gets through its route, that the nightly check is started, that an address really changed when a letter lapses for that reason, or anything about a reply.
 
 **Checked by the database at every commit,** whichever program writes, and each tested with a write that breaks it:
 - No port is part of two active cross-connects, on either side, and a letter's port is the Z-side tenant's.
