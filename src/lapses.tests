@@ -108,6 +108,7 @@ test "a letter that had already expired keeps that reason when its contact's add
 
 test "a letter that races a change of address never stands" {
   set_time_limit(5m)
+  head_start = each(0s, 1ms, 5ms)  // Without one, the letter seldom wins.
   with_room(room => {
     confirm_address(room.zoe)
     id = ask(room.ann, room.a_ports[0], room.zoe).int_at("id")
@@ -115,7 +116,10 @@ test "a letter that races a change of address never stands" {
       only: [],
       () => tasks.all(
         () => send_letter(room.zoe, id, room.z_ports[0]),
-        () => set_address(room.zoe, "z@example.com"),
+        () => {
+          if head_start > 0s { scenarios.wait(head_start) }
+          set_address(room.zoe, "z@example.com")
+        },
       ),
     )
     expect change.status() == 200
