@@ -59,6 +59,11 @@ pub fn new_contact(tenant_id: Int, name: Str) -> Person {
   Person { id, tenant_id, client: sign_in(name, id) }
 }
 
+// Staff replace the person's token.
+pub fn with_new_token(person: Person) -> Person {
+  Person { ..person, client: sign_in("successor{person.id}", person.id) }
+}
+
 // Asks for a code, and reads it from the mail.
 pub fn mailed_code(person: Person) -> Text {
   since = checkpoint()
