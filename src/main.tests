@@ -5,7 +5,7 @@ import server/request_search
 import server/scenarios { day, kill, move_clock, start }
 import ./scenes {
   Person, Room, admin, approve, ask, confirm_address, finish, new_contact, new_port, new_technician,
-  new_tenant, send_letter, set_address, sheet_rows, with_server,
+  new_tenant, send_letter, set_address, sheet_rows, with_new_token, with_server,
 }
 
 with scenarios
@@ -18,7 +18,12 @@ const tenant_count = 3
 const port_count = 9
 
 data Link { a: Int, z: Int, ports: List<Int>, status: Text = "requested", letter_days: Int = 0 }
-data Model { links: List<Link> = [], confirmed: List<Bool> = [false, false, false] }
+
+data Model {
+  links: List<Link> = [],
+  confirmed: List<Bool> = [false, false, false],
+  token_confirmed: List<Bool> = [false, false, false],
+}
 
 type Action =
   | ask(who: Int, port: Int, to: Int)
@@ -28,6 +33,7 @@ type Action =
   | remove(link: Int)
   | confirm(who: Int)
   | change_address(who: Int)
+  | replace_token(who: Int)
   | pass_thirty_days
   | crash
 
@@ -37,6 +43,8 @@ fn Model.may_use(self, who: Int, port: Int) -> Bool {
   port % tenant_count == who and not @links.any(link => link.is_active() and link.ports.has(port))
 }
 
+fn Model.may_issue(self, who: Int) -> Bool { @confirmed[who] and @token_confirmed[who] }
+
 // Returns whether the action is allowed.
 fn Model.apply(edit self, action: Action) -> Bool {
   match action {
@@ -45,7 +53,7 @@ fn Model.apply(edit self, action: Action) -> Bool {
       @links.push(Link { a: who, z: to, ports: [port] })
     }
     :issue(who, at, port) => {
-      if @links[at].z != who or not @confirmed[who] or not @may_use(who, port) { return false }
+      if @links[at].z != who or not @may_issue(who) or not @may_use(who, port) { return false }
       if @links[at].status != "requested" { return false }
       @links[at].status = "approved"
       @links[at].ports.push(port)
@@ -64,7 +72,11 @@ fn Model.apply(edit self, action: Action) -> Bool {
       if @links[at].status != "installed" { return false }
       @links[at].status = "removed"
     }
-    :confirm(who) => @confirmed[who] = true
+    :confirm(who) => {
+      @confirmed[who] = true
+      @token_confirmed[who] = true
+    }
+    :replace_token(who) => @token_confirmed[who] = false
     :change_address(who) => {
       @confirmed[who] = false
       for edit link in @links {
@@ -86,7 +98,7 @@ fn Model.apply(edit self, action: Action) -> Bool {
 fn Model.next_action(self, edit rng: random.Rng) -> Action {
   active = List.filled_by(@links.size, at => at).filter(at => @links[at].is_active())
   is_sensible = rng.below(5) > 0 and not active.is_empty()
-  kind = if @links.is_empty() { 0 } else { rng.below(30) }
+  kind = if @links.is_empty() { 0 } else { rng.below(32) }
   at = if is_sensible { active[rng.below(active.size)] } else { rng.below(max(@links.size, 1)) }
   who = if is_sensible and kind >= 7 { @links[at].z } else { rng.below(tenant_count) }
   port = if is_sensible { who + tenant_count * rng.below(3) } else { rng.below(port_count) }
@@ -96,8 +108,9 @@ fn Model.next_action(self, edit rng: random.Rng) -> Action {
     16 => :cancel(who, at)
     17..=18 => :install(at)
     19..=21 => :remove(at)
-    22..=27 => if @confirmed[who] { :pass_thirty_days } else { :confirm(who) }
+    22..=27 => if @may_issue(who) { :pass_thirty_days } else { :confirm(who) }
     28 => :change_address(who)
+    29..=30 => :replace_token(who)
     else => :crash
   }
 }
@@ -123,6 +136,10 @@ fn World.apply(edit self, action: Action) -> Bool {
     }
     :confirm(who) => {
       confirm_address(@people[who])
+      return true
+    }
+    :replace_token(who) => {
+      @people[who] = with_new_token(@people[who])
       return true
     }
     :pass_thirty_days => {

@@ -1,8 +1,9 @@
 // A contact's new token has to show that it has their mailbox before it can issue a letter.
-import server/scenarios
+import json
+import server/scenarios { move_clock }
 import ./scenes {
-  Room, ask, confirm_address, is_refused, new_port, send_letter, status_of, with_new_token,
-  with_room,
+  Room, admin, send_code, set_address, sheet_rows, ask, confirm_address, is_refused, new_port,
+  send_letter, status_of, with_new_token, with_room,
 }
 
 with scenarios
@@ -25,5 +26,58 @@ test "a new token can't issue a letter" {
     zoe = with_new_token(room.zoe)
     expect is_refused(send_letter(zoe, 2, room.z_ports[1]), 403, "token_unconfirmed")
     expect status_of(2) == "requested"
+  })
+}
+
+// ## Whatever happens to a token and an address
+
+type Step = new_token | confirm | guess_code | move(mailbox: Mailbox, is_by_staff: Bool)
+type Mailbox = zoe | noc
+
+// Zoe tries a letter with her latest token after each step, and cancels it to free the port.
+test "a letter only bears an address that its token has confirmed, and outlasts that token" (
+  steps: [Step; 8],
+) {
+  set_time_limit(5m)
+  with_requests(room => {
+    var zoe = room.zoe, address = "zoe@example.com", waiting = 2
+    var sheet = sheet_rows(admin()), confirmed_by_token: List<Text> = [address]
+    for step in steps {
+      match step {
+        :new_token => {
+          zoe = with_new_token(zoe)
+          confirmed_by_token.clear()
+        }
+        :confirm => {
+          move_clock(1h)  // so that the address isn't past its limit of codes
+          confirm_address(zoe)
+          confirmed_by_token.push(address)
+        }
+        :guess_code => expect is_refused(send_code(zoe, "aaaa-bbbb-cccc"), 403, "bad_code")
+        :move(mailbox, is_by_staff) => {
+          email = "{mailbox}@example.com"
+          moved = if is_by_staff {
+            admin().put("/contacts/{zoe.id}/email", json.object().put("email", email).finish())
+          } else {
+            set_address(zoe, email)
+          }
+
+          expect moved.status() == 200
+          if email != address { sheet.clear() }
+          address = email
+        }
+      }
+
+      expect sheet_rows(admin()) == sheet
+      letter = send_letter(zoe, waiting, room.z_ports[1])
+      if letter.status() == 403 {
+        expect step is not :confirm
+        continue
+      }
+
+      expect confirmed_by_token.has(letter.text_at("letter_email"))
+      expect zoe.client.post("/cross-connects/{waiting}/cancel", "").status() == 200
+      waiting = ask(room.ann, room.a_ports[1], zoe).int_at("id")
+    }
   })
 }
