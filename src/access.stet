@@ -29,7 +29,7 @@ data TokenOwner is Row { id: Int, role: Role }
 
 // Whose token a request came with. The admin's has no hash, since it can't be replaced while the
 // server runs.
-pub type Session { account_id: Int, token_hash: [u8; 32]? }
+pub type Session { account_id: Int, token_hash: rules.TokenHash? }
 
 fn Session.account(self) -> Text { "{@account_id}" }
 
@@ -67,8 +67,9 @@ fn require_current(edit tx: Tx, session: Session) -> Int {
 
 const contact_writes = rate.Rate { name: "a contact's writes", n: 1000, per: 1h }
 
-// One of a tenant's people, as they are in the request's own transaction.
-pub check AsContact { pub readonly contact: rules.Contact }
+// One of a tenant's people, as they are in the request's own transaction, and the token
+// that they're calling with.
+pub check AsContact { pub readonly contact: rules.Contact, pub readonly token: rules.TokenHash }
 
 pub AsContact is verbs.Caller<Session> {
   checks = ["contact"]
@@ -79,7 +80,8 @@ pub AsContact is verbs.Caller<Session> {
   }
 
   fn admit(take by: SignedIn<Session>, _given: (), edit tx: Tx) -> AsContact {
-    AsContact { contact: find_contact(edit tx, require_current(edit tx, by.id)) }
+    contact = find_contact(edit tx, require_current(edit tx, by.id))
+    AsContact { contact, token: by.id.token_hash else panic("the admin isn't a contact") }
   }
 }
 

@@ -45,11 +45,17 @@ fn request_code(me: AsContact, request: http.Request) -> Accepted<CodeQueued> {
 data Confirmation is Json { code: Text }
 
 // The code has to be for the address that they have in this transaction, and not an earlier one.
+// It only counts for the token that sent it, so replacing a token needs no change to the contact.
 fn confirm(me: AsContact, edit tx: Tx, sent: Confirmation) -> Profile {
   was = ledger.find_caller(edit tx, me)
   email_codes.use_up(edit tx, was.email, sent.code, code_store)
   own = access.own_contact(me)
-  ledger.save_contact(edit tx, own, was, Contact { ..was, is_confirmed: true })
+  ledger.save_contact(edit tx, own, was, Contact {
+    ..was,
+    is_confirmed: true,
+    confirmed_with: me.token,
+  })
+
   row.required(contacts.find_profile(edit tx, own.read_only(), me.contact.id))
 }
 

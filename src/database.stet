@@ -249,6 +249,17 @@ pub Migrations is db.Schema {
         """,
     ),
     db_rules.on_insert("contact_starts_unconfirmed", "contact", "not new.is_confirmed"),
+
+    // Whoever is already confirmed keeps the right to issue letters, with the token that they have
+    // now. An older build would give that right to any token, so it mustn't start again.
+    db.step(
+      "add_confirmed_with",
+      """
+        alter table contact add confirmed_with bytea;
+        update contact set confirmed_with = account.token_hash
+        from account where account.id = contact.id and contact.is_confirmed
+        """,
+    ).block_rollback(),
   ]
 }
 

@@ -23,7 +23,9 @@ fn issue(me: AsContact, edit tx: Tx, id: Int, new: NewLetter) -> Created<Details
   port = ledger.find_own_port(edit tx, me, new.z_port_id)
   issuer = ledger.find_caller(edit tx, me)
   now = database.now(edit tx)
-  permit = rules.authorize(cross_connect, issuer, port, now) catch refusal { fail explain(refusal) }
+  permit = rules.authorize(cross_connect, issuer, me.token, port, now) catch refusal {
+    fail explain(refusal)
+  }
 
   cross_connects.require_free(edit tx, me, port)
   save(edit tx, rows, permit)
@@ -49,6 +51,8 @@ fn explain(refusal: IssueRefusal) -> error.Error {
     )
     :address_unconfirmed =>
       error.forbidden("confirm your email address first", code: "address_unconfirmed")
+    :token_unconfirmed =>
+      error.forbidden("confirm a code with your new token first", code: "token_unconfirmed")
     :not_requested => error.conflict("it already has a letter, or has ended", code: "not_requested")
     :not_your_port => error.not_found("you have no such port")
   }

@@ -66,7 +66,7 @@ claim before ledger.save(_, _, was, new) inside db.change {
   promises.installs_only_under_valid_letter(was, new)
 }
 
-// Rule 2
+// Rules 2 and 8
 claim before ledger.save(_, _, was, new) inside db.change {
   promises.only_confirmed_contact_authorizes(was, new)
 }

@@ -45,6 +45,7 @@ pub spec fn installs_only_under_valid_letter(was: CrossConnect, new: CrossConnec
 }
 
 // ## 2. Nobody authorizes a cable to my equipment but my own contact, whose address is confirmed
+// These also cover rule 8, that the token which issues a letter is the one that confirmed the code.
 
 spec fn has_same_letter(was: CrossConnect, new: CrossConnect) -> Bool {
   new.z_port_id == was.z_port_id
@@ -55,10 +56,11 @@ spec fn has_same_letter(was: CrossConnect, new: CrossConnect) -> Bool {
 pub spec fn only_confirmed_contact_authorizes(was: CrossConnect, new: CrossConnect) -> Bool {
   if new.status is :approved or not has_same_letter(was, new) {
     was.status is :requested
-      and last ledger.find_caller returned issuer
+      and last ledger.find_caller(_, me) returned issuer
       and issuer.id == was.z_contact_id
       and issuer.tenant_id == was.z_tenant_id
       and issuer.is_confirmed
+      and issuer.confirmed_with == some(me.token)
       and last ledger.find_own_port returned port
       and port.tenant_id == issuer.tenant_id
       and any database.now(_) returned now { new.issued_at == some(now) }
@@ -74,7 +76,9 @@ pub spec fn only_confirmed_contact_authorizes(was: CrossConnect, new: CrossConne
 
 pub spec fn confirms_only_by_code(was: Contact, new: Contact) -> Bool {
   if new.is_confirmed {
-    new == Contact { ..was, is_confirmed: true }
+    last ledger.find_caller(_, me) returned caller
+      and caller == was
+      and new == Contact { ..was, is_confirmed: true, confirmed_with: me.token }
       and any email_codes.use_up(_, email, _, _) returned _ { email == was.email }
   }
 }

@@ -11,7 +11,16 @@ pub type Status = requested | approved | installed | canceled | lapsed | removed
 pub Status is Json
 pub Status is Row
 
-pub data Contact is Row { id: Int, tenant_id: Int, email: Text, is_confirmed: Bool }
+pub type TokenHash = [u8; 32]
+
+pub data Contact is Row {
+  id: Int,
+  tenant_id: Int,
+  email: Text,
+  is_confirmed: Bool,
+  confirmed_with: TokenHash? = none,  // the token that sent their last code, and may issue letters
+}
+
 pub data Port is Row { id: Int, tenant_id: Int }
 
 pub data CrossConnect is Row {
@@ -52,7 +61,12 @@ pub fn CrossConnect.is_pending(self, now: Moment) -> Bool {
 
 // ## Issuing a letter
 
-pub type IssueRefusal = not_the_named_contact | address_unconfirmed | not_requested | not_your_port
+pub type IssueRefusal =
+  | not_the_named_contact
+  | address_unconfirmed
+  | token_unconfirmed
+  | not_requested
+  | not_your_port
 
 // One contact's permit to issue the letter for one cross-connect.
 pub type Authorization {
@@ -60,19 +74,22 @@ pub type Authorization {
   pub readonly port: Port,
   pub readonly issuer: Contact,
   pub readonly at: Moment,
+  token: TokenHash,
 }
   // Nobody gives away a port that isn't their own tenant's, or answers for another tenant.
   claim @port.tenant_id == @issuer.tenant_id and @issuer.tenant_id == @cross_connect.z_tenant_id
 
-  // A letter never bears an address that its issuer hasn't confirmed.
-  claim @issuer.is_confirmed
+  // A letter never bears an address that its issuer hasn't confirmed, with the token in their hand.
+  claim @issuer.is_confirmed and @issuer.confirmed_with == some(@token)
 
   // A letter is never replaced, and what has ended never comes back.
   claim @cross_connect.status is :requested
 
+// `token` is the one that the issuer is calling with.
 pub fn authorize(
   cross_connect: CrossConnect,
   issuer: Contact,
+  token: TokenHash,
   port: Port,
   now: Moment,
 ) -> Authorization {
@@ -80,6 +97,7 @@ pub fn authorize(
     == (issuer.id == cross_connect.z_contact_id
       and issuer.tenant_id == cross_connect.z_tenant_id
       and issuer.is_confirmed
+      and issuer.confirmed_with == some(token)
       and cross_connect.status is :requested
       and port.tenant_id == cross_connect.z_tenant_id)
   claim if succeeds {
@@ -91,10 +109,11 @@ pub fn authorize(
 
   if not issuer.is_named_in(cross_connect) { fail IssueRefusal.not_the_named_contact }
   if not issuer.is_confirmed { fail IssueRefusal.address_unconfirmed }
+  if issuer.confirmed_with != some(token) { fail IssueRefusal.token_unconfirmed }
   if cross_connect.status is not :requested { fail IssueRefusal.not_requested }
   if port.tenant_id != issuer.tenant_id { fail IssueRefusal.not_your_port }
 
-  Authorization { cross_connect, port, issuer, at: now }
+  Authorization { cross_connect, port, issuer, at: now, token }
 }
 
 fn Contact.is_named_in(self, cross_connect: CrossConnect) -> Bool {

@@ -1,5 +1,14 @@
 const new_year: Moment = Moment.from_seconds(1_798_761_600)
-const zoe = Contact { id: 7, tenant_id: 2, email: "zoe@zenith.example", is_confirmed: true }
+const token: TokenHash = [1; 32]
+
+const zoe = Contact {
+  id: 7,
+  tenant_id: 2,
+  email: "zoe@zenith.example",
+  is_confirmed: true,
+  confirmed_with: token,
+}
+
 const zenith_port = Port { id: 20, tenant_id: 2 }
 
 const request = CrossConnect {
@@ -16,15 +25,30 @@ fn approved_at(at: Moment) -> CrossConnect {
 }
 
 test "a letter is refused with the reason" {
-  expect authorize(request, zoe, zenith_port, new_year).at == new_year
+  expect authorize(request, zoe, token, zenith_port, new_year).at == new_year
 
   other = each(Contact { ..zoe, id: 8 }, Contact { ..zoe, tenant_id: 1 })
-  expect authorize(request, other, zenith_port, new_year) fails :not_the_named_contact
+  expect authorize(request, other, token, zenith_port, new_year) fails :not_the_named_contact
 
   unconfirmed = Contact { ..zoe, is_confirmed: false }
-  expect authorize(request, unconfirmed, zenith_port, new_year) fails :address_unconfirmed
-  expect authorize(approved_at(new_year), zoe, zenith_port, new_year) fails :not_requested
-  expect authorize(request, zoe, Port { id: 10, tenant_id: 1 }, new_year) fails :not_your_port
+  expect authorize(request, unconfirmed, token, zenith_port, new_year) fails :address_unconfirmed
+  expect authorize(approved_at(new_year), zoe, token, zenith_port, new_year) fails :not_requested
+  expect authorize(
+    request,
+    zoe,
+    token,
+    Port { id: 10, tenant_id: 1 },
+    new_year,
+  ) fails :not_your_port
+}
+
+test "a token that didn't confirm the code is refused, directly after an unconfirmed address" {
+  issuer = Contact { ..zoe, confirmed_with: each(none, some([2; 32])) }
+  (order, port) = (approved_at(new_year), Port { id: 10, tenant_id: 1 })
+  expect authorize(order, issuer, token, port, new_year) fails :token_unconfirmed
+
+  unconfirmed = Contact { ..issuer, is_confirmed: false }
+  expect authorize(order, unconfirmed, token, port, new_year) fails :address_unconfirmed
 }
 
 test "a letter is good from its issue until just before ninety days later" {

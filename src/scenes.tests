@@ -14,15 +14,19 @@ import ./main
 
 const admin_token: Str = "the admin's token for tests"
 
-pub fn with_server(scene: fn()) {
+pub fn with_server(scene: fn()) { with_old_database(database.Migrations.steps.size, [], scene) }
+
+// The database has had this many migrations and holds these rows, and the server runs the rest.
+pub fn with_old_database(migrations: Int, inserts: [Sql], scene: fn()) {
   test_db.run(
     main.main,
-    database.Migrations.steps,
+    database.Migrations.steps[..migrations],
     settings: [
       "ADMIN_TOKEN={admin_token}",
       "SMTP={mail_relay_address("smtp")}",
       "MAIL_FROM=portal@example.com",
     ],
+    inserts: inserts,
     scene,
   )
 }

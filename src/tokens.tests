@@ -1,9 +1,10 @@
 // A contact's new token has to show that it has their mailbox before it can issue a letter.
 import json
-import server/scenarios { move_clock }
+import sql
+import server/scenarios { kill, move_clock, start }
 import ./scenes {
-  Room, admin, send_code, set_address, sheet_rows, ask, confirm_address, is_refused, new_port,
-  send_letter, status_of, with_new_token, with_room,
+  Person, Room, admin, ask, confirm_address, is_refused, new_port, send_code, send_letter,
+  set_address, sheet_rows, status_of, with_new_token, with_old_database, with_room, with_token,
 }
 
 with scenarios
@@ -79,5 +80,39 @@ test "a letter only bears an address that its token has confirmed, and outlasts 
       expect zoe.client.post("/cross-connects/{waiting}/cancel", "").status() == 200
       waiting = ask(room.ann, room.a_ports[1], zoe).int_at("id")
     }
+  })
+}
+
+// ## A database from before tokens were confirmed
+
+// These are the rows of `with_requests`, and Ann's and Zoe's tokens are their names.
+const old_rows: List<Sql> = [
+  """
+    insert into tenant (name) values ('Acme'), ('Zenith');
+    insert into account (name, role, token_hash)
+      values ('ann', 'contact', sha256('ann')), ('zoe', 'contact', sha256('zoe'));
+    insert into contact (id, tenant_id, email)
+      values (2, 1, 'ann@example.com'), (3, 2, 'zoe@example.com');
+    update contact set is_confirmed = true where id = 3;
+    insert into port (tenant_id, label)
+      values (1, 'A-1'), (1, 'A-2'), (1, 'A-3'), (2, 'Z-1'), (2, 'Z-2'), (2, 'Z-3');
+    insert into cross_connect (a_tenant_id, a_port_id, requested_by, z_tenant_id, z_contact_id)
+      values (1, 1, 2, 2, 3), (1, 2, 2, 2, 3), (1, 3, 2, 2, 3);
+    update cross_connect
+      set status = 'approved', z_port_id = 4, letter_email = 'zoe@example.com', issued_at = now()
+      where id = 1
+    """,
+]
+
+test "a contact who was already confirmed issues letters until their token is next replaced" {
+  with_old_database(29, old_rows, () => {
+    zoe = Person { id: 3, tenant_id: 2, client: with_token("zoe", "zoe") }
+    expect send_letter(zoe, 2, 5).status() == 201
+
+    successor = with_new_token(zoe)
+    kill()
+    start([])
+    expect is_refused(send_letter(successor, 3, 6), 403, "token_unconfirmed")
+    expect sheet_rows(admin()).map(row => row[0]) == ["1", "2"]
   })
 }
