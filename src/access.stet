@@ -179,6 +179,16 @@ pub fn own_contact(me: AsContact) -> sql.Writable<Contacts, sql.Everyone> {
   Contacts.rows().where("id = {me.contact.id}")
 }
 
+pub data Issuer is Row { id: Int }
+
+// The contacts who have confirmed their address, and with the token that they have now.
+pub fn issuers() -> sql.Rows<Issuer> {
+  """
+    select contact.id from {Contacts.rows()} join {Accounts.rows()} on account.id = contact.id
+    where contact.is_confirmed and contact.confirmed_with = account.token_hash
+    """
+}
+
 // What anyone who's signed in may know of a contact, which leaves out their address.
 pub data DirectoryEntry is Json, Row { id: Int, name: Text, tenant_id: Int }
 

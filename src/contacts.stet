@@ -38,6 +38,7 @@ pub data Profile is Json, Row {
   tenant_id: Int,
   email: Text,
   is_confirmed: Bool,
+  may_issue_letters: Bool,
 }
 
 data NewContact is Json { tenant_id: Int, name: Name, email: Email }
@@ -67,7 +68,8 @@ fn show_me(me: AsContact, edit tx: Tx) -> Profile {
 
 pub fn find_profile(edit tx: Tx, contacts: sql.Rows<access.Contacts>, id: Int) -> Profile? {
   tx.one<Profile>("""
-    select contact.id, entry.name, contact.tenant_id, contact.email, contact.is_confirmed
+    select contact.id, entry.name, contact.tenant_id, contact.email, contact.is_confirmed,
+      exists (select 1 from {access.issuers()} issuer where issuer.id = {id}) as may_issue_letters
     from {contacts} join {access.directory()} entry on entry.id = contact.id
     where contact.id = {id}
     """)

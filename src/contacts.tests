@@ -8,7 +8,7 @@ test "a contact starts unconfirmed, and only they and staff see their address" {
     (acme, zenith) = (new_tenant("Acme"), new_tenant("Zenith"))
     (ann, zoe) = (new_contact(acme, "ann"), new_contact(zenith, "Zoe"))
 
-    profile = `{"id":3,"name":"Zoe","tenant_id":2,"email":"zoe@example.com","is_confirmed":false}`
+    profile = `{"id":3,"name":"Zoe","tenant_id":2,"email":"zoe@example.com","is_confirmed":false,"may_issue_letters":false}`
     expect zoe.client.get("/me").body == profile and admin().get("/contacts/3").body == profile
     expect ann.client.get("/contacts/3").status() == 403
     expect ann.client.get("/tenants").text_at("items.1.name") == "Zenith"

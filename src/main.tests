@@ -172,6 +172,12 @@ test "the server agrees with the model on a long walk" {
       action = model.next_action(edit rng)
       expect world.apply(action) == model.apply(action)
 
+      if action is :confirm(who) | :change_address(who) | :replace_token(who) {
+        me = world.people[who].client.get("/me")
+        expect me.json_at("is_confirmed") == "{model.confirmed[who]}"
+        expect me.json_at("may_issue_letters") == "{model.may_issue(who)}"
+      }
+
       listed = admin().get("/cross-connects")
       expect listed.int_at("items.size") == model.links.size
       for at, link in model.links { expect listed.text_at("items.{at}.status") == link.status }

@@ -3,8 +3,9 @@ import json
 import sql
 import server/scenarios { kill, move_clock, start }
 import ./scenes {
-  Person, Room, admin, ask, confirm_address, is_refused, new_port, send_code, send_letter,
-  set_address, sheet_rows, status_of, with_new_token, with_old_database, with_room, with_token,
+  Person, Room, admin, ask, confirm_address, finish, is_refused, mailed_code, new_contact, new_port,
+  send_code, send_letter, set_address, sheet_rows, status_of, with_new_token, with_old_database,
+  with_room, with_token,
 }
 
 with scenarios
@@ -22,11 +23,86 @@ fn with_requests(scene: fn(Room)) {
   })
 }
 
+// Their `is_confirmed` and `may_issue_letters`, which they and staff are shown alike.
+fn standing(person: Person) -> (Bool, Bool) {
+  me = person.client.get("/me")
+  expect admin().get("/contacts/{person.id}").body == me.body
+  (me.json_at("is_confirmed") == "true", me.json_at("may_issue_letters") == "true")
+}
+
+fn orders_on_sheet() -> List<Text> { sheet_rows(admin()).map(row => row[0]) }
+
 test "a new token can't issue a letter" {
   with_requests(room => {
     zoe = with_new_token(room.zoe)
     expect is_refused(send_letter(zoe, 2, room.z_ports[1]), 403, "token_unconfirmed")
-    expect status_of(2) == "requested"
+    expect status_of(2) == "requested" and standing(zoe) == (true, false)
+    expect is_refused(send_code(zoe, "aaaa-bbbb-cccc"), 403, "bad_code")
+    expect standing(zoe) == (true, false)
+  })
+}
+
+test "a new token costs no letter, and can do everything else at once" {
+  with_requests(room => {
+    sheet = sheet_rows(admin())
+    zoe = with_new_token(room.zoe)
+    expect sheet_rows(admin()) == sheet and orders_on_sheet() == ["1"]
+    expect finish(admin(), 1).status() == 200
+    expect zoe.client.get("/cross-connects").int_at("items.size") == 3
+    expect zoe.client.post("/cross-connects/3/cancel", "").status() == 200
+    expect ask(zoe, room.z_ports[1], room.ann).status() == 201
+  })
+}
+
+test "a code lets its token issue letters, and not the next one" {
+  with_requests(room => {
+    zoe = with_new_token(room.zoe)
+    expect send_code(zoe, mailed_code(zoe)).json_at("may_issue_letters") == "true"
+    expect send_letter(zoe, 2, room.z_ports[1]).status() == 201
+    expect is_refused(
+      send_letter(with_new_token(zoe), 3, room.z_ports[2]),
+      403,
+      "token_unconfirmed",
+    )
+    expect orders_on_sheet() == ["1", "2"]
+  })
+}
+
+test "a code that was mailed before the token was replaced still works" {
+  with_requests(room => {
+    code = mailed_code(room.zoe)
+    expect send_code(with_new_token(room.zoe), code).json_at("may_issue_letters") == "true"
+  })
+}
+
+test "one code settles both a new token and a new address" {
+  with_requests(room => {
+    zoe = with_new_token(room.zoe)
+    expect set_address(zoe, "ZOE@example.com").json_at("may_issue_letters") == "false"
+    expect is_refused(send_letter(zoe, 2, room.z_ports[1]), 403, "token_unconfirmed")
+
+    expect set_address(zoe, "zoe@zenith.example").status() == 200
+    expect admin().get("/cross-connects/1").text_at("lapse_reason") == "address_changed"
+    expect is_refused(send_letter(zoe, 2, room.z_ports[1]), 403, "address_unconfirmed")
+
+    confirm_address(zoe)
+    letter = send_letter(zoe, 2, room.z_ports[1])
+    expect letter.status() == 201 and letter.text_at("letter_email") == "zoe@zenith.example"
+  })
+}
+
+test "a new token affects no colleague, and its refusal has its place among the others" {
+  with_requests(room => {
+    zak = new_contact(room.zoe.tenant_id, "zak")
+    confirm_address(zak)
+    zoe = with_new_token(room.zoe)
+    expect standing(zak) == (true, true)
+    expect is_refused(
+      send_letter(with_new_token(zak), 2, room.z_ports[1]),
+      403,
+      "not_the_named_contact",
+    )
+    expect is_refused(send_letter(zoe, 1, room.z_ports[1]), 403, "token_unconfirmed")
   })
 }
 
@@ -71,6 +147,7 @@ test "a letter only bears an address that its token has confirmed, and outlasts 
 
       expect sheet_rows(admin()) == sheet
       letter = send_letter(zoe, waiting, room.z_ports[1])
+      expect standing(zoe).1 == (letter.status() == 201)
       if letter.status() == 403 {
         expect step is not :confirm
         continue
@@ -107,12 +184,14 @@ const old_rows: List<Sql> = [
 test "a contact who was already confirmed issues letters until their token is next replaced" {
   with_old_database(29, old_rows, () => {
     zoe = Person { id: 3, tenant_id: 2, client: with_token("zoe", "zoe") }
+    ann = Person { id: 2, tenant_id: 1, client: with_token("ann", "ann") }
+    expect standing(zoe) == (true, true) and standing(ann) == (false, false)
     expect send_letter(zoe, 2, 5).status() == 201
 
     successor = with_new_token(zoe)
     kill()
     start([])
     expect is_refused(send_letter(successor, 3, 6), 403, "token_unconfirmed")
-    expect sheet_rows(admin()).map(row => row[0]) == ["1", "2"]
+    expect orders_on_sheet() == ["1", "2"]
   })
 }
