@@ -260,6 +260,15 @@ pub Migrations is db.Schema {
         from account where account.id = contact.id and contact.is_confirmed
         """,
     ).block_rollback(),
+    db_rules.on_update(
+      "letter_needs_confirmed_token",
+      "cross_connect",
+      """
+        old.issued_at is not null or new.issued_at is null or exists (
+          select 1 from contact join account on account.id = contact.id
+          where contact.id = new.z_contact_id and contact.confirmed_with = account.token_hash)
+        """,
+    ),
   ]
 }
 

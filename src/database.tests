@@ -80,6 +80,21 @@ test "the database keeps a letter to its contact's confirmed address" {
   })
 }
 
+test "the database takes a letter only if its contact's present token has confirmed a code" {
+  with_rows(() => {
+    changes: List<Sql> = [
+      "update account set token_hash = sha256('another') where id = 3",
+      "update contact set confirmed_with = null where id = 3",
+    ]
+
+    for change in changes {
+      expect complaint([change, approve_second(4)]).contains("letter_needs_confirmed_token")
+    }
+
+    expect complaint(changes + [install_now(1)]) == "none"
+  })
+}
+
 test "the database refuses an installation outside a letter's ninety days" {
   with_rows(() => {
     expect complaint([install_after(1, 2160h)]).contains("installed_within_ninety_days")

@@ -1,7 +1,8 @@
 // A contact's new token has to show that it has their mailbox before it can issue a letter.
 import json
 import sql
-import server/scenarios { kill, move_clock, start }
+import tasks
+import server/scenarios { kill, move_clock, start, wait }
 import ./scenes {
   Person, Room, admin, ask, confirm_address, finish, is_refused, mailed_code, new_contact, new_port,
   send_code, send_letter, set_address, sheet_rows, status_of, with_new_token, with_old_database,
@@ -103,6 +104,70 @@ test "a new token affects no colleague, and its refusal has its place among the 
       "not_the_named_contact",
     )
     expect is_refused(send_letter(zoe, 1, room.z_ports[1]), 403, "token_unconfirmed")
+  })
+}
+
+// ## Requests that overlap a replacement
+
+test "a code that's on its way when its token is replaced never counts for the next token" {
+  set_time_limit(5m)
+  head_start = each(0s, 1ms, 5ms)
+  with_requests(room => {
+    zoe = with_new_token(room.zoe)
+    code = mailed_code(zoe)
+    (confirmed, successor) = simulate(
+      only: [],
+      () => tasks.all(
+        () => send_code(zoe, code),
+        () => {
+          if head_start > 0s { wait(head_start) }
+          with_new_token(zoe)
+        },
+      ),
+    )
+
+    expect confirmed.status() is 200 | 401
+    expect standing(successor) == (true, false)
+    expect is_refused(send_letter(successor, 2, room.z_ports[1]), 403, "token_unconfirmed")
+  })
+}
+
+test "a code whose body is still arriving when its token is replaced is refused, and not used up" {
+  with_requests(room => {
+    code = mailed_code(room.zoe)
+    (late, successor) = tasks.all(
+      () => send_code(Person { ..room.zoe, client: room.zoe.client.with_slow_body(1s) }, code),
+      () => {
+        wait(300ms)
+        with_new_token(room.zoe)
+      },
+    )
+
+    expect is_refused(late, 401, "token_replaced") and standing(successor) == (true, false)
+    expect send_code(successor, code).json_at("may_issue_letters") == "true"
+  })
+}
+
+test "a letter that races its token's replacement either stands or is refused" {
+  set_time_limit(5m)
+  head_start = each(0s, 1ms, 5ms)
+  with_requests(room => {
+    (letter, _) = simulate(
+      only: [],
+      () => tasks.all(
+        () => send_letter(room.zoe, 2, room.z_ports[1]),
+        () => {
+          if head_start > 0s { wait(head_start) }
+          with_new_token(room.zoe)
+        },
+      ),
+    )
+
+    if letter.status() == 201 {
+      expect orders_on_sheet() == ["1", "2"]
+    } else {
+      expect letter.status() == 401 and orders_on_sheet() == ["1"]
+    }
   })
 }
 
