@@ -9,6 +9,7 @@ import server/row
 import server/row_ids { Id }
 import server/verbs { Verbs }
 import ./access { Accounts, Role, Session, Staff }
+import ./ledger
 import ./names { Name }
 
 pub fn add_routes(edit router: http.Router<Session>) {
@@ -40,8 +41,12 @@ pub fn insert(staff: Staff, edit tx: Tx, name: Name, role: Role) -> Account {
     """))
 }
 
-// The account's last token stops working.
+// The account's last token stops working. A contact's new one has to confirm a code before it can
+// issue a letter.
 fn replace_token(staff: Staff, edit tx: Tx, id: Int) -> http.Response {
+  // Someone who has lost their token doesn't lose their letters too.
+  claim ledger.save never called and ledger.lapse never called and ledger.save_contact never called
+
   token = auth.new_token()
   tx.must_change(
     "update {access.accounts_for_staff(staff)} set token_hash = {token.hash} where id = {id}"

@@ -3,7 +3,7 @@
 // may reach which rows.
 //
 // What must never happen, in the order of NOTES.md, and what stops it. The claims below also cover
-// the first five, for every route and job, given the rows that ledger.stet reads.
+// all but 6 and 7, for every route and job, given the rows that ledger.stet reads.
 // 1. A cable is installed without a valid letter. Saving one takes a permit from rules.install, and
 //    the database checks the dates against its clock, and the contact again.
 // 2. The wrong person authorizes a cable. Saving a letter takes a permit from rules.authorize, and
@@ -16,6 +16,10 @@
 //    main.tests tries each route as each kind of caller, and privacy.tests looks for leaks.
 // 7. A replaced token still acts. Each caller in access.stet looks at it again in the request's
 //    transaction, and package.stet rules out the library's callers, which don't.
+// 8. A token issues a letter without having confirmed a code. A contact's row says which token did,
+//    rules.authorize compares that with the caller's, and the database with the account's.
+// 9. A new token costs its contact a letter. Making one only writes the account, and only a change
+//    of address makes a contact unconfirmed.
 
 import cores
 import keys
@@ -102,6 +106,11 @@ claim before ledger.save(_, _, was, new) { promises.keeps_installed_cable(was, n
 
 claim before ledger.lapse(_, _, orders, _) {
   every order in orders { order.status is :approved }
+}
+
+// Rule 9. A letter can't be installed while its contact is unconfirmed.
+claim before ledger.save_contact(_, _, was, new) {
+  if was.is_confirmed and new.email == was.email { new.is_confirmed }
 }
 
 fn add_routes(edit router: http.Router<Session>, relay: mail.Relay, sender: smtp.Address) {
