@@ -1,7 +1,16 @@
-import server/scenarios { anonymous }
+import server/scenarios { Reply, anonymous }
 import ./scenes { new_tenant, admin, is_refused, with_server, with_token }
 
 with scenarios
+
+fn post_tenant(name: Str) -> Reply {
+  admin().post("/tenants", json.object().put("name", name).finish())
+}
+
+fn listed_names() -> List<Text> {
+  listed = admin().get("/tenants")
+  List.filled_by(listed.int_at("items.size"), at => listed.text_at("items.{at}.name"))
+}
 
 test "staff add tenants, each with a name of its own" {
   with_server(() => {
@@ -11,5 +20,14 @@ test "staff add tenants, each with a name of its own" {
     for stranger in [anonymous(), with_token("eve", "a guess")] {
       expect stranger.post("/tenants", `{"name":"Evil"}`).status() == 401
     }
+  })
+}
+
+test "a tenant's name ignores case, and is shown as it was typed" {
+  with_server(() => {
+    _ = new_tenant("Acme")
+    for name in ["ACME", "acme"] { expect is_refused(post_tenant(name), 409, "name_taken") }
+    expect post_tenant("Acme 2").status() == 201
+    expect listed_names() == ["Acme", "Acme 2"]
   })
 }
