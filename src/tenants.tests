@@ -1,3 +1,4 @@
+import random
 import server/scenarios { Reply, anonymous }
 import ./scenes { new_tenant, admin, is_refused, with_server, with_token }
 
@@ -29,5 +30,30 @@ test "a tenant's name ignores case, and is shown as it was typed" {
     for name in ["ACME", "acme"] { expect is_refused(post_tenant(name), 409, "name_taken") }
     expect post_tenant("Acme 2").status() == 201
     expect listed_names() == ["Acme", "Acme 2"]
+  })
+}
+
+// Which letters beyond ASCII have a case depends on the database's locale, so for those this only
+// asks that names and labels agree.
+test "a name is taken just when it would be as a label, in whatever case it's typed" {
+  set_time_limit(5m)
+  var rng = random.new(each(1, 2, 3))
+  letters = ["a", "A", "i", "I", "ä", "Ä", "A\u{308}", "σ", "ς", "Σ", "%", "_"]
+  with_server(() => {
+    var accepted: List<Text> = []
+    for _ in 0..80 {
+      name = List.filled_by(2, _ => letters[rng.below(letters.size)]).join("")
+      status = post_tenant(name).status()
+      port = json.object().put("tenant_id", 1).put("label", name).finish()
+      expect status == admin().post("/ports", port).status()
+      if name.is_ascii() {
+        expect status
+          == if accepted.any(other => other.equals_no_case_ascii(name)) { 409 } else { 201 }
+      }
+
+      if status == 201 { accepted.push(unicode.nfc(name)) }
+    }
+
+    expect listed_names() == accepted
   })
 }
