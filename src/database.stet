@@ -269,6 +269,18 @@ pub Migrations is db.Schema {
           where contact.id = new.z_contact_id and contact.confirmed_with = account.token_hash)
         """,
     ),
+
+    // Tenants whose names already differ only by case all stay. The first of them holds the name.
+    db.step(
+      "tenant_names_ignore_case",
+      """
+        alter table tenant add is_namesake boolean not null default false;
+        update tenant set is_namesake = true where exists (
+          select 1 from tenant earlier
+          where lower(earlier.name) = lower(tenant.name) and earlier.id < tenant.id);
+        create unique index tenant_by_name on tenant (lower(name)) where not is_namesake
+        """,
+    ),
   ]
 }
 

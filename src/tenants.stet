@@ -26,7 +26,7 @@ fn list_tenants(_: User, edit tx: Tx, paging: owned.Wanted<100>) -> Page<Tenant>
 fn add_tenant(staff: Staff, edit tx: Tx, new: NewTenant) -> Created<Tenant> {
   added = tx.execute_one<Tenant>("""
     insert into {access.tenants_for_staff(staff)} (name) values ({unicode.nfc(new.name)})
-    on conflict (name) do nothing returning *
+    on conflict do nothing returning *
     """)
   Created(added else fail error.conflict("a tenant has that name", code: "name_taken"))
 }

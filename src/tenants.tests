@@ -1,6 +1,9 @@
 import random
+import tasks
 import server/scenarios { Reply, anonymous }
-import ./scenes { new_tenant, admin, is_refused, with_server, with_token }
+import ./scenes {
+  admin, is_refused, new_port, new_tenant, with_old_database, with_server, with_token,
+}
 
 with scenarios
 
@@ -56,4 +59,28 @@ test "a name is taken just when it would be as a label, in whatever case it's ty
 
     expect listed_names() == accepted
   })
+}
+
+test "when staff race to add one name in three cases, only one is added" {
+  set_time_limit(5m)
+  with_server(() => {
+    names = ["Acme", "ACME", "acme"]
+    replies = simulate(only: [], () => tasks.map_index(3, i => post_tenant(names[i])))
+    expect replies.count(reply => is_refused(reply, 409, "name_taken")) == 2
+    expect listed_names().size == 1
+  })
+}
+
+test "tenants whose names already differ only by case go on working, and keep the name taken" {
+  with_old_database(
+    29,
+    ["insert into tenant (name) values ('Acme'), ('Zenith'), ('ACME'), ('aCme')"],
+    () => {
+      expect listed_names() == ["Acme", "Zenith", "ACME", "aCme"]
+      expect [1, 3, 4].map(id => new_port(id, "P-{id}")) == [1, 2, 3]
+      for name in ["acme", "ACME", "ZENITH"] {
+        expect is_refused(post_tenant(name), 409, "name_taken")
+      }
+    },
+  )
 }

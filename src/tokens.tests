@@ -227,10 +227,10 @@ test "a letter only bears an address that its token has confirmed, and outlasts 
 
 // ## A database from before tokens were confirmed
 
-// These are the rows of `with_requests`, and Ann's and Zoe's tokens are their names.
+// These are the rows of `with_requests` and a tenant ACME. Ann's and Zoe's tokens are their names.
 const old_rows: List<Sql> = [
   """
-    insert into tenant (name) values ('Acme'), ('Zenith');
+    insert into tenant (name) values ('Acme'), ('Zenith'), ('ACME');
     insert into account (name, role, token_hash)
       values ('ann', 'contact', sha256('ann')), ('zoe', 'contact', sha256('zoe'));
     insert into contact (id, tenant_id, email)
