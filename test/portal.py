@@ -1,6 +1,7 @@
 #!/usr/bin/env python3
 """Runs two copies of the built server on one database: a whole cross-connect, a race for one port
-through both copies, and a sheet of 20,000 work orders with the longest names."""
+through both copies, and a sheet of 20,000 work orders with the longest names, which outlast a new
+token."""
 import concurrent.futures
 import csv
 import io
@@ -118,6 +119,13 @@ def check():
     began = time.monotonic()
     assert len(sheet()) == ORDERS
     print(f"the sheet took {time.monotonic() - began:.1f} s")
+
+    # A new token costs none of them, and the other copy won't take a letter from it.
+    zoe = post(ADMIN, f"/accounts/{zoe_id}/token")["token"]
+    order = post(ann, "/cross-connects", {"a_port_id": add_port(acme, "B"), "z_contact_id": zoe_id})["id"]
+    status, text = call(zoe, "POST", f"/cross-connects/{order}/letter", {"z_port_id": add_port(zenith, "Y")}, copy=1)
+    assert (status, json.loads(text)["code"]) == (403, "token_unconfirmed"), text
+    assert len(sheet()) == ORDERS
 
     began = time.monotonic()
     assert call(zoe, "PUT", "/me/email", {"email": "zoe@example.com"})[0] == 200
