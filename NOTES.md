@@ -5,11 +5,8 @@
 - **When is a cross-connect "active"?** From its request until it's canceled, lapses or is removed. So a request holds the requester's port, and a letter holds the Z-side port too.
 - **How does one end?** The spec has no way to withdraw a request or to take a cable out, so a port would be held for ever. Either tenant, or staff, may cancel before installation, and staff record a cable's removal.
 - **May tenants know of each other?** A requester has to name a contact, so everyone who's signed in can list the tenants and their contacts' names. They can't list another tenant's ports or addresses.
-- **May a tenant tell how busy the room is?** Ids come from counters, so the gaps between a tenant's own show how many cross-connects and ports were added for others, though not whose or which. Random ids would hide that, but make work orders' numbers long, so they're left as they are.
-- **How do people sign in?** The spec doesn't say. Staff add each account and hand over its token, so staff are trusted: any of them can make a token for a confirmed contact, and issue letters as that contact without their mailbox. A new token could also make the address unconfirmed, but a lost token would then cost the contact their letters.
+- **How do people sign in?** The spec doesn't say. Staff add each account and hand over its token, so staff are trusted: any of them can make a token for a contact, and do everything as that contact but issue a letter under their address.
 - **How is someone who has left shut out?** Replace their token, and for a contact, change their address to lapse their letters. For staff, also replace every token that they made, since those go on working, and look for accounts that they added. No account can be closed, so a contact stays in the directory and can still be named in a request.
-- **How alike may two names be?** Acme and ACME can be two tenants, and two labels can differ only by letters that look the same, such as a Latin and a Cyrillic A. Staff enter both, and neither can be renamed. Holding labels to ASCII would rule out the second.
-- **What if a letter lapses after the sheet was downloaded?** The portal can't stop a technician's hands. It refuses to mark the order done, and the cable has to come out again. Its ports are free from the lapse, so they may already be on another order. The sheet gives each letter's expiry, and an order can be looked up just before the work.
 
 ## Rules that must always hold
 1. No cable is recorded as installed unless its letter is valid at that moment.
@@ -19,19 +16,26 @@
 5. A cable that's installed stays on record, and keeps its ports, whatever happens to its letter later.
 6. Other tenants can't see or change my cross-connects, or ask for one from my ports.
 7. A token that has been replaced is refused, even in a request that was still on its way.
+8. Nobody issues a letter under my address with a token that hasn't confirmed a code sent to that address, apart from a token that could already do so when the database was upgraded to this rule.
+9. Replacing my token never costs me a letter that I've issued.
 
 ## Other rules
 - Ninety days is 2,160 hours by the database's clock, and at that instant the letter has lapsed. It's shown as lapsed, is off the sheet and gives up its ports straight away. The nightly check, at 02:00 UTC, saves that, and a missed night is made up at the next start.
 - A letter whose date is in the future, because the clock was put back, is off the sheet and can't be installed until that date.
+- A lapse frees its ports at once, even if a downloaded sheet still names them. Marking that order done is refused.
 - A lapse ends the whole cross-connect, so the requester has to ask again. A request with no letter never expires, and outlasts a change of its contact's address.
 - The two sides have to be different tenants. A requester needn't have confirmed their address.
 - Any of a tenant's contacts can see and cancel its cross-connects. Both tenants see both ports' labels, and the address on the letter.
 - Nobody is mailed about a request or a lapse. They're found in the list of cross-connects.
 - Addresses are ASCII, need a domain with a dot in it, and are stored in lower case, so a change of case isn't a change. Contacts may share one, but each confirms it with a code of their own.
 - A new address takes effect at once, unconfirmed, whether the contact or staff changed it.
+- A contact's new token can do everything at once but issue a letter, which gets 403 `token_unconfirmed` until a code is confirmed with that token. That refusal comes directly after `address_unconfirmed`, and one code settles both. A confirmation only counts for the token that sent it, whichever one asked for the code.
+- `is_confirmed` is about the address alone. `may_issue_letters` is true exactly when neither of those two refusals would apply. A repeat under an idempotency key gets its first reply, so `GET /me` is where to see how they stand now.
 - A code lasts an hour, and using it ends that address's other codes. An address is sent at most 5 in any hour, counted across all copies of the server as they're asked for, and further requests succeed without a mail.
 - In an hour, a contact may ask for 20 codes and make 1,000 writes, not counting cancellations. Past that they get 429. Each copy of the server counts for itself.
-- Names and labels have 1 to 100 visible characters, with only plain spaces, and none at either end. Tenants' names are unique, and so are ports' labels across the room, however an accented letter was typed. Labels ignore case too, as far as the database's locale knows it.
+- Names and labels have 1 to 100 visible characters, with only plain spaces, and none at either end. Tenants' names are unique, and so are ports' labels across the room, however an accented letter was typed. Both ignore case, as far as the database's locale knows it, and are shown as they were typed. Tenants that were stored with names that differ only by case all go on working.
+- Names and labels needn't be ASCII. Letters that look alike, such as a Latin and a Cyrillic A, are for staff to watch.
+- Ids come from counters, to keep work orders' numbers short. So the gaps between a tenant's own show how many cross-connects and ports were added for others, though not whose or which.
 - The sheet lists the letters that expire soonest first. A cell that a spreadsheet would run or alter, such as the label A-1 or 007, begins with a `'`, which isn't part of it. One is also put before a formula that follows a comma or a semicolon. So a label that really has a `'` in either place is best checked in `GET /cross-connects/:id`.
 - A request that the server was already carrying out when its token was replaced may still finish.
 - `ADMIN_TOKEN` works until the setting changes, even if account 1 is given a token too.

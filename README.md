@@ -2,8 +2,10 @@
 
 An HTTP service on Postgres for a data center's meet-me room. A tenant requests a cross-connect from one of its ports to a contact at another tenant, the Z side. That contact confirms their email address and issues an authorization letter for one of their own ports. Technicians download the approved work orders as a sheet, and mark each one done. A letter lapses after ninety days, or when its contact's address changes before installation. NOTES.md has the finer rules and the open questions.
 
+A contact's new token has to confirm a code before it can issue a letter, and the letters that they've already issued stand. Staff can still add a contact, or change an address, to a mailbox of their own. The letter then bears that address, for both tenants to see.
+
 ## Running it
-`stet build` writes the program to tmp/main. It needs Postgres 14 or later, and creates its own tables. Several copies can share a database.
+`stet build` writes the program to tmp/main. It needs Postgres 14 or later, and creates its own tables. Several copies can share a database. A build from before tokens had to confirm a code won't start on a database that this one has opened. Stop any that's still running, since a code that it takes doesn't count for the token.
 
 | Setting | What it is |
 |-|-|
@@ -51,11 +53,11 @@ Each takes a bearer token, apart from `GET /healthz`. A refusal is `{"error": â€
 | `POST /contacts` `{tenant_id, name, email}` | staff | Adds one of a tenant's people. Their id is their account's |
 | `GET /contacts/:id`, `PUT /contacts/:id/email` `{email}` | staff | Shows a contact, or changes their address |
 | `GET /accounts`, `POST /accounts` `{name, role}` | staff | Lists accounts, or adds a `technician` or `staff` |
-| `POST /accounts/:id/token` | staff | Makes a token, which ends the account's last one |
+| `POST /accounts/:id/token` | staff | Makes a token, which ends the account's last one. A contact's has to confirm a code before it issues a letter |
 | `GET /tenants`, `GET /tenants/:id/contacts` | all | The directory |
 | `GET /ports` | all | Lists ports. A contact gets their tenant's |
-| `GET /me`, `PUT /me/email` `{email}` | contact | Shows the caller, or changes their address |
-| `POST /me/email/code`, `POST /me/email/confirm` `{code}` | contact | Mails a code, and takes it |
+| `GET /me`, `PUT /me/email` `{email}` | contact | Shows the caller, with `is_confirmed` and `may_issue_letters`, or changes their address |
+| `POST /me/email/code`, `POST /me/email/confirm` `{code}` | contact | Mails a code, and takes it, which confirms the address and the caller's token |
 | `POST /cross-connects` `{a_port_id, z_contact_id}` | contact | Requests a cross-connect |
 | `GET /cross-connects?status=`, `GET /cross-connects/:id` | all | Shows cross-connects with their letters. A contact gets their tenant's |
 | `POST /cross-connects/:id/letter` `{z_port_id}` | the named contact | Issues the letter |
@@ -74,13 +76,18 @@ A status goes from `requested` to `approved` to `installed`, and ends as `cancel
 4. A request or a letter takes a port only if no active cross-connect was found on it, or the one that was found has just been lapsed. A request's port is the caller's tenant's.
 5. An installed cable never lapses, and can only become removed, with its ports, letter and installation unchanged.
 
-**Proved of the two decisions** in src/rules.stet: an installation is allowed exactly when the conditions in 1 are met, and a letter exactly when those in 2 are.
+**Proved of tokens,** in the same way:
+- Rule 8. On any route, a letter is saved only if the caller's token is the one on record as having confirmed their address. A contact is saved as confirmed only with the token of the caller who used up the code.
+- Rule 9. The route that makes a token neither lapses a letter nor saves a change to a contact or a cross-connect. On any route, a contact becomes unconfirmed only with a new address. That the token's own statement leaves letters standing is only tested.
+
+**Proved of the two decisions** in src/rules.stet: an installation is allowed exactly when the conditions in 1 are met, and a letter exactly when those in 2 and 8 are. So an installation doesn't depend on any token of the contact's.
 
 **Where the proofs stop.** They can't see what a SQL statement does. That the statements in src/ledger.stet and src/access.stet find the right rows, including the caller's own, and save what they're given is only tested. The compiler checks that no other function of this program writes to the database, apart from five for accounts, tenants, ports and requests for codes, and nothing proves that those keep to their own tables. The proofs rely on sign-in, on the library's check of a code, and on transactions being serializable. They don't say that a valid request gets through its route, that the nightly check is started, that an address really changed when a letter lapses for that reason, or anything about a reply.
 
 **Checked by the database at every commit,** whichever program writes, and each tested with a write that breaks it:
 - No port is part of two active cross-connects, on either side, and a letter's port is the Z-side tenant's.
 - No order is approved or installed unless its contact has the letter's address, confirmed. A new contact or a changed address is unconfirmed, and a change of address leaves none of that contact's work orders standing.
+- A letter is issued only while its contact's present token is the one on record as having confirmed a code.
 - A letter and an installation are dated by the database's clock, and the installation is within the letter's ninety days.
 - A work order ends as `expired` exactly when its letter has run out, and as `address_changed` only if its contact is left unconfirmed.
 - A status never goes back. A request, a letter, an installation and an ending can't be rewritten, and a cross-connect that's active or was ever installed can't be deleted.
@@ -90,6 +97,8 @@ The tables' owner can still turn those checks off, or truncate a table.
 **Only tested:**
 - Who may see and do what (rule 6). Each route is tried as each kind of caller, and long lists page by page. A contact gets the same replies, refusals included, with and without other tenants' cross-connects, ports and addresses. That leaves out how long a reply takes, and the gaps between ids (NOTES.md).
 - That a replaced token is refused (rule 7), on each route, by a request that began before it was replaced.
+- That `may_issue_letters` agrees with what a letter then gets, and that a code which races a new token never counts for it.
+- That tenants' names ignore case as labels do, and that an older database keeps its tenants and its confirmed contacts' right to issue letters.
 - That the SQL for the list, the sheet and the nightly check agrees with the proved decision, at the instant of expiry and a microsecond before, and across a change to summer time.
 - The mailed codes and their limits, the sheet's contents and order, the quotas, and races between callers, including a code against a change of address.
 - That valid requests are accepted. The server is compared with a model of the spec, and a script runs two built copies through a race and a sheet of 20,000 orders.

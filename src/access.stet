@@ -67,8 +67,8 @@ fn require_current(edit tx: Tx, session: Session) -> Int {
 
 const contact_writes = rate.Rate { name: "a contact's writes", n: 1000, per: 1h }
 
-// One of a tenant's people, as they are in the request's own transaction, and the token
-// that they're calling with.
+// One of a tenant's people, as they are in the request's own transaction, and the hash of the
+// token that they're calling with.
 pub check AsContact { pub readonly contact: rules.Contact, pub readonly token: rules.TokenHash }
 
 pub AsContact is verbs.Caller<Session> {

@@ -3,7 +3,7 @@
 // may reach which rows.
 //
 // What must never happen, in the order of NOTES.md, and what stops it. The claims below also cover
-// all but 6 and 7, for every route and job, given the rows that ledger.stet reads.
+// the first five and 8, for every route and job, given the rows that ledger.stet reads.
 // 1. A cable is installed without a valid letter. Saving one takes a permit from rules.install, and
 //    the database checks the dates against its clock, and the contact again.
 // 2. The wrong person authorizes a cable. Saving a letter takes a permit from rules.authorize, and

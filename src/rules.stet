@@ -18,7 +18,7 @@ pub data Contact is Row {
   tenant_id: Int,
   email: Text,
   is_confirmed: Bool,
-  confirmed_with: TokenHash? = none,  // the token that sent their last code, and may issue letters
+  confirmed_with: TokenHash? = none,  // the token that last confirmed a code for them
 }
 
 pub data Port is Row { id: Int, tenant_id: Int }
