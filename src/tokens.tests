@@ -2,7 +2,7 @@
 import json
 import sql
 import tasks
-import server/scenarios { kill, move_clock, start, wait }
+import server/scenarios { kill, start, wait }
 import ./scenes {
   Person, Room, admin, ask, confirm_address, finish, is_refused, mailed_code, new_contact, new_port,
   send_code, send_letter, set_address, sheet_rows, status_of, with_new_token, with_old_database,
@@ -191,7 +191,7 @@ test "a letter only bears an address that its token has confirmed, and outlasts 
           confirmed_by_token.clear()
         }
         :confirm => {
-          move_clock(1h)  // so that the address isn't past its limit of codes
+          wait(1h, jumps: 2)  // so that the address isn't past its limit of codes
           confirm_address(zoe)
           confirmed_by_token.push(address)
         }
