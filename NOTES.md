@@ -7,6 +7,7 @@
 - **May tenants know of each other?** A requester has to name a contact, so everyone who's signed in can list the tenants and their contacts' names. They can't list another tenant's ports or addresses.
 - **How do people sign in?** The spec doesn't say. Staff add each account and hand over its token, so staff are trusted: any of them can make a token for a contact, and do everything as that contact but issue a letter under their address.
 - **How is someone who has left shut out?** Replace their token, and for a contact, change their address to lapse their letters. For staff, also replace every token that they made, since those go on working, and look for accounts that they added. No account can be closed, so a contact stays in the directory and can still be named in a request.
+- **What if it's unknown whether the relay took a bare mail?** The ticket allows one in 24 hours, and also wants failed mail tried again. The address may be a stranger's, so it counts toward the limit, and is sent again when that time is up, if it's still due.
 
 ## Rules that must always hold
 1. No cable is recorded as installed unless its letter is valid at that moment.
@@ -18,6 +19,8 @@
 7. A token that has been replaced is refused, even in a request that was still on its way.
 8. Nobody issues a letter under my address with a token that hasn't confirmed a code sent to that address, apart from a token that could already do so when the database was upgraded to this rule.
 9. Replacing my token never costs me a letter that I've issued.
+10. Nothing about my cross-connect is mailed anywhere but to the confirmed, present address of its requester or its named contact. A mail that the relay is already taking may finish.
+11. Every change of status that's saved has exactly one notice for each of those two, and no notice tells of something that didn't happen. Changes from before the database was upgraded to this rule have none.
 
 ## Other rules
 - Ninety days is 2,160 hours by the database's clock, and at that instant the letter has lapsed. It's shown as lapsed, is off the sheet and gives up its ports straight away. The nightly check, at 02:00 UTC, saves that, and a missed night is made up at the next start.
@@ -26,7 +29,15 @@
 - A lapse ends the whole cross-connect, so the requester has to ask again. A request with no letter never expires, and outlasts a change of its contact's address.
 - The two sides have to be different tenants. A requester needn't have confirmed their address.
 - Any of a tenant's contacts can see and cancel its cross-connects. Both tenants see both ports' labels, and the address on the letter.
-- Nobody is mailed about a request or a lapse. They're found in the list of cross-connects.
+- A notice never changes. Its `id` counts that contact's notices from 1, in the order that they were saved, so it says nothing of anyone else's.
+- A notice's `at` is when the thing happened. For an expiry that's the instant that the letter ran out, though the notice is only made when the lapse is saved. For `expiring` it's the time of the check.
+- A letter gets `expiring` once, from the first nightly check that finds its work order with 336 hours or less left, and not yet run out. That includes work orders from before there were notices.
+- `canceled_by` is the side of whoever canceled it, who needn't be one of the two that are told.
+- One mail carries all of a contact's notices that haven't been mailed. It lists the oldest 100, and its subject counts them all. The rest count as mailed too. Contacts who share an address get separate mails, and replacing a token doesn't stop them.
+- While the relay works, a notice is mailed within two minutes. A contact's mail is tried at most once a minute, across all copies of the server, whether or not the last try worked.
+- A mail gives times in UTC, and the Z-side port if the cross-connect has one by then.
+- While an address is unconfirmed its notices wait, and it gets a bare mail that names nobody and nothing. One is due when a notice is waiting that this address hasn't had one for, even if the contact has had other addresses in between. A contact gets at most one in 24 hours, and one that's held back goes when that time is up, if it's still due.
+- No request fails or waits because of the relay. One contact's mail holds up nobody else's, and no code, and it doesn't count toward any limit on codes.
 - Addresses are ASCII, need a domain with a dot in it, and are stored in lower case, so a change of case isn't a change. Contacts may share one, but each confirms it with a code of their own.
 - A new address takes effect at once, unconfirmed, whether the contact or staff changed it.
 - A contact's new token can do everything at once but issue a letter, which gets 403 `token_unconfirmed` until a code is confirmed with that token. That refusal comes directly after `address_unconfirmed`, and one code settles both. A confirmation only counts for the token that sent it, whichever one asked for the code.
