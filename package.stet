@@ -11,6 +11,7 @@ limits src/main.stet
   only src/code_limit may use src/access.code_requests
   only src/details may use src/access.ports_for_details
   only src/lapses may use src/access.cross_connects_for_lapses
+  only src/notices may use src/access.all_notices, src/access.inboxes_for_notices
   nobody may use db.unchecked
 
   // The library's callers don't look at their token again. Take one from src/access.stet.

@@ -280,8 +280,34 @@ pub fn cancelable_cross_connects(user: User) -> CrossConnectRows {
   }
 }
 
+// Whose side the user is on, if it's one of their `cancelable_cross_connects`.
+pub fn canceler(user: User, cross_connect: rules.CrossConnect) -> rules.Canceler {
+  match user.side {
+    :tenant(id) => if id == cross_connect.z_tenant_id { :z_side } else { :a_side }
+    :staff => :staff
+    :technician => panic("a technician has nothing to cancel")
+  }
+}
+
 pub fn cross_connects_for_technician(_: Technician) -> CrossConnectRows { CrossConnects.rows() }
 pub fn cross_connects_for_staff(_: Staff) -> CrossConnectRows { CrossConnects.rows() }
 
 // Everyone's, with no caller. package.stet lets only lapses.stet call this.
 pub fn cross_connects_for_lapses() -> CrossConnectRows { CrossConnects.rows() }
+
+// ## Notices
+
+pub type Notices {}
+Notices is tables.Shared { name = "notice" }
+
+pub fn own_notices(me: AsContact) -> sql.Rows<Notices> {
+  Notices.rows().where("contact_id = {me.contact.id}").read_only()
+}
+
+// A contact has an inbox from their first notice on, under their own id.
+pub type Inboxes {}
+Inboxes is tables.Shared { name = "inbox" }
+
+// Everyone's, since a change tells both sides. package.stet lets only notices.stet call these.
+pub fn all_notices() -> sql.Writable<Notices, sql.Everyone> { Notices.rows() }
+pub fn inboxes_for_notices() -> sql.Writable<Inboxes, sql.Everyone> { Inboxes.rows() }

@@ -64,6 +64,7 @@ fn cancel(user: User, edit tx: Tx, id: Int) -> Details {
     fail error.conflict("it has been installed, or has already ended", code: "not_pending")
   }
 
-  ledger.save(edit tx, rows, was, CrossConnect { ..was, status: :canceled, ended_at: now })
+  canceled = CrossConnect { ..was, status: :canceled, ended_at: now }
+  ledger.save(edit tx, rows, was, canceled, access.canceler(user, was))
   details.get(edit tx, rows.read_only(), id)
 }

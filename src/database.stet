@@ -281,6 +281,27 @@ pub Migrations is db.Schema {
         create unique index tenant_by_name on tenant (lower(name)) where not is_namesake
         """,
     ),
+
+    // An older build would change a status with no notice, so it mustn't start again.
+    db.step(
+      "create_notice",
+      """
+        create table inbox (id bigint primary key references contact, last_notice bigint not null);
+        create table notice (
+          contact_id bigint not null,
+          id bigint not null,
+          cross_connect_id bigint not null,
+          kind text not null check (kind in (
+            'requested', 'approved', 'installed', 'removed', 'canceled', 'lapsed', 'expiring')),
+          at timestamptz not null,
+          canceled_by text check (canceled_by in ('a_side', 'z_side', 'staff')),
+          lapse_reason text check (lapse_reason in ('expired', 'address_changed')),
+          primary key (contact_id, id),
+          constraint notice_is_given_once unique (cross_connect_id, kind, contact_id),
+          constraint notice_says_who check ((kind = 'canceled') = (canceled_by is not null)),
+          constraint notice_says_why check ((kind = 'lapsed') = (lapse_reason is not null)))
+        """,
+    ).block_rollback(),
   ]
 }
 

@@ -1,11 +1,12 @@
 // Reads the rows that decisions rest on, and saves what was decided. Nothing else writes a
-// cross-connect or a contact.
+// cross-connect or a contact, so this is also where each change of status gets its notices.
 import error
 import sql
 import server/db { Tx }
 import server/row
 import ./access { AsContact, Contacts, CrossConnectRows, CrossConnects }
-import ./rules { Contact, CrossConnect, LapseReason, Port }
+import ./notices
+import ./rules { Canceler, Contact, CrossConnect, LapseReason, Port }
 
 // ## Cross-connects
 
@@ -43,27 +44,39 @@ pub fn find_work_orders(
 }
 
 pub fn add(edit tx: Tx, me: AsContact, a_port: Port, z_tenant_id: Int, z_contact_id: Int) -> Int {
-  row.required(tx.execute_one<Int>("""
-    insert into {access.own_cross_connects(me)}
+  rows = access.own_cross_connects(me)
+  id = row.required(tx.execute_one<Int>("""
+    insert into {rows}
       (a_tenant_id, a_port_id, requested_by, z_tenant_id, z_contact_id)
     values ({a_port.tenant_id}, {a_port.id}, {me.contact.id}, {z_tenant_id}, {z_contact_id})
     returning id
     """))
+  notices.tell_of_change(edit tx, rows.read_only(), [id])
+  id
 }
 
-// Writes the fields that differ.
-pub fn save(edit tx: Tx, rows: CrossConnectRows, was: CrossConnect, new: CrossConnect) {
+// Writes the fields that differ, of which the status is always one.
+pub fn save(
+  edit tx: Tx,
+  rows: CrossConnectRows,
+  was: CrossConnect,
+  new: CrossConnect,
+  canceled_by: Canceler? = none,
+) {
   tx.save(rows, was, new)
+  notices.tell_of_change(edit tx, rows.read_only(), [was.id], canceled_by)
 }
 
-// This is one statement, since there may be thousands.
+// This takes them all at once, since there may be thousands.
 pub fn lapse(edit tx: Tx, rows: CrossConnectRows, orders: [CrossConnect], reason: LapseReason) {
   if orders.is_empty() { return }
+  ids = orders.map(order => order.id)
   tx.execute("""
     update {rows}
     set status = 'lapsed', lapse_reason = {reason}, ended_at = least(now(), issued_at + {rules.letter_lifetime})
-    where id = any({orders.map(order => order.id)})
+    where id = any({ids})
     """)
+  notices.tell_of_change(edit tx, rows.read_only(), ids)
 }
 
 // ## Ports

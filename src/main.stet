@@ -41,6 +41,7 @@ import ./database
 import ./lapses
 import ./ledger
 import ./letters
+import ./notices
 import ./ports
 import ./promises
 import ./tenants
@@ -124,6 +125,7 @@ fn add_routes(edit router: http.Router<Session>, relay: mail.Relay, sender: smtp
   cross_connects.add_routes(edit router)
   letters.add_routes(edit router)
   work_orders.add_routes(edit router)
+  notices.add_routes(edit router)
   router.background(() => code_mail.run(relay, sender))
   router.background(lapses.check_nightly)
   router.health("/healthz", () => true)

@@ -2,10 +2,10 @@
 import random
 import server/access_test { Customer }
 import server/request_search
-import server/scenarios { day, kill, move_clock, start }
+import server/scenarios { day, kill, move_clock, start, wait }
 import ./scenes {
   Person, Room, admin, approve, ask, confirm_address, finish, new_contact, new_port, new_technician,
-  new_tenant, send_letter, set_address, sheet_rows, with_new_token, with_server,
+  new_tenant, notices_of, send_letter, set_address, sheet_rows, with_new_token, with_server,
 }
 
 with scenarios
@@ -19,10 +19,14 @@ const port_count = 9
 
 data Link { a: Int, z: Int, ports: List<Int>, status: Text = "requested", letter_days: Int = 0 }
 
+// Both sides of the link are told this.
+data Told { link: Int, what: Text }
+
 data Model {
   links: List<Link> = [],
   confirmed: List<Bool> = [false, false, false],
   token_confirmed: List<Bool> = [false, false, false],
+  notices: List<Told> = [],
 }
 
 type Action =
@@ -45,32 +49,38 @@ fn Model.may_use(self, who: Int, port: Int) -> Bool {
 
 fn Model.may_issue(self, who: Int) -> Bool { @confirmed[who] and @token_confirmed[who] }
 
+fn Model.set_status(edit self, link: Int, status: Str, detail: Str = "") {
+  @links[link].status = status
+  @notices.push(Told { link, what: "{status} {detail}".trim_end() })
+}
+
 // Returns whether the action is allowed.
 fn Model.apply(edit self, action: Action) -> Bool {
   match action {
     :ask(who, port, to) => {
       if who == to or not @may_use(who, port) { return false }
       @links.push(Link { a: who, z: to, ports: [port] })
+      @set_status(@links.size - 1, "requested")
     }
     :issue(who, at, port) => {
       if @links[at].z != who or not @may_issue(who) or not @may_use(who, port) { return false }
       if @links[at].status != "requested" { return false }
-      @links[at].status = "approved"
+      @set_status(at, "approved")
       @links[at].ports.push(port)
     }
     :cancel(who, at) => {
-      edit link = @links[at]
+      link = @links[at]
       if who != link.a and who != link.z { return false }
       if link.status is not ("requested" | "approved") { return false }
-      link.status = "canceled"
+      @set_status(at, "canceled", if who == link.a { "a_side" } else { "z_side" })
     }
     :install(at) => {
       if @links[at].status != "approved" { return false }
-      @links[at].status = "installed"
+      @set_status(at, "installed")
     }
     :remove(at) => {
       if @links[at].status != "installed" { return false }
-      @links[at].status = "removed"
+      @set_status(at, "removed")
     }
     :confirm(who) => {
       @confirmed[who] = true
@@ -79,14 +89,16 @@ fn Model.apply(edit self, action: Action) -> Bool {
     :replace_token(who) => @token_confirmed[who] = false
     :change_address(who) => {
       @confirmed[who] = false
-      for edit link in @links {
-        if link.z == who and link.status == "approved" { link.status = "lapsed" }
+      for at in 0..@links.size {
+        if @links[at].z == who and @links[at].status == "approved" {
+          @set_status(at, "lapsed", "address_changed")
+        }
       }
     }
-    :pass_thirty_days => for edit link in @links {
-      if link.status != "approved" { continue }
-      link.letter_days += 30
-      if link.letter_days >= 90 { link.status = "lapsed" }
+    :pass_thirty_days => for at in 0..@links.size {
+      if @links[at].status != "approved" { continue }
+      @links[at].letter_days += 30
+      if @links[at].letter_days >= 90 { @set_status(at, "lapsed", "expired") }
     }
     :crash => {}
   }
@@ -158,6 +170,8 @@ fn World.apply(edit self, action: Action) -> Bool {
   reply.status() < 300
 }
 
+fn link_of(notice: Text) -> Text { notice.cut(' ').0 }
+
 test "the server agrees with the model on a long walk" {
   set_time_limit(5m)
   var rng = random.new(each(1, 2, 3)), model = Model {}
@@ -186,6 +200,18 @@ test "the server agrees with the model on a long walk" {
       for at, link in model.links {
         expect on_sheet.has("{world.link_ids[at]}") == (link.status == "approved")
       }
+    }
+
+    // An expiry is told when it's saved, so only the order of each link's own notices is fixed.
+    move_clock(day)
+    wait(20s)
+    for who, person in world.people {
+      listed = notices_of(person)
+      theirs = model.notices.filter(
+        told => who == model.links[told.link].a or who == model.links[told.link].z
+      )
+      expected = theirs.map(told => "{world.link_ids[told.link]} {told.what}")
+      expect listed.sorted_by(link_of) == expected.sorted_by(link_of)
     }
 
     // The walk went far enough to be worth comparing.

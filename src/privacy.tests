@@ -46,6 +46,7 @@ fn Outsider.pry(self, room: Room, ids: [Int], ports: [Int]) {
 }
 
 const lists: List<Text> = [
+  "/me/notices",
   "/ports?limit=1",
   "/cross-connects?limit=1",
   "/cross-connects?status=requested",

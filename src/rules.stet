@@ -36,6 +36,10 @@ pub data CrossConnect is Row {
   ended_at: Moment? = none,
 }
 
+pub type Canceler = a_side | z_side | staff
+pub Canceler is Json
+pub Canceler is Row
+
 // ## Lapsing
 
 pub type LapseReason = expired | address_changed

@@ -1,7 +1,7 @@
 // The steps that the scenes share. A scene runs the real server beside an empty database, on a
 // simulated network and clock.
 import csv
-import json
+import json { Json }
 import smtp
 import sql
 import server/db { Db, Schema }
@@ -107,6 +107,23 @@ pub fn new_room() -> Room {
 
 pub fn with_room(scene: fn(Room)) { with_server(() => scene(new_room())) }
 
+// Abe is Ann's colleague, Zak is Zoe's, and Eve works for a third tenant. All but Zak have
+// confirmed their addresses.
+pub data Others { abe: Person, zak: Person, eve: Person }
+
+pub fn with_five_people(scene: fn(Room, Others)) {
+  with_room(room => {
+    others = Others {
+      abe: new_contact(room.ann.tenant_id, "abe"),
+      zak: new_contact(room.zoe.tenant_id, "zak"),
+      eve: new_contact(new_tenant("Evil"), "eve"),
+    }
+
+    for person in [room.ann, room.zoe, others.abe, others.eve] { confirm_address(person) }
+    scene(room, others)
+  })
+}
+
 pub fn ask(requester: Person, port_id: Int, z_contact: Person) -> Reply {
   body = json.object().put("a_port_id", port_id).put("z_contact_id", z_contact.id).finish()
   requester.client.post("/cross-connects", body)
@@ -134,6 +151,35 @@ pub fn approve(room: Room, index: Int) -> Int {
 
 pub fn finish(technician: TestClient, id: Int) -> Reply {
   technician.post("/work-orders/{id}/done", "")
+}
+
+// All of the person's notices, in words such as "2 canceled z_side".
+pub fn notices_of(person: Person) -> List<Text> {
+  var found = List<Text>(), cursor = ""
+  loop {
+    page = json.decode<NoticePage>(person.client.get("/me/notices?after={cursor}").body) catch _ {
+      panic("it's a page of notices")
+    }
+
+    for notice in page.items {
+      expect notice.id == found.size + 1
+      detail = notice.canceled_by else notice.lapse_reason else ""
+      found.push("{notice.cross_connect_id} {notice.kind} {detail}".trim_end())
+    }
+
+    cursor = page.next else return found
+    expect page.items.size == 100
+  }
+}
+
+data NoticePage is Json { items: List<ListedNotice>, next: Text? }
+
+data ListedNotice {
+  id: Int,
+  cross_connect_id: Int,
+  kind: Text,
+  canceled_by: Text?,
+  lapse_reason: Text?,
 }
 
 // The sheet's rows, after its heading.

@@ -1,0 +1,75 @@
+// What has happened to a cross-connect, as told to its requester and to the contact it names.
+import json { Json }
+import sql { Row }
+import server/db { Page, Tx }
+import server/http
+import server/owned
+import server/verbs { Verbs }
+import ./access { AsContact, CrossConnects, Session }
+import ./rules { Canceler, LapseReason }
+
+pub fn add_routes(edit router: http.Router<Session>) { router.query("GET /me/notices", list) }
+
+pub type Kind = requested | approved | installed | removed | canceled | lapsed
+pub Kind is Json
+pub Kind is Row
+
+pub data Notice is Json, Row {
+  id: Int,
+  cross_connect_id: Int,
+  kind: Kind,
+  at: Moment,
+  canceled_by: Canceler?,
+  lapse_reason: LapseReason?,
+}
+
+fn list(me: AsContact, edit tx: Tx, paging: owned.Wanted<100>) -> Page<Notice> {
+  tx.page<Notice>(access.own_notices(me), "id", paging.page())
+}
+
+// Tells of the status that each of these has just taken. It's read from the row that was saved.
+pub fn tell_of_change(
+  edit tx: Tx,
+  rows: sql.Rows<CrossConnects>,
+  ids: [Int],
+  canceled_by: Canceler? = none,
+) {
+  events: sql.Rows<Event> = """
+    select id, requested_by, z_contact_id, status as kind, lapse_reason,
+      coalesce(ended_at, installed_at, issued_at, requested_at) as at
+    from {rows} where id = any({ids})
+    """
+  add(edit tx, events, canceled_by)
+}
+
+// Something that happened to the cross-connect with this id.
+data Event is Row {
+  id: Int,
+  requested_by: Int,
+  z_contact_id: Int,
+  kind: Kind,
+  lapse_reason: LapseReason?,
+  at: Moment,
+}
+
+// There may be thousands. A contact's are numbered from their inbox, which stays locked until the
+// commit, so that none turns up behind one that has already been listed.
+fn add(edit tx: Tx, events: sql.Rows<Event>, canceled_by: Canceler?) {
+  inboxes = access.inboxes_for_notices()
+  tx.execute("""
+    insert into {inboxes} (id, last_notice)
+    select party.id, count(*)
+    from {events} event, unnest(array[event.requested_by, event.z_contact_id]) party (id)
+    group by party.id order by party.id
+    on conflict (id) do update set last_notice = inbox.last_notice + excluded.last_notice
+    """)
+  tx.execute("""
+    insert into {access.all_notices()}
+      (contact_id, id, cross_connect_id, kind, at, canceled_by, lapse_reason)
+    select party.id,
+      (select inbox.last_notice from {inboxes} where inbox.id = party.id) + 1
+        - row_number() over (partition by party.id order by event.id desc),
+      event.id, event.kind, event.at, {canceled_by}, event.lapse_reason
+    from {events} event, unnest(array[event.requested_by, event.z_contact_id]) party (id)
+    """)
+}
