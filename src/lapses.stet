@@ -6,11 +6,15 @@ import server/jobs_sql
 import ./access
 import ./database
 import ./ledger
+import ./notices
 import ./rules { CrossConnect }
 
 // Age is all that's left to check, since a change of address lapses its letters as it's saved.
 pub fn check_nightly() {
-  jobs_sql.daily("lapse expired letters", Zone.new_utc(), hour: 2, tx => lapse_expired(edit tx))
+  jobs_sql.daily("lapse expired letters", Zone.new_utc(), hour: 2, tx => {
+    lapse_expired(edit tx)
+    notices.tell_of_expiring(edit tx, access.cross_connects_for_lapses().read_only())
+  })
 }
 
 spec fn was_lapsed(order: CrossConnect) -> Bool {

@@ -58,6 +58,7 @@ claim never uses Db.write except [
   accounts.insert,
   accounts.replace_token,
   code_limit.spend,
+  notices.tell_of_expiring,
   ports.add_port,
   tenants.add_tenant,
 ]

@@ -203,6 +203,7 @@ test "the server agrees with the model on a long walk" {
     }
 
     // An expiry is told when it's saved, so only the order of each link's own notices is fixed.
+    // The clock steps over a letter's last two weeks, so none gets a warning.
     move_clock(day)
     wait(20s)
     for who, person in world.people {

@@ -10,7 +10,7 @@ import ./rules { Canceler, LapseReason }
 
 pub fn add_routes(edit router: http.Router<Session>) { router.query("GET /me/notices", list) }
 
-pub type Kind = requested | approved | installed | removed | canceled | lapsed
+pub type Kind = requested | approved | installed | removed | canceled | lapsed | expiring
 pub Kind is Json
 pub Kind is Row
 
@@ -40,6 +40,23 @@ pub fn tell_of_change(
     from {rows} where id = any({ids})
     """
   add(edit tx, events, canceled_by)
+}
+
+const warning_time = 336h
+
+// Tells of each work order whose letter is about to run out, unless that has been told before.
+pub fn tell_of_expiring(edit tx: Tx, rows: sql.Rows<CrossConnects>) {
+  events: sql.Rows<Event> = """
+    select id, requested_by, z_contact_id, 'expiring' as kind, lapse_reason, now() as at
+    from {rows}
+    where status = 'approved'
+      and issued_at > now() - {rules.letter_lifetime}
+      and issued_at <= now() - {rules.letter_lifetime - warning_time}
+      and not exists (
+        select 1 from {access.all_notices()}
+        where notice.cross_connect_id = cross_connect.id and notice.kind = 'expiring')
+    """
+  add(edit tx, events, none)
 }
 
 // Something that happened to the cross-connect with this id.

@@ -1,8 +1,11 @@
 import tasks
-import server/scenarios { day, move_clock, wait }
+import server/db { Db }
+import server/scenarios { checkpoint, day, move_clock, wait }
+import server/test_db
 import ./scenes {
-  Person, admin, approve, ask, finish, is_refused, new_port, new_technician, notices_of,
-  send_letter, set_address, with_five_people, with_new_token,
+  Person, admin, age_letters, approve, ask, confirm_address, finish, is_refused, new_port,
+  new_technician, notices_of, send_letter, set_address, with_five_people, with_new_token,
+  with_old_database, with_room, with_token,
 }
 
 with scenarios
@@ -90,5 +93,104 @@ test "requests that come at once, in both directions, each get their notices" {
     expect notices_of(room.ann) == notices_of(room.zoe)
     expect notices_of(room.ann).sorted()
       == replies.map(reply => "{reply.int_at("id")} requested").sorted()
+  })
+}
+
+// ## The nightly check
+
+// Moves the clock to this long before the next nightly check.
+fn go_to_check(early_by: Duration = 0s) {
+  since_last = (checkpoint().at - 2h.ms()) % day.ms()
+  move_clock(day - Duration.from_ms(since_last) - early_by)
+}
+
+fn pass_nights(count: Int) {
+  move_clock(day * (count - 1))
+  go_to_check()
+  wait(20s)
+}
+
+test "a letter gets one warning, and one notice of its lapse, dated when it ran out" {
+  with_five_people((room, _) => {
+    go_to_check(early_by: -1m)
+    expect approve(room, 0) == 1
+    both_have: List<Text> = [
+      "1 requested", "1 approved", "1 expiring", "1 lapsed expired", "2 requested",
+    ]
+
+    // It has 336 hours and a minute left, then a day less, and so on. At the last it has a minute.
+    for (nights, count) in [(76, 2), (1, 3), (1, 3), (12, 3)] {
+      pass_nights(nights)
+      for person in [room.ann, room.zoe] { expect notices_of(person) == both_have[..count] }
+    }
+
+    move_clock(1h)
+    expect ask(room.ann, room.a_ports[0], room.zoe).int_at("id") == 2
+    pass_nights(1)
+    for person in [room.ann, room.zoe] {
+      expect notices_of(person) == both_have
+      expect person.client.get("/me/notices").text_at("items.3.at")
+        == admin().get("/cross-connects/1").text_at("expires_at")
+    }
+  })
+}
+
+test "a warning is due from 336 hours before a letter runs out until it does, to the microsecond" {
+  (left, is_due) = each((336h + 1us, false), (336h, true), (1us, true), (0s, false))
+  with_room(room => {
+    confirm_address(room.zoe)
+    expect approve(room, 0) == 1 and finish(admin(), approve(room, 1)).status() == 200
+    with db.Pool = db.new_pool(), Db = test_db.of_scene() {
+      db.transaction(tx => {
+        for statement in age_letters(2160h - left) { tx.execute(db.unchecked(statement)) }
+        tell_of_expiring(edit tx, access.cross_connects_for_lapses().read_only())
+      }) catch e {
+        panic("the transaction failed: {e.operator_message()}")
+      }
+    }
+
+    expect notices_of(room.ann).has("1 expiring") == is_due
+  })
+}
+
+test "only a work order gets a warning" {
+  with_room(room => {
+    confirm_address(room.zoe)
+    expect cancel(room.ann, approve(room, 0)) == 200
+    expect finish(admin(), approve(room, 0)).status() == 200 and approve(room, 1) == 3
+    pass_nights(80)
+    expect notices_of(room.ann).filter(notice => notice.ends_with("expiring")) == ["3 expiring"]
+  })
+}
+
+// Order 1 has ten days left, 2 ran out an hour ago, and 3 is a request. Tokens are people's names.
+const old_rows: List<Sql> = [
+  """
+    insert into tenant (name) values ('Acme'), ('Zenith');
+    insert into account (name, role, token_hash)
+      values ('ann', 'contact', sha256('ann')), ('zoe', 'contact', sha256('zoe'));
+    insert into contact (id, tenant_id, email)
+      values (2, 1, 'ann@example.com'), (3, 2, 'zoe@example.com');
+    insert into port (tenant_id, label)
+      values (1, 'A-1'), (1, 'A-2'), (1, 'A-3'), (2, 'Z-1'), (2, 'Z-2');
+    set constraints all immediate;
+    update contact set is_confirmed = true;
+    alter table cross_connect disable trigger user;
+    insert into cross_connect (a_tenant_id, a_port_id, requested_by, z_tenant_id, z_contact_id,
+        status, z_port_id, letter_email, issued_at)
+      values (1, 1, 2, 2, 3, 'approved', 4, 'zoe@example.com', now() - interval '1920 hours'),
+        (1, 2, 2, 2, 3, 'approved', 5, 'zoe@example.com', now() - interval '2160 hours'),
+        (1, 3, 2, 2, 3, 'requested', null, null, null);
+    alter table cross_connect enable trigger user
+    """,
+]
+
+test "an older database gets no notices for the past, but its work orders get a warning" {
+  with_old_database(32, old_rows, () => {
+    pass_nights(1)
+    for at, name in ["ann", "zoe"] {
+      person = Person { id: at + 2, tenant_id: at + 1, client: with_token(name, name) }
+      expect notices_of(person) == ["2 lapsed expired", "1 expiring"]
+    }
   })
 }
