@@ -302,6 +302,26 @@ pub Migrations is db.Schema {
           constraint notice_says_why check ((kind = 'lapsed') = (lapse_reason is not null)))
         """,
     ).block_rollback(),
+    db_rules.on_insert(
+      "notice_is_true",
+      "notice",
+      """
+        exists (
+          select 1 from cross_connect x
+          where x.id = new.cross_connect_id and new.contact_id in (x.requested_by, x.z_contact_id)
+            and case new.kind
+              when 'requested' then new.at = x.requested_at
+              when 'approved' then new.at = x.issued_at
+              when 'installed' then new.at = x.installed_at
+              when 'expiring' then x.status = 'approved' and new.at = now()
+                and now() - x.issued_at >= interval '76 days'
+                and now() - x.issued_at < interval '90 days'
+              else new.kind = x.status and new.at = x.ended_at
+                and new.lapse_reason is not distinct from x.lapse_reason end)
+        """,
+    ),
+    db_rules.on_update("notice_is_final", "notice", "false"),
+    db_rules.on_delete("notice_stays_on_record", "notice", "false"),
   ]
 }
 

@@ -190,3 +190,36 @@ test "the database neither revives what has ended nor forgets a cable" {
     ]).contains("starts_as_request")
   })
 }
+
+// A notice about the first cross-connect.
+fn tell(contact_id: Int, kind: Str, at: Sql, reason: Str? = none) -> Sql {
+  """
+    insert into notice (contact_id, id, cross_connect_id, kind, at, lapse_reason)
+    select {contact_id}, 99, id, {kind}, {at}, {reason} from cross_connect where id = 1
+    """
+}
+
+test "the database takes a notice only once, for a party to something that happened" {
+  with_rows(() => {
+    expired = age_letters(2160h) + [end_first("lapsed", "expired", at_expiry)]
+    falsehoods: List<List<Sql>> = [
+      [tell(1, "approved", "issued_at")],
+      [tell(2, "installed", "now()")],
+      [tell(2, "lapsed", "now()", "expired")],
+      [install_now(1), tell(2, "installed", "issued_at")],
+      age_letters(1824h - 1us) + [tell(2, "expiring", "now()")],
+      age_letters(2160h) + [tell(2, "expiring", "now()")],
+      expired + [tell(2, "removed", "ended_at")],
+      expired + [tell(2, "lapsed", "ended_at", "address_changed")],
+      expired + [tell(2, "lapsed", "requested_at", "expired")],
+    ]
+
+    for statements in falsehoods { expect complaint(statements).contains("notice_is_true") }
+    expect complaint([tell(2, "approved", "issued_at")]).contains("notice_is_given_once")
+    expect complaint([tell(2, "canceled", "now()")]).contains("notice_says_who")
+    expect complaint([tell(2, "lapsed", "now()")]).contains("notice_says_why")
+    expect complaint(["update notice set at = now()"]).contains("notice_is_final")
+    expect complaint(["delete from notice"]).contains("notice_stays_on_record")
+    expect complaint(expired + [tell(2, "lapsed", "ended_at", "expired")]) == "none"
+  })
+}
