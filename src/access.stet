@@ -300,8 +300,10 @@ pub fn cross_connects_for_lapses() -> CrossConnectRows { CrossConnects.rows() }
 pub type Notices {}
 Notices is tables.Shared { name = "notice" }
 
-pub fn own_notices(me: AsContact) -> sql.Rows<Notices> {
-  Notices.rows().where("contact_id = {me.contact.id}").read_only()
+pub fn own_notices(me: AsContact) -> sql.Rows<Notices> { notices_of(me.contact.id) }
+
+fn notices_of(contact_id: Int) -> sql.Rows<Notices> {
+  Notices.rows().where("contact_id = {contact_id}").read_only()
 }
 
 // A contact has an inbox from their first notice on, under their own id.
@@ -311,3 +313,16 @@ Inboxes is tables.Shared { name = "inbox" }
 // Everyone's, since a change tells both sides. package.stet lets only notices.stet call these.
 pub fn all_notices() -> sql.Writable<Notices, sql.Everyone> { Notices.rows() }
 pub fn inboxes_for_notices() -> sql.Writable<Inboxes, sql.Everyone> { Inboxes.rows() }
+
+// ## Mail
+// These have no caller. package.stet lets only notice_mail.stet call them.
+
+pub fn inboxes_for_mail() -> sql.Writable<Inboxes, sql.Everyone> { Inboxes.rows() }
+pub fn contacts_for_mail() -> sql.Rows<Contacts> { Contacts.rows().read_only() }
+
+pub fn notices_for_mail(contact_id: Int) -> sql.Rows<Notices> { notices_of(contact_id) }
+
+// Those that the contact requested, or is named in.
+pub fn cross_connects_for_mail(contact_id: Int) -> sql.Rows<CrossConnects> {
+  CrossConnects.rows().where("{contact_id} in (requested_by, z_contact_id)").read_only()
+}

@@ -322,6 +322,17 @@ pub Migrations is db.Schema {
     ),
     db_rules.on_update("notice_is_final", "notice", "false"),
     db_rules.on_delete("notice_stays_on_record", "notice", "false"),
+    db.step(
+      "add_mail_to_inbox",
+      """
+        alter table inbox
+          add mailed_through bigint not null default 0,
+          add due_at timestamptz default now(),
+          add not_before timestamptz not null default now(),
+          add is_in_doubt boolean not null default false;
+        create index inbox_by_due on inbox (due_at, id) where due_at is not null
+        """,
+    ),
   ]
 }
 

@@ -41,6 +41,7 @@ import ./database
 import ./lapses
 import ./ledger
 import ./letters
+import ./notice_mail
 import ./notices
 import ./ports
 import ./promises
@@ -58,6 +59,7 @@ claim never uses Db.write except [
   accounts.insert,
   accounts.replace_token,
   code_limit.spend,
+  notice_mail.save,
   notices.tell_of_expiring,
   ports.add_port,
   tenants.add_tenant,
@@ -128,6 +130,7 @@ fn add_routes(edit router: http.Router<Session>, relay: mail.Relay, sender: smtp
   work_orders.add_routes(edit router)
   notices.add_routes(edit router)
   router.background(() => code_mail.run(relay, sender))
+  router.background(() => notice_mail.run(relay, sender))
   router.background(lapses.check_nightly)
   router.health("/healthz", () => true)
 }

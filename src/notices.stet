@@ -5,7 +5,7 @@ import server/db { Page, Tx }
 import server/http
 import server/owned
 import server/verbs { Verbs }
-import ./access { AsContact, CrossConnects, Session }
+import ./access { AsContact, CrossConnects, Inboxes, Session }
 import ./rules { Canceler, LapseReason }
 
 pub fn add_routes(edit router: http.Router<Session>) { router.query("GET /me/notices", list) }
@@ -78,7 +78,8 @@ fn add(edit tx: Tx, events: sql.Rows<Event>, canceled_by: Canceler?) {
     select party.id, count(*)
     from {events} event, unnest(array[event.requested_by, event.z_contact_id]) party (id)
     group by party.id order by party.id
-    on conflict (id) do update set last_notice = inbox.last_notice + excluded.last_notice
+    on conflict (id) do update
+      set last_notice = inbox.last_notice + excluded.last_notice, due_at = {soonest()}
     """)
   tx.execute("""
     insert into {access.all_notices()}
@@ -90,3 +91,20 @@ fn add(edit tx: Tx, events: sql.Rows<Event>, canceled_by: Canceler?) {
     from {events} event, unnest(array[event.requested_by, event.z_contact_id]) party (id)
     """)
 }
+
+// Mail writes to an inbox too, and a transaction that conflicts with it is run again. This has that
+// happen now, before work that would be wasted.
+pub fn lock_inboxes(edit tx: Tx, contact_ids: [Int]) {
+  tx.execute(
+    "select id from {access.inboxes_for_notices()} where id = any({contact_ids}) order by id for update"
+  )
+}
+
+// Has the contact's mail looked at again, since where it may go has changed.
+pub fn wake(edit tx: Tx, contact_id: Int) {
+  tx.execute(
+    "update {access.inboxes_for_notices()} set due_at = {soonest()} where id = {contact_id}"
+  )
+}
+
+fn soonest() -> sql.Fragment<Inboxes> { "least(inbox.due_at, greatest(now(), inbox.not_before))" }

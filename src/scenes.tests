@@ -6,7 +6,8 @@ import smtp
 import sql
 import server/db { Db, Schema }
 import server/scenarios {
-  Reply, TestClient, as_user, becomes_true, checkpoint, last_as_reply, mail_relay_address,
+  Checkpoint, OutgoingCall, Reply, TestClient, as_user, becomes_true, checkpoint, last_as_reply,
+  mail_relay_address,
 }
 import server/test_db
 import ./database
@@ -68,14 +69,16 @@ pub fn with_new_token(person: Person) -> Person {
   Person { ..person, client: sign_in("successor{person.id}", person.id) }
 }
 
+pub fn is_code(mail: OutgoingCall) -> Bool { mail.body.starts_with("Your code is ") }
+
 // Asks for a code, and reads it from the mail.
 pub fn mailed_code(person: Person) -> Text {
   since = checkpoint()
   email = person.client.post("/me/email/code", "").text_at("email")
   address = smtp.Address.parse(email) else panic("a contact's address is one")
   inbox = "MAIL {address.smtp_text()}"
-  expect becomes_true(20s, () => not since.outgoing_calls(inbox).is_empty())
-  mail = last_as_reply(since.outgoing_calls(inbox))
+  expect becomes_true(20s, () => since.outgoing_calls(inbox).any(is_code))
+  mail = last_as_reply(since.outgoing_calls(inbox).filter(is_code))
   mail.body.words().get(3) else panic("the mail begins with: Your code is CODE")
 }
 
@@ -170,6 +173,18 @@ pub fn notices_of(person: Person) -> List<Text> {
     cursor = page.next else return found
     expect page.items.size == 100
   }
+}
+
+// The mail that has gone to an address, or with "" to anyone, apart from codes.
+pub fn mail_to(email: Str, since: Checkpoint) -> List<OutgoingCall> {
+  since.outgoing_calls("MAIL {email}".trim_end()).filter(mail => not is_code(mail))
+}
+
+// The notices that a mail lists, in words such as "2 was requested".
+pub fn listed_in(mail: OutgoingCall) -> List<Text> {
+  mail.body.lines().filter_map(
+    line => line.cut_text("Z: cross-connect ").1.map(what => copy what.trim_suffix("."))
+  )
 }
 
 data NoticePage is Json { items: List<ListedNotice>, next: Text? }

@@ -1,0 +1,113 @@
+// Mails each contact their notices. Every copy of the server runs this, and the library sees that
+// one contact's tries never overlap.
+import smtp
+import server/db { Tx }
+import server/jobs
+import server/jobs_sql
+import server/mail
+import server/row
+import ./access { DirectoryEntry }
+import ./database
+import ./details
+import ./ledger
+import ./mail_rules { Attempt, Inbox, Outcome }
+import ./mail_text { Entry, Wording }
+import ./rules { Contact }
+
+const max_listed = 100
+
+pub fn run(relay: mail.Relay, sender: smtp.Address) {
+  // The pace is exact, so that one contact's failures never delay another's mail.
+  jobs_sql.run_due(
+    "notice mail",
+    () => access.inboxes_for_mail(),
+    "due_at",
+    once_per: "id",
+    (tx, inbox, _) => begin(edit tx, inbox),
+    job => send(relay, sender, job.value),
+    settle,
+    jobs.Options { waits: [1s, 5s, 30s], try_timeout: mail.try_timeout },
+    pace: :exact,
+  )
+}
+
+data Draft { attempt: Attempt, wording: Wording }
+
+fn begin(edit tx: Tx, inbox: Inbox) -> Draft? {
+  now = database.now(edit tx)
+  if inbox.is_in_doubt {
+    save(edit tx, inbox, inbox.paused(now))
+    return none
+  }
+
+  match mail_rules.next_step(inbox, find_contact(edit tx, inbox.id), now) {
+    :rest => save(edit tx, inbox, Inbox { ..inbox, due_at: none })
+    :wait_until(due_at) => save(edit tx, inbox, Inbox { ..inbox, due_at })
+    :send(attempt) => return Draft { wording: write_full(edit tx, attempt), attempt }
+  }
+
+  none
+}
+
+fn write_full(edit tx: Tx, attempt: Attempt) -> Wording {
+  id = attempt.contact_id
+  entries = tx.all<Entry>("""
+    select notice.*, x.a_tenant, x.a_port, x.z_tenant, x.z_port, x.expires_at,
+      x.z_contact_id = {id} as is_named_contact
+    from {access.notices_for_mail(id)}
+      join {details.of(access.cross_connects_for_mail(id))} x on x.id = notice.cross_connect_id
+    where notice.id between {attempt.first} and {min(attempt.last, attempt.first + max_listed - 1)}
+    order by notice.id
+    """)
+  name = row.required(tx.find<DirectoryEntry>(access.directory(), id)).name
+  mail_text.full(name, entries, attempt.last - attempt.first + 1)
+}
+
+fn send(relay: mail.Relay, sender: smtp.Address, draft: Draft) -> (Attempt, Outcome) {
+  attempt = draft.attempt
+  address = smtp.Address.parse(attempt.email) else return (attempt, :refused)
+  message = smtp.Mail {
+    sender: smtp.Mailbox { name: "Cross-Connect Portal", address: sender },
+    to: [smtp.Mailbox { name: "", address }],
+    subject: draft.wording.subject,
+    text: draft.wording.text,
+  }
+
+  // The next try may have more notices, so it has no key by which a mailbox could hide a repeat.
+  verdict = mail.try_send_smtp_if(relay, "", message, confirm: () => {
+    db.transaction(tx => hand_over(edit tx, attempt))
+  })
+
+  (outcome, problem) = match verdict {
+    :done(_) => return (attempt, :taken)
+    :outcome_unknown(e) => (Outcome.unknown, e)
+    :retry(e) | :busy(e) => (Outcome.not_taken, e)
+    :give_up(e, _) => (Outcome.refused, e)
+  }
+
+  Log.line("mail for contact {attempt.contact_id} ended as {outcome}: {problem}")
+  (attempt, outcome)
+}
+
+// The relay has all but the mail's last line, and discards it unless this returns true. A relay can
+// be slow to get that far, and the address may have changed meanwhile.
+fn hand_over(edit tx: Tx, attempt: Attempt) -> Bool {
+  inbox = row.required(tx.find<Inbox>(access.inboxes_for_mail(), attempt.contact_id))
+  step = mail_rules.next_step(inbox, find_contact(edit tx, inbox.id), database.now(edit tx))
+  if inbox.is_in_doubt or not attempt.is_part_of(step) { return false }
+  save(edit tx, inbox, Inbox { ..inbox, is_in_doubt: true })
+  true
+}
+
+fn settle(edit tx: Tx, found: Inbox?, answer: (Attempt, Outcome)) {
+  inbox = found else panic("an inbox is never deleted")
+  (attempt, outcome) = answer
+  contact = find_contact(edit tx, inbox.id)
+  save(edit tx, inbox, inbox.after(attempt, outcome, contact, database.now(edit tx)))
+}
+
+fn find_contact(edit tx: Tx, id: Int) -> Contact {
+  ledger.find_contact(edit tx, access.contacts_for_mail(), id)
+}
+
+fn save(edit tx: Tx, was: Inbox, new: Inbox) { tx.save(access.inboxes_for_mail(), was, new) }
