@@ -317,6 +317,10 @@ pub fn inboxes_for_notices() -> sql.Writable<Inboxes, sql.Everyone> { Inboxes.ro
 // ## Mail
 // These have no caller. package.stet lets only notice_mail.stet call them.
 
+pub type BareMails {}
+BareMails is tables.Shared { name = "bare_mail" }
+
+pub fn bare_mails() -> sql.Writable<BareMails, sql.Everyone> { BareMails.rows() }
 pub fn inboxes_for_mail() -> sql.Writable<Inboxes, sql.Everyone> { Inboxes.rows() }
 pub fn contacts_for_mail() -> sql.Rows<Contacts> { Contacts.rows().read_only() }
 

@@ -329,8 +329,21 @@ pub Migrations is db.Schema {
           add mailed_through bigint not null default 0,
           add due_at timestamptz default now(),
           add not_before timestamptz not null default now(),
-          add is_in_doubt boolean not null default false;
+          add in_doubt text check (in_doubt in ('full', 'bare'));
         create index inbox_by_due on inbox (due_at, id) where due_at is not null
+        """,
+    ),
+
+    // An address may come back, so each one that a contact has had keeps its own place.
+    db.step(
+      "create_bare_mail",
+      """
+        alter table inbox add bare_not_before timestamptz not null default now();
+        create table bare_mail (
+          contact_id bigint not null references contact,
+          email text not null,
+          last_notice bigint not null,
+          primary key (contact_id, email))
         """,
     ),
   ]

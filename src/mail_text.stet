@@ -1,8 +1,19 @@
-// The words of the mail that carries notices.
+// The words of the mail about notices.
 import sql { Row }
 import ./notices { Notice }
 
 pub data Wording { subject: Text, text: Text }
+
+// The address may be a stranger's, so this is the same for everyone.
+pub const bare = Wording {
+  subject: "Something is waiting for you in the portal",
+  text: """
+    Something is waiting for you in the portal. To have it mailed here, confirm this address: ask
+    for a code with POST /me/email/code, and send it back with POST /me/email/confirm.
+
+    If you don't use the portal, ignore this mail.
+    """,
+}
 
 // A notice, and its cross-connect as it is now.
 pub data Entry is Row {

@@ -60,6 +60,7 @@ claim never uses Db.write except [
   accounts.replace_token,
   code_limit.spend,
   notice_mail.save,
+  notice_mail.save_bare_mail,
   notices.tell_of_expiring,
   ports.add_port,
   tenants.add_tenant,

@@ -35,18 +35,29 @@ data Draft { attempt: Attempt, wording: Wording }
 
 fn begin(edit tx: Tx, inbox: Inbox) -> Draft? {
   now = database.now(edit tx)
-  if inbox.is_in_doubt {
-    save(edit tx, inbox, inbox.paused(now))
+  if inbox.in_doubt is some(kind) {
+    save(edit tx, inbox, inbox.counting(kind, now))
     return none
   }
 
-  match mail_rules.next_step(inbox, find_contact(edit tx, inbox.id), now) {
+  match next_step(edit tx, inbox, now) {
     :rest => save(edit tx, inbox, Inbox { ..inbox, due_at: none })
     :wait_until(due_at) => save(edit tx, inbox, Inbox { ..inbox, due_at })
-    :send(attempt) => return Draft { wording: write_full(edit tx, attempt), attempt }
+    :send(attempt) => {
+      wording = if attempt.kind is :full { write_full(edit tx, attempt) } else { mail_text.bare }
+      return Draft { attempt, wording }
+    }
   }
 
   none
+}
+
+fn next_step(edit tx: Tx, inbox: Inbox, now: Moment) -> mail_rules.Step {
+  contact = find_contact(edit tx, inbox.id)
+  bare_through = tx.one<Int>("""
+    select last_notice from {access.bare_mails()} where contact_id = {contact.id} and email = {contact.email}
+    """)
+  mail_rules.next_step(inbox, contact, bare_through else 0, now)
 }
 
 fn write_full(edit tx: Tx, attempt: Attempt) -> Wording {
@@ -93,9 +104,9 @@ fn send(relay: mail.Relay, sender: smtp.Address, draft: Draft) -> (Attempt, Outc
 // be slow to get that far, and the address may have changed meanwhile.
 fn hand_over(edit tx: Tx, attempt: Attempt) -> Bool {
   inbox = row.required(tx.find<Inbox>(access.inboxes_for_mail(), attempt.contact_id))
-  step = mail_rules.next_step(inbox, find_contact(edit tx, inbox.id), database.now(edit tx))
-  if inbox.is_in_doubt or not attempt.is_part_of(step) { return false }
-  save(edit tx, inbox, Inbox { ..inbox, is_in_doubt: true })
+  step = next_step(edit tx, inbox, database.now(edit tx))
+  if inbox.in_doubt is not none or not attempt.is_part_of(step) { return false }
+  save(edit tx, inbox, Inbox { ..inbox, in_doubt: attempt.kind })
   true
 }
 
@@ -104,6 +115,7 @@ fn settle(edit tx: Tx, found: Inbox?, answer: (Attempt, Outcome)) {
   (attempt, outcome) = answer
   contact = find_contact(edit tx, inbox.id)
   save(edit tx, inbox, inbox.after(attempt, outcome, contact, database.now(edit tx)))
+  if attempt.kind is :bare and outcome is :taken { save_bare_mail(edit tx, attempt) }
 }
 
 fn find_contact(edit tx: Tx, id: Int) -> Contact {
@@ -111,3 +123,11 @@ fn find_contact(edit tx: Tx, id: Int) -> Contact {
 }
 
 fn save(edit tx: Tx, was: Inbox, new: Inbox) { tx.save(access.inboxes_for_mail(), was, new) }
+
+fn save_bare_mail(edit tx: Tx, attempt: Attempt) {
+  tx.execute("""
+    insert into {access.bare_mails()} (contact_id, email, last_notice)
+    values ({attempt.contact_id}, {attempt.email}, {attempt.last})
+    on conflict (contact_id, email) do update set last_notice = excluded.last_notice
+    """)
+}

@@ -1,7 +1,7 @@
-import server/scenarios { checkpoint, wait }
+import server/scenarios { Checkpoint, OutgoingCall, checkpoint, move_clock, wait }
 import ./scenes {
-  admin, approve, ask, confirm_address, finish, listed_in, mail_to, new_port, new_technician,
-  set_address, with_five_people, with_new_token,
+  admin, approve, ask, confirm_address, finish, listed_in, mail_to, mailed_code, new_port,
+  new_technician, notices_of, set_address, with_five_people, with_new_token,
 }
 
 with scenarios
@@ -68,5 +68,98 @@ test "mail that's on its way costs a request neither its answer nor its number" 
     mails = mail_to("zoe@example.com", since)
     expect mails.size <= 2
     expect mails.flat_map(listed_in) == List.filled_by(48, n => "{n + 1} was requested")
+  })
+}
+
+// ## An unconfirmed address
+
+fn is_bare(mail: OutgoingCall) -> Bool {
+  mail.header("subject") == mail_text.bare.subject
+    and mail.body.lines() == mail_text.bare.text.lines()
+}
+
+fn count_bare(email: Str, since: Checkpoint) -> Int {
+  mails = mail_to(email, since)
+  expect mails.all(is_bare)
+  mails.size
+}
+
+// Lets the date move on by this much, and then has mail looked at two minutes later.
+fn skip(time: Duration) {
+  move_clock(time)
+  wait(2m)
+}
+
+test "an unconfirmed address gets a bare mail a day while it has news, and the rest once confirmed" {
+  confirms = each(false, true)
+  with_five_people((room, others) => {
+    since = checkpoint()
+    for port in room.a_ports {
+      expect ask(room.ann, port, others.zak).status() == 201
+      wait(2m)
+      move_clock(58m)
+    }
+
+    expect notices_of(others.zak) == ["1 requested", "2 requested"]
+    expect count_bare("zak@example.com", since) == 1
+    for name in ["Acme", "Zenith", "A-1", "for zak", "cross-connect 1"] {
+      expect not since.places_reached(name).has(:mail("zak@example.com"))
+    }
+
+    if confirms { confirm_address(others.zak) }
+
+    // These end a minute short of 24 hours after the first mail, a minute past that, and days on.
+    for (time, bare_count) in [(21h + 57m, 1), (0s, 2), (48h, 2)] {
+      skip(time)
+      mails = mail_to("zak@example.com", since)
+      if confirms {
+        expect mails.size == 2 and listed_in(mails[1]) == ["1 was requested", "2 was requested"]
+      } else {
+        expect count_bare("zak@example.com", since) == bare_count
+      }
+    }
+  })
+}
+
+test "a new address gets its bare mail only after 24 hours, and one that comes back gets no other" {
+  with_five_people((room, others) => {
+    since = checkpoint()
+    expect ask(room.ann, room.a_ports[0], others.zak).status() == 201
+    wait(5s)
+    for email in ["first@example.com", "second@example.com"] {
+      expect set_address(others.zak, email).status() == 200
+      skip(11h)
+      expect count_bare(email, since) == 0
+    }
+
+    skip(2h)
+    expect set_address(others.zak, "zak@example.com").status() == 200
+    skip(48h)
+    expect ["zak", "first", "second"].map(name => count_bare("{name}@example.com", since))
+      == [1, 0, 1]
+  })
+}
+
+test "a new address gets no bare mail while nothing is waiting" {
+  with_five_people((room, _) => {
+    since = checkpoint()
+    expect ask(room.ann, room.a_ports[0], room.zoe).status() == 201
+    wait(5s)
+    expect set_address(room.zoe, "z@example.com").status() == 200
+    wait(2m)
+    expect mail_to("zoe@example.com", since).size == 1
+      and mail_to("z@example.com", since).is_empty()
+  })
+}
+
+test "mail about notices uses up none of an address's codes" {
+  with_five_people((room, others) => {
+    since = checkpoint()
+    expect ask(room.ann, room.a_ports[0], others.zak).status() == 201
+    wait(5s)
+    confirm_address(others.zak)
+    wait(2m)
+    expect mail_to("zak@example.com", since).size == 2
+    for _ in 0..4 { _ = mailed_code(others.zak) }
   })
 }

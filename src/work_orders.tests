@@ -91,7 +91,8 @@ fn verdicts_at(age: Duration, time_zone: Str) -> Verdicts {
 
       is_on_sheet = not installable(edit tx, rows.read_only()).is_empty()
       lapses.lapse_expired(edit tx)
-      expect row.required(tx.find<CrossConnect>(rows, 1)).status == shown.status
+      checked = row.required(tx.find<CrossConnect>(rows, 1))
+      expect checked.status == shown.status
       Verdicts {
         is_installable,
         is_on_sheet,
