@@ -1,4 +1,5 @@
 import server/scenarios { Checkpoint, OutgoingCall, checkpoint, move_clock, wait }
+import server/test_db
 import ./scenes {
   admin, approve, ask, confirm_address, finish, listed_in, mail_to, mailed_code, new_port,
   new_technician, notices_of, set_address, with_five_people, with_new_token,
@@ -161,5 +162,36 @@ test "mail about notices uses up none of an address's codes" {
     wait(2m)
     expect mail_to("zak@example.com", since).size == 2
     for _ in 0..4 { _ = mailed_code(others.zak) }
+  })
+}
+
+// ## The last moment
+
+// Asks about Zoe's first notice, as a try does once the relay has all but the mail's last line.
+fn would_hand_over(kind: mail_rules.MailKind) -> Bool {
+  attempt = Attempt { kind, contact_id: 3, email: "zoe@example.com", first: 1, last: 1 }
+  with db.Pool = db.new_pool(), db.Db = test_db.of_scene() {
+    db.transaction(tx => hand_over(edit tx, attempt)) catch e {
+      panic("the transaction failed: {e.operator_message()}")
+    }
+  }
+}
+
+test "a mail is only finished once, and only if its address is still the same and as confirmed" {
+  changes = each(0..=2)
+  with_five_people((room, _) => {
+    scenarios.set_peer("smtp", :down)
+    for port in room.a_ports { expect ask(room.ann, port, room.zoe).status() == 201 }
+    wait(2s)
+    for email in ["z@example.com", "zoe@example.com"][..changes] {
+      expect set_address(room.zoe, email).status() == 200
+    }
+
+    // With the server stopped, this test's is the only try.
+    scenarios.send_sigterm()
+    move_clock(2m)
+    if changes != 2 { expect not would_hand_over(:bare) }
+    expect would_hand_over(:full) == (changes == 0)
+    expect not would_hand_over(:full)
   })
 }
