@@ -1,7 +1,7 @@
 #!/usr/bin/env python3
 """Runs two copies of the built server on one database: a whole cross-connect, a race for one port
 through both copies, and a sheet of 20,000 work orders with the longest names, which outlast a new
-token."""
+token, and whose lapses are told in one mail."""
 import concurrent.futures
 import csv
 import io
@@ -57,8 +57,34 @@ def both_are_up():
         return False
 
 
-def mailed_code():
-    return re.search(r"Your code is (\w{4}-\w{4}-\w{4})", logs())
+def psql(statements):
+    command = ["psql", os.environ["DATABASE_URL"], "-qAt", "-v", "ON_ERROR_STOP=1"]
+    return subprocess.run(command, check=True, text=True, input=statements, stdout=subprocess.PIPE).stdout.strip()
+
+
+def codes():
+    return set(re.findall(r"Your code is (\w{4}-\w{4}-\w{4})", logs()))
+
+
+def confirm(token):
+    earlier = codes()
+    post(token, "/me/email/code")
+    post(token, "/me/email/confirm", {"code": wait_for(lambda: codes() - earlier).pop()})
+
+
+def all_is_mailed():
+    """Cuts short the minute between a contact's mails."""
+    psql("update inbox set not_before = now(), due_at = now()")
+    return psql("select count(*) from inbox where mailed_through < last_notice") == "0"
+
+
+def notices(token):
+    found, after = [], ""
+    while after is not None:
+        page = json.loads(call(token, "GET", f"/me/notices?after={after}")[1])
+        found += page["items"]
+        after = page.get("next")
+    return found
 
 
 def add_tenant(name):
@@ -82,8 +108,8 @@ def check():
     wait_for(both_are_up)
     acme, ann_id, ann = add_tenant("Ä" * 100)
     zenith, zoe_id, zoe = add_tenant("Ž" * 100)
-    post(zoe, "/me/email/code")
-    post(zoe, "/me/email/confirm", {"code": wait_for(mailed_code)[1]})
+    confirm(ann)
+    confirm(zoe)
 
     # Seven letters and one request of Zoe's own all want her one port.
     z_port = add_port(zenith, "Z")
@@ -104,7 +130,7 @@ def check():
     assert sheet() == []
 
     # Making these by HTTP would take minutes.
-    subprocess.run(["psql", os.environ["DATABASE_URL"], "-q", "-v", "ON_ERROR_STOP=1"], check=True, text=True, input=f"""
+    psql(f"""
         insert into port (id, tenant_id, label)
           select 1000 + n, case when n < {ORDERS} then {acme} else {zenith} end, lpad(n::text, 100, 'P')
           from generate_series(0, 2 * {ORDERS} - 1) n;
@@ -127,10 +153,26 @@ def check():
     assert (status, json.loads(text)["code"]) == (403, "token_unconfirmed"), text
     assert len(sheet()) == ORDERS
 
-    began = time.monotonic()
-    assert call(zoe, "PUT", "/me/email", {"email": "zoe@example.com"})[0] == 200
+    wait_for(all_is_mailed)
+    psql("update inbox set not_before = now()")
+    earlier = len(notices(ann))
+    _, _, zak = add_tenant("Zak's")
+    with concurrent.futures.ThreadPoolExecutor(1) as pool:
+        began = time.monotonic()
+        change = pool.submit(call, zoe, "PUT", "/me/email", {"email": "zoe@example.com"})
+        time.sleep(0.5)
+        confirm(zak)
+        print(f"a code meanwhile took {time.monotonic() - began - 0.5:.1f} s")
+        assert change.result()[0] == 200
     print(f"lapsing them all took {time.monotonic() - began:.1f} s")
     assert sheet() == []
+
+    for token in (ann, zoe):
+        lapses = notices(token)[earlier:]
+        assert len({notice["cross_connect_id"] for notice in lapses}) == len(lapses) == ORDERS
+        assert {(notice["kind"], notice["lapse_reason"]) for notice in lapses} == {("lapsed", "address_changed")}
+    wait_for(lambda: f"There are {ORDERS - 100} more in the portal" in logs())
+    assert logs().count("lapsed, because") == 100 and logs().count(f"{ORDERS} notices about") == 1
 
 
 settings = {"ADMIN_TOKEN": ADMIN, "SMTP": "log", "MAIL_FROM": "portal@example.com"}
