@@ -12,7 +12,8 @@ limits src/main.stet
   only src/details may use src/access.ports_for_details
   only src/lapses may use src/access.cross_connects_for_lapses
   only src/notices may use src/access.all_notices, src/access.inboxes_for_notices
-  only src/notice_mail may use src/access.inboxes_for_mail, src/access.contacts_for_mail, src/access.bare_mails
+  only src/notice_mail may use src/access.inboxes_for_mail, src/access.contacts_for_mail
+  only src/notice_mail may use src/access.outboxes, src/access.bare_mails
   only src/notice_mail may use src/access.notices_for_mail, src/access.cross_connects_for_mail
   nobody may use db.unchecked
 

@@ -317,11 +317,15 @@ pub fn inboxes_for_notices() -> sql.Writable<Inboxes, sql.Everyone> { Inboxes.ro
 // ## Mail
 // These have no caller. package.stet lets only notice_mail.stet call them.
 
+pub type Outboxes {}
+Outboxes is tables.Shared { name = "outbox" }
+
 pub type BareMails {}
 BareMails is tables.Shared { name = "bare_mail" }
 
 pub fn bare_mails() -> sql.Writable<BareMails, sql.Everyone> { BareMails.rows() }
-pub fn inboxes_for_mail() -> sql.Writable<Inboxes, sql.Everyone> { Inboxes.rows() }
+pub fn outboxes() -> sql.Writable<Outboxes, sql.Everyone> { Outboxes.rows() }
+pub fn inboxes_for_mail() -> sql.Rows<Inboxes> { Inboxes.rows().read_only() }
 pub fn contacts_for_mail() -> sql.Rows<Contacts> { Contacts.rows().read_only() }
 
 pub fn notices_for_mail(contact_id: Int) -> sql.Rows<Notices> { notices_of(contact_id) }

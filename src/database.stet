@@ -323,14 +323,16 @@ pub Migrations is db.Schema {
     db_rules.on_update("notice_is_final", "notice", "false"),
     db_rules.on_delete("notice_stays_on_record", "notice", "false"),
     db.step(
-      "add_mail_to_inbox",
+      "create_outbox",
       """
-        alter table inbox
-          add mailed_through bigint not null default 0,
-          add due_at timestamptz default now(),
-          add not_before timestamptz not null default now(),
-          add in_doubt text check (in_doubt in ('full', 'bare'));
-        create index inbox_by_due on inbox (due_at, id) where due_at is not null
+        create table outbox (
+          id bigint primary key references contact,
+          mailed_through bigint not null default 0,
+          due_at timestamptz default now(),
+          not_before timestamptz not null default now(),
+          bare_not_before timestamptz not null default now(),
+          in_doubt text check (in_doubt in ('full', 'bare')));
+        create index outbox_by_due on outbox (due_at, id) where due_at is not null
         """,
     ),
 
@@ -338,7 +340,6 @@ pub Migrations is db.Schema {
     db.step(
       "create_bare_mail",
       """
-        alter table inbox add bare_not_before timestamptz not null default now();
         create table bare_mail (
           contact_id bigint not null references contact,
           email text not null,

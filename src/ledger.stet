@@ -44,7 +44,6 @@ pub fn find_work_orders(
 }
 
 pub fn add(edit tx: Tx, me: AsContact, a_port: Port, z_tenant_id: Int, z_contact_id: Int) -> Int {
-  notices.lock_inboxes(edit tx, [me.contact.id, z_contact_id])  // so that no number is skipped
   rows = access.own_cross_connects(me)
   id = row.required(tx.execute_one<Int>("""
     insert into {rows}
@@ -112,5 +111,5 @@ pub fn add_contact(edit tx: Tx, rows: ContactRows, new: Contact) { tx.insert(row
 // Writes the fields that differ.
 pub fn save_contact(edit tx: Tx, rows: ContactRows, was: Contact, new: Contact) {
   tx.save(rows, was, new)
-  notices.wake(edit tx, was.id)
+  notices.cue_mail(edit tx, was.id)
 }

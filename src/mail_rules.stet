@@ -10,9 +10,8 @@ const bare_pause = 24h
 pub type MailKind = full | bare
 pub MailKind is Row
 
-pub data Inbox is Row {
+pub data Outbox is Row {
   id: Int,  // the contact's
-  last_notice: Int,
   mailed_through: Int,  // The notices after this one are waiting.
   due_at: Moment?,  // when to look at it again. A new notice or a change to the contact sets it.
   not_before: Moment,
@@ -26,26 +25,29 @@ pub data Attempt { kind: MailKind, contact_id: Int, email: Text, first: Int, las
 pub type Step = rest | wait_until(Moment) | send(Attempt)
 
 // `bare_through` is the last notice that the contact's present address has had a bare mail for.
-pub fn next_step(inbox: Inbox, contact: Contact, bare_through: Int, now: Moment) -> Step {
-  kind = kind_for(contact)
+pub fn next_step(
+  outbox: Outbox,
+  contact: Contact,
+  last_notice: Int,
+  bare_through: Int,
+  now: Moment,
+) -> Step {
+  kind: MailKind = if contact.is_confirmed { :full } else { :bare }
   (done_through, earliest) = match kind {
-    :full => (inbox.mailed_through, inbox.not_before)
-    :bare => (max(inbox.mailed_through, bare_through), max(inbox.not_before, inbox.bare_not_before))
+    :full => (outbox.mailed_through, outbox.not_before)
+    :bare =>
+      (max(outbox.mailed_through, bare_through), max(outbox.not_before, outbox.bare_not_before))
   }
 
-  if inbox.last_notice <= done_through { return :rest }
+  if last_notice <= done_through { return :rest }
   if now < earliest { return :wait_until(earliest) }
   :send(Attempt {
     kind,
     contact_id: contact.id,
     email: contact.email,
-    first: inbox.mailed_through + 1,
-    last: inbox.last_notice,
+    first: outbox.mailed_through + 1,
+    last: last_notice,
   })
-}
-
-fn kind_for(contact: Contact) -> MailKind {
-  if contact.is_confirmed { :full } else { :bare }
 }
 
 // Whether `step` would still send what this does, though it may have newer notices too.
@@ -57,36 +59,27 @@ pub fn Attempt.is_part_of(self, step: Step) -> Bool {
 pub type Outcome = taken | unknown | not_taken | refused
 
 // A pause runs from the end of a try, since the relay may have taken the mail at any point in it.
-fn Inbox.paused(self, now: Moment) -> Inbox {
-  Inbox { ..self, due_at: now + pause, not_before: now + pause, in_doubt: none }
+fn Outbox.paused(self, now: Moment) -> Outbox {
+  Outbox { ..self, due_at: now + pause, not_before: now + pause, in_doubt: none }
 }
 
 // Counts a mail toward the limits, if it went or may have.
-pub fn Inbox.counting(self, kind: MailKind, now: Moment) -> Inbox {
+pub fn Outbox.counting(self, kind: MailKind, now: Moment) -> Outbox {
   match kind {
     :full => @paused(now)
-    :bare => Inbox { ..@paused(now), bare_not_before: now + bare_pause }
+    :bare => Outbox { ..@paused(now), bare_not_before: now + bare_pause }
   }
 }
 
-pub fn Inbox.after(
-  self,
-  attempt: Attempt,
-  outcome: Outcome,
-  contact: Contact,
-  now: Moment,
-) -> Inbox {
+// `wanted` is the next step as things stand now, had this try not been made.
+pub fn Outbox.after(self, attempt: Attempt, outcome: Outcome, wanted: Step, now: Moment) -> Outbox {
   paused = @paused(now)
   match outcome {
-    :taken if attempt.kind is :full => Inbox { ..paused, mailed_through: attempt.last }
+    :taken if attempt.kind is :full => Outbox { ..paused, mailed_through: attempt.last }
     :taken | :unknown => @counting(attempt.kind, now)
-    :not_taken => paused
-    :refused => {
-      // The notices wait until there's a different mail to try.
-      is_same = @last_notice == attempt.last
-        and contact.email == attempt.email
-        and kind_for(contact) == attempt.kind
-      if is_same { Inbox { ..paused, due_at: none } } else { paused }
-    }
+
+    // The notices wait until there's a different mail to try.
+    :refused if wanted == :send(attempt) => Outbox { ..paused, due_at: none }
+    :refused | :not_taken => paused
   }
 }

@@ -59,6 +59,7 @@ claim never uses Db.write except [
   accounts.insert,
   accounts.replace_token,
   code_limit.spend,
+  notice_mail.make_due,
   notice_mail.save,
   notice_mail.save_bare_mail,
   notices.tell_of_expiring,
@@ -132,6 +133,7 @@ fn add_routes(edit router: http.Router<Session>, relay: mail.Relay, sender: smtp
   notices.add_routes(edit router)
   router.background(() => code_mail.run(relay, sender))
   router.background(() => notice_mail.run(relay, sender))
+  router.background(notice_mail.take_cues)
   router.background(lapses.check_nightly)
   router.health("/healthz", () => true)
 }

@@ -3,46 +3,69 @@
 import smtp
 import server/db { Tx }
 import server/jobs
-import server/jobs_sql
+import server/jobs_sql { Queue }
 import server/mail
 import server/row
 import ./access { DirectoryEntry }
 import ./database
 import ./details
 import ./ledger
-import ./mail_rules { Attempt, Inbox, Outcome }
+import ./mail_rules { Attempt, Outbox, Outcome }
 import ./mail_text { Entry, Wording }
-import ./rules { Contact }
+import ./notices { MailCues }
 
 const max_listed = 100
+
+const waits: List<Duration> = [1s, 5s, 30s]
+
+pub fn take_cues() {
+  options = jobs.Options {
+    waits,
+    give_up: :not_ever,
+    max_concurrent: 4,
+    max_concurrent_per_owner: 1,
+  }
+
+  MailCues {}.run_calls(:exact, (owner: Text, _: jobs.Job<Text>) => {
+    contact_id = owner.to_int() else panic("a cue's owner is a contact's id")
+    db.transaction(tx => make_due(edit tx, contact_id))
+  }, options)
+}
+
+fn make_due(edit tx: Tx, contact_id: Int) {
+  tx.execute("""
+    insert into {access.outboxes()} (id) values ({contact_id})
+    on conflict (id) do update set due_at = least(outbox.due_at, greatest(now(), outbox.not_before))
+    """)
+}
 
 pub fn run(relay: mail.Relay, sender: smtp.Address) {
   // The pace is exact, so that one contact's failures never delay another's mail.
   jobs_sql.run_due(
     "notice mail",
-    () => access.inboxes_for_mail(),
+    () => access.outboxes(),
     "due_at",
     once_per: "id",
-    (tx, inbox, _) => begin(edit tx, inbox),
+    (tx, outbox, _) => begin(edit tx, outbox),
     job => send(relay, sender, job.value),
     settle,
-    jobs.Options { waits: [1s, 5s, 30s], try_timeout: mail.try_timeout },
+    jobs.Options { waits, try_timeout: mail.try_timeout },
     pace: :exact,
   )
 }
 
 data Draft { attempt: Attempt, wording: Wording }
 
-fn begin(edit tx: Tx, inbox: Inbox) -> Draft? {
+fn begin(edit tx: Tx, outbox: Outbox) -> Draft? {
   now = database.now(edit tx)
-  if inbox.in_doubt is some(kind) {
-    save(edit tx, inbox, inbox.counting(kind, now))
+  if outbox.in_doubt is some(kind) {
+    save(edit tx, outbox, outbox.counting(kind, now))
     return none
   }
 
-  match next_step(edit tx, inbox, now) {
-    :rest => save(edit tx, inbox, Inbox { ..inbox, due_at: none })
-    :wait_until(due_at) => save(edit tx, inbox, Inbox { ..inbox, due_at })
+  match next_step(edit tx, outbox, now) {
+    :rest => save(edit tx, outbox, Outbox { ..outbox, due_at: none })
+    :wait_until(due_at) => save(edit tx, outbox, Outbox { ..outbox, due_at })
     :send(attempt) => {
       wording = if attempt.kind is :full { write_full(edit tx, attempt) } else { mail_text.bare }
       return Draft { attempt, wording }
@@ -52,12 +75,14 @@ fn begin(edit tx: Tx, inbox: Inbox) -> Draft? {
   none
 }
 
-fn next_step(edit tx: Tx, inbox: Inbox, now: Moment) -> mail_rules.Step {
-  contact = find_contact(edit tx, inbox.id)
+fn next_step(edit tx: Tx, outbox: Outbox, now: Moment) -> mail_rules.Step {
+  contact = ledger.find_contact(edit tx, access.contacts_for_mail(), outbox.id)
   bare_through = tx.one<Int>("""
     select last_notice from {access.bare_mails()} where contact_id = {contact.id} and email = {contact.email}
     """)
-  mail_rules.next_step(inbox, contact, bare_through else 0, now)
+  last_notice =
+    tx.one<Int>("select last_notice from {access.inboxes_for_mail()} where id = {contact.id}")
+  mail_rules.next_step(outbox, contact, last_notice else 0, bare_through else 0, now)
 }
 
 fn write_full(edit tx: Tx, attempt: Attempt) -> Wording {
@@ -103,26 +128,23 @@ fn send(relay: mail.Relay, sender: smtp.Address, draft: Draft) -> (Attempt, Outc
 // The relay has all but the mail's last line, and discards it unless this returns true. A relay can
 // be slow to get that far, and the address may have changed meanwhile.
 fn hand_over(edit tx: Tx, attempt: Attempt) -> Bool {
-  inbox = row.required(tx.find<Inbox>(access.inboxes_for_mail(), attempt.contact_id))
-  step = next_step(edit tx, inbox, database.now(edit tx))
-  if inbox.in_doubt is not none or not attempt.is_part_of(step) { return false }
-  save(edit tx, inbox, Inbox { ..inbox, in_doubt: attempt.kind })
+  outbox = row.required(tx.find<Outbox>(access.outboxes(), attempt.contact_id))
+  step = next_step(edit tx, outbox, database.now(edit tx))
+  if outbox.in_doubt is not none or not attempt.is_part_of(step) { return false }
+  save(edit tx, outbox, Outbox { ..outbox, in_doubt: attempt.kind })
   true
 }
 
-fn settle(edit tx: Tx, found: Inbox?, answer: (Attempt, Outcome)) {
-  inbox = found else panic("an inbox is never deleted")
+fn settle(edit tx: Tx, found: Outbox?, answer: (Attempt, Outcome)) {
+  outbox = found else panic("an outbox is never deleted")
   (attempt, outcome) = answer
-  contact = find_contact(edit tx, inbox.id)
-  save(edit tx, inbox, inbox.after(attempt, outcome, contact, database.now(edit tx)))
+  now = database.now(edit tx)
+  wanted = next_step(edit tx, outbox, now)
+  save(edit tx, outbox, outbox.after(attempt, outcome, wanted, now))
   if attempt.kind is :bare and outcome is :taken { save_bare_mail(edit tx, attempt) }
 }
 
-fn find_contact(edit tx: Tx, id: Int) -> Contact {
-  ledger.find_contact(edit tx, access.contacts_for_mail(), id)
-}
-
-fn save(edit tx: Tx, was: Inbox, new: Inbox) { tx.save(access.inboxes_for_mail(), was, new) }
+fn save(edit tx: Tx, was: Outbox, new: Outbox) { tx.save(access.outboxes(), was, new) }
 
 fn save_bare_mail(edit tx: Tx, attempt: Attempt) {
   tx.execute("""

@@ -3,9 +3,10 @@ import json { Json }
 import sql { Row }
 import server/db { Page, Tx }
 import server/http
+import server/jobs_sql
 import server/owned
 import server/verbs { Verbs }
-import ./access { AsContact, CrossConnects, Inboxes, Session }
+import ./access { AsContact, CrossConnects, Session }
 import ./rules { Canceler, LapseReason }
 
 pub fn add_routes(edit router: http.Router<Session>) { router.query("GET /me/notices", list) }
@@ -73,13 +74,13 @@ data Event is Row {
 // commit, so that none turns up behind one that has already been listed.
 fn add(edit tx: Tx, events: sql.Rows<Event>, canceled_by: Canceler?) {
   inboxes = access.inboxes_for_notices()
-  tx.execute("""
+  contact_ids = tx.execute_all<Int>("""
     insert into {inboxes} (id, last_notice)
     select party.id, count(*)
     from {events} event, unnest(array[event.requested_by, event.z_contact_id]) party (id)
     group by party.id order by party.id
-    on conflict (id) do update
-      set last_notice = inbox.last_notice + excluded.last_notice, due_at = {soonest()}
+    on conflict (id) do update set last_notice = inbox.last_notice + excluded.last_notice
+    returning id
     """)
   tx.execute("""
     insert into {access.all_notices()}
@@ -90,21 +91,12 @@ fn add(edit tx: Tx, events: sql.Rows<Event>, canceled_by: Canceler?) {
       event.id, event.kind, event.at, {canceled_by}, event.lapse_reason
     from {events} event, unnest(array[event.requested_by, event.z_contact_id]) party (id)
     """)
+  for id in contact_ids { cue_mail(edit tx, id) }
 }
 
-// Mail writes to an inbox too, and a transaction that conflicts with it is run again. This has that
-// happen now, before work that would be wasted.
-pub fn lock_inboxes(edit tx: Tx, contact_ids: [Int]) {
-  tx.execute(
-    "select id from {access.inboxes_for_notices()} where id = any({contact_ids}) order by id for update"
-  )
-}
+// A job has its contact's mail looked at again. Requests don't write to the mail's own rows, or
+// one could be held up by the tries of a relay that's down.
+pub data MailCues {}
+pub MailCues is jobs_sql.Queue<Text> { name = "mail cues" }
 
-// Has the contact's mail looked at again, since where it may go has changed.
-pub fn wake(edit tx: Tx, contact_id: Int) {
-  tx.execute(
-    "update {access.inboxes_for_notices()} set due_at = {soonest()} where id = {contact_id}"
-  )
-}
-
-fn soonest() -> sql.Fragment<Inboxes> { "least(inbox.due_at, greatest(now(), inbox.not_before))" }
+pub fn cue_mail(edit tx: Tx, contact_id: Int) { MailCues {}.add(edit tx, "{contact_id}", "") }

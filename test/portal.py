@@ -74,8 +74,8 @@ def confirm(token):
 
 def all_is_mailed():
     """Cuts short the minute between a contact's mails."""
-    psql("update inbox set not_before = now(), due_at = now()")
-    return psql("select count(*) from inbox where mailed_through < last_notice") == "0"
+    psql("update outbox set not_before = now(), due_at = now()")
+    return psql("select count(*) from inbox left join outbox using (id) where mailed_through is distinct from last_notice") == "0"
 
 
 def notices(token):
@@ -154,7 +154,7 @@ def check():
     assert len(sheet()) == ORDERS
 
     wait_for(all_is_mailed)
-    psql("update inbox set not_before = now()")
+    psql("update outbox set not_before = now()")
     earlier = len(notices(ann))
     _, _, zak = add_tenant("Zak's")
     with concurrent.futures.ThreadPoolExecutor(1) as pool:
