@@ -1,6 +1,7 @@
 // Mails each contact their notices. Every copy of the server runs this, and the library sees that
 // one contact's tries never overlap.
 import smtp
+import sql
 import server/db { Tx }
 import server/jobs
 import server/jobs_sql { Queue }
@@ -12,7 +13,7 @@ import ./details
 import ./ledger
 import ./mail_rules { Attempt, Outbox, Outcome }
 import ./mail_text { Entry, Wording }
-import ./notices { MailCues }
+import ./notices { MailCues, Notice }
 
 const max_listed = 100
 
@@ -87,12 +88,15 @@ fn next_step(edit tx: Tx, outbox: Outbox, now: Moment) -> mail_rules.Step {
 
 fn write_full(edit tx: Tx, attempt: Attempt) -> Wording {
   id = attempt.contact_id
+  oldest: sql.Rows<Notice> = """
+    select * from {access.notices_for_mail(id)}
+    where id between {attempt.first} and {attempt.last} order by id limit {max_listed}
+    """
   entries = tx.all<Entry>("""
     select notice.*, x.a_tenant, x.a_port, x.z_tenant, x.z_port, x.expires_at,
       x.z_contact_id = {id} as is_named_contact
-    from {access.notices_for_mail(id)}
+    from {oldest} notice
       join {details.of(access.cross_connects_for_mail(id))} x on x.id = notice.cross_connect_id
-    where notice.id between {attempt.first} and {min(attempt.last, attempt.first + max_listed - 1)}
     order by notice.id
     """)
   name = row.required(tx.find<DirectoryEntry>(access.directory(), id)).name
