@@ -17,5 +17,8 @@ limits src/main.stet
   only src/notice_mail may use src/access.notices_for_mail, src/access.cross_connects_for_mail
   nobody may use db.unchecked
 
+  // One of these mails codes, and the other notices.
+  only src/code_mail, src/notice_mail may use server/mail
+
   // The library's callers don't look at their token again. Take one from src/access.stet.
   nobody may use http.SignedIn.admit, http.Staff.admit, verbs.HasRole.admit

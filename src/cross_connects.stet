@@ -46,7 +46,8 @@ fn request(me: AsContact, edit tx: Tx, new: NewRequest) -> Created<Details> {
 }
 
 // The database would refuse a port that's in use too, but couldn't say what's using it.
-pub fn require_free(edit tx: Tx, me: AsContact, port: Port) {
+// It's inline so that the proofs of main.stet's claims look inside it.
+pub inline fn require_free(edit tx: Tx, me: AsContact, port: Port) {
   holder = ledger.find_holder(edit tx, me, port) else return
   if not holder.has_expired(database.now(edit tx)) {
     fail error.conflict("that port is part of cross-connect {holder.id}", code: "port_in_use")

@@ -43,7 +43,13 @@ pub fn find_work_orders(
   )
 }
 
+spec fn told_once_of(ids: [Int]) -> Bool {
+  notices.tell_of_change.calls.size == 1 and notices.tell_of_change(_, _, ids) returned _
+}
+
 pub fn add(edit tx: Tx, me: AsContact, a_port: Port, z_tenant_id: Int, z_contact_id: Int) -> Int {
+  claim if succeeds { told_once_of([result]) }
+
   rows = access.own_cross_connects(me)
   id = row.required(tx.execute_one<Int>("""
     insert into {rows}
@@ -63,12 +69,16 @@ pub fn save(
   new: CrossConnect,
   canceled_by: Canceler? = none,
 ) {
+  claim if succeeds { told_once_of([was.id]) }
+
   tx.save(rows, was, new)
   notices.tell_of_change(edit tx, rows.read_only(), [was.id], canceled_by)
 }
 
 // This takes them all at once, since there may be thousands.
 pub fn lapse(edit tx: Tx, rows: CrossConnectRows, orders: [CrossConnect], reason: LapseReason) {
+  claim if succeeds and not orders.is_empty() { told_once_of(orders.map(order => order.id)) }
+
   if orders.is_empty() { return }
   ids = orders.map(order => order.id)
   tx.execute("""

@@ -32,6 +32,32 @@ pub fn next_step(
   bare_through: Int,
   now: Moment,
 ) -> Step {
+  // It's for this contact's present address, and only has notices if that's confirmed. It leaves
+  // out none that's waiting, and repeats none that has been mailed.
+  claim if result is :send(attempt) {
+    attempt.contact_id == contact.id
+      and attempt.email == contact.email
+      and (attempt.kind is :full) == contact.is_confirmed
+      and attempt.first - 1 == outbox.mailed_through
+      and attempt.first <= attempt.last == last_notice
+  }
+
+  // Nobody gets mail early, and a stranger isn't told twice of the same notices.
+  claim if result is :send(attempt) {
+    now >= outbox.not_before
+      and (contact.is_confirmed or (now >= outbox.bare_not_before and attempt.last > bare_through))
+  }
+
+  // Mail that's due is never forgotten, or held back for longer than a limit asks.
+  claim (result is :rest)
+    == (last_notice <= outbox.mailed_through
+      or (not contact.is_confirmed and last_notice <= bare_through))
+  claim if result is :wait_until(time) {
+    time > now
+      and (time == outbox.not_before
+        or (not contact.is_confirmed and time == outbox.bare_not_before))
+  }
+
   kind: MailKind = if contact.is_confirmed { :full } else { :bare }
   (done_through, earliest) = match kind {
     :full => (outbox.mailed_through, outbox.not_before)
@@ -65,6 +91,10 @@ fn Outbox.paused(self, now: Moment) -> Outbox {
 
 // Counts a mail toward the limits, if it went or may have.
 pub fn Outbox.counting(self, kind: MailKind, now: Moment) -> Outbox {
+  claim result.not_before == now + 1m and result.due_at == some(result.not_before)
+  claim result.bare_not_before == if kind is :bare { now + 24h } else { @bare_not_before }
+  claim result.mailed_through == @mailed_through
+
   match kind {
     :full => @paused(now)
     :bare => Outbox { ..@paused(now), bare_not_before: now + bare_pause }
@@ -73,6 +103,21 @@ pub fn Outbox.counting(self, kind: MailKind, now: Moment) -> Outbox {
 
 // `wanted` is the next step as things stand now, had this try not been made.
 pub fn Outbox.after(self, attempt: Attempt, outcome: Outcome, wanted: Step, now: Moment) -> Outbox {
+  // A notice counts as mailed exactly when the relay has taken a mail that carries it.
+  claim result.mailed_through
+    == if outcome is :taken and attempt.kind is :full { attempt.last } else { @mailed_through }
+
+  claim result.not_before == now + 1m
+  claim result.bare_not_before
+    == if attempt.kind is :bare and outcome is :taken | :unknown {
+      now + 24h
+    } else {
+      @bare_not_before
+    }
+
+  // Only a refusal for good ends the tries.
+  claim outcome is :refused or result.due_at == some(result.not_before)
+
   paused = @paused(now)
   match outcome {
     :taken if attempt.kind is :full => Outbox { ..paused, mailed_through: attempt.last }

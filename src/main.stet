@@ -20,6 +20,11 @@
 //    rules.authorize compares that with the caller's, and the database with the account's.
 // 9. A new token costs its contact a letter. Making one only writes the account, and only a change
 //    of address makes a contact unconfirmed.
+// 10. News of a cross-connect is mailed to a stranger. notice_mail.stet reads the contact as it
+//     writes
+//    a mail, and again just before the relay can take it. package.stet says who may send mail.
+// 11. A change has no notice, or a notice is false. The ledger makes them as it saves, and the
+//    database refuses one that's untrue, repeated, changed or deleted.
 
 import cores
 import keys
@@ -118,6 +123,9 @@ claim before ledger.lapse(_, _, orders, _) {
 claim before ledger.save_contact(_, _, was, new) {
   if was.is_confirmed and new.email == was.email { new.is_confirmed }
 }
+
+// Rule 11. Each of these claims that it tells of its own change, once.
+claim never uses notices.tell_of_change except [ledger.add, ledger.save, ledger.lapse]
 
 fn add_routes(edit router: http.Router<Session>, relay: mail.Relay, sender: smtp.Address) {
   from relay

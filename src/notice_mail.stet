@@ -57,7 +57,24 @@ pub fn run(relay: mail.Relay, sender: smtp.Address) {
 
 data Draft { attempt: Attempt, wording: Wording }
 
+// It's for the address that its contact was last read to have, which is confirmed if it has
+// notices.
+spec fn fits_contact(attempt: Attempt) -> Bool {
+  last ledger.find_contact returned contact
+    and contact.id == attempt.contact_id
+    and contact.email == attempt.email
+    and (attempt.kind is :bare or contact.is_confirmed)
+}
+
 fn begin(edit tx: Tx, outbox: Outbox) -> Draft? {
+  // Anything but the bare words was written for the contact whose confirmed address it has.
+  claim if succeeds and result is some(draft) {
+    fits_contact(draft.attempt) and match draft.attempt.kind {
+      :full => write_full(_, draft.attempt) returned draft.wording
+      :bare => draft.wording == mail_text.bare
+    }
+  }
+
   now = database.now(edit tx)
   if outbox.in_doubt is some(kind) {
     save(edit tx, outbox, outbox.counting(kind, now))
@@ -76,7 +93,8 @@ fn begin(edit tx: Tx, outbox: Outbox) -> Draft? {
   none
 }
 
-fn next_step(edit tx: Tx, outbox: Outbox, now: Moment) -> mail_rules.Step {
+// It's inline so that the proofs of its callers look inside it.
+inline fn next_step(edit tx: Tx, outbox: Outbox, now: Moment) -> mail_rules.Step {
   contact = ledger.find_contact(edit tx, access.contacts_for_mail(), outbox.id)
   bare_through = tx.one<Int>("""
     select last_notice from {access.bare_mails()} where contact_id = {contact.id} and email = {contact.email}
@@ -104,6 +122,16 @@ fn write_full(edit tx: Tx, attempt: Attempt) -> Wording {
 }
 
 fn send(relay: mail.Relay, sender: smtp.Address, draft: Draft) -> (Attempt, Outcome) {
+  // Its words go to its address, and to nobody else.
+  claim before mail.try_send_smtp_if(_, _, sent) {
+    sent.to.size == 1
+      and sent.cc.is_empty()
+      and sent.bcc.is_empty()
+      and smtp.Address.parse(draft.attempt.email) == some(sent.to[0].address)
+      and sent.subject == draft.wording.subject
+      and sent.text == draft.wording.text
+  }
+
   attempt = draft.attempt
   address = smtp.Address.parse(attempt.email) else return (attempt, :refused)
   message = smtp.Mail {
@@ -132,6 +160,8 @@ fn send(relay: mail.Relay, sender: smtp.Address, draft: Draft) -> (Attempt, Outc
 // The relay has all but the mail's last line, and discards it unless this returns true. A relay can
 // be slow to get that far, and the address may have changed meanwhile.
 fn hand_over(edit tx: Tx, attempt: Attempt) -> Bool {
+  claim if succeeds and result { fits_contact(attempt) }
+
   outbox = row.required(tx.find<Outbox>(access.outboxes(), attempt.contact_id))
   step = next_step(edit tx, outbox, database.now(edit tx))
   if outbox.in_doubt is not none or not attempt.is_part_of(step) { return false }
