@@ -35,6 +35,7 @@
 - `canceled_by` is the side of whoever canceled it, who needn't be one of the two that are told.
 - One mail carries all of a contact's notices that haven't been mailed. It lists the oldest 100, and its subject counts them all. The rest count as mailed too. Contacts who share an address get separate mails, and replacing a token doesn't stop them.
 - While the relay works, a notice is mailed within two minutes. A contact's mail is tried at most once a minute, across all copies of the server, whether or not the last try worked.
+- A notice is mailed twice only if it's unknown whether the relay took it. README.md says what becomes of mail that the relay doesn't take.
 - A mail gives times in UTC, and the Z-side port if the cross-connect has one by then.
 - While an address is unconfirmed its notices wait, and it gets a bare mail that names nobody and nothing. One is due when a notice is waiting that this address hasn't had one for, even if the contact has had other addresses in between. A contact gets at most one in 24 hours, and one that's held back goes when that time is up, if it's still due.
 - No request fails or waits because of the relay. One contact's mail holds up nobody else's, and no code, and it doesn't count toward any limit on codes.

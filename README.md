@@ -4,8 +4,16 @@ An HTTP service on Postgres for a data center's meet-me room. A tenant requests 
 
 A contact's new token has to confirm a code before it can issue a letter, and the letters that they've already issued stand. Staff can still add a contact, or change an address, to a mailbox of their own. The letter then bears that address, for both tenants to see.
 
+## Notices and mail
+The requester and the named contact each get a notice when a cross-connect is `requested`, `approved`, `installed`, `removed`, `canceled` or `lapsed`, and an `expiring` one when the nightly check finds its letter with two weeks or less left. A confirmed address is mailed them, in at most one mail a minute. An unconfirmed one only gets a bare mail, at most once in 24 hours, and the notices wait until it's confirmed.
+
+Each try that fails is logged as `mail for contact N ended as â€¦`:
+- **`not_taken`:** The relay is down, put the mail off, or refused it in a way that may pass, such as for a wrong login. It's tried again each minute, for as long as it takes.
+- **`refused`:** The relay refused the address or the message for good. That mail isn't tried again, but nothing is lost. Its notices stay in the portal and still count as waiting, so they go with the next try, which comes when the contact gets another notice, changes their address or confirms it.
+- **`unknown`:** The relay got the whole mail, and the connection broke or it didn't answer in ten minutes. That contact's other mail waits meanwhile. The notices are sent again, as they are if the server dies at that point, so they may arrive twice. A shutdown waits up to 25 s for the answer.
+
 ## Running it
-`stet build` writes the program to tmp/main. It needs Postgres 14 or later, and creates its own tables. Several copies can share a database. A build from before tokens had to confirm a code won't start on a database that this one has opened. Stop any that's still running, since a code that it takes doesn't count for the token.
+`stet build` writes the program to tmp/main. It needs Postgres 14 or later, and creates its own tables. Several copies can share a database. A build from before there were notices won't start on a database that this one has opened. Stop any that's still running first, since the changes that it saves get no notices.
 
 | Setting | What it is |
 |-|-|
@@ -13,7 +21,7 @@ A contact's new token has to confirm a code before it can issue a letter, and th
 | `ADMIN_TOKEN` | The first staff account's token, of 16 bytes or more |
 | `SMTP` | The mail relay's HOST:PORT, which has to offer TLS. In development, `log` prints each mail instead |
 | `SMTP_LOGIN` | user:password@HOST, if the relay needs a login |
-| `MAIL_FROM` | The address that codes are sent from |
+| `MAIL_FROM` | The address that codes and notices are sent from |
 | `HOST`, `PORT`, `HOSTS` | Where it listens, by default 127.0.0.1:8080, and the names that it answers to |
 
 With `DATABASE_URL` set to an empty database:
@@ -58,6 +66,7 @@ Each takes a bearer token, apart from `GET /healthz`. A refusal is `{"error": â€
 | `GET /ports` | all | Lists ports. A contact gets their tenant's |
 | `GET /me`, `PUT /me/email` `{email}` | contact | Shows the caller, with `is_confirmed` and `may_issue_letters`, or changes their address |
 | `POST /me/email/code`, `POST /me/email/confirm` `{code}` | contact | Mails a code, and takes it, which confirms the address and the caller's token |
+| `GET /me/notices` | contact | Lists the caller's notices, oldest first. Each has `id`, `cross_connect_id`, `kind` and `at`. A cancellation has `canceled_by` (`a_side`, `z_side` or `staff`), and a lapse has `lapse_reason` |
 | `POST /cross-connects` `{a_port_id, z_contact_id}` | contact | Requests a cross-connect |
 | `GET /cross-connects?status=`, `GET /cross-connects/:id` | all | Shows cross-connects with their letters. A contact gets their tenant's |
 | `POST /cross-connects/:id/letter` `{z_port_id}` | the named contact | Issues the letter |
@@ -82,7 +91,12 @@ A status goes from `requested` to `approved` to `installed`, and ends as `cancel
 
 **Proved of the two decisions** in src/rules.stet: an installation is allowed exactly when the conditions in 1 are met, and a letter exactly when those in 2 and 8 are. So an installation doesn't depend on any token of the contact's.
 
-**Where the proofs stop.** They can't see what a SQL statement does. That the statements in src/ledger.stet and src/access.stet find the right rows, including the caller's own, and save what they're given is only tested. The compiler checks that no other function of this program writes to the database, apart from five for accounts, tenants, ports and requests for codes, and nothing proves that those keep to their own tables. The proofs rely on sign-in, on the library's check of a code, and on transactions being serializable. They don't say that a valid request gets through its route, that the nightly check is started, that an address really changed when a letter lapses for that reason, or anything about a reply.
+**Proved of notices and their mail:**
+- Rule 10. A mail is drafted for the address that its contact was just read to have, and is the fixed bare text unless that's confirmed. A draft is sent to its own address and no other. The check that's made just before the relay can take it passes only if that's all still so. Finding a contact's own notices, and that the library joins up those steps, are only tested.
+- Rule 11. Each function that saves a change of status asks for the notices of just those cross-connects, once, and nothing else asks for a status's notices. The statement that writes them is only tested.
+- Of the decisions in src/mail_rules.stet: a mail covers all of the waiting notices and no earlier one, and they count as mailed only once the relay has taken it. Any try puts off the next for a minute, and a bare mail that may have gone puts off the next for 24 hours. Nothing else holds back a mail that's due, and only a refusal for good ends the tries. That those decisions are saved, and that a new notice sets them off, is only tested.
+
+**Where the proofs stop.** They can't see what a SQL statement does. That the statements in src/ledger.stet and src/access.stet find the right rows, including the caller's own, and save what they're given is only tested. The compiler checks that no other function of this program writes to the database, apart from nine for accounts, tenants, ports, requests for codes, `expiring` notices and the state of mail, and nothing proves that those keep to their own tables. The proofs rely on sign-in, on the library's check of a code, and on transactions being serializable. They don't say that a valid request gets through its route, that the nightly check is started, that an address really changed when a letter lapses for that reason, or anything about a reply.
 
 **Checked by the database at every commit,** whichever program writes, and each tested with a write that breaks it:
 - No port is part of two active cross-connects, on either side, and a letter's port is the Z-side tenant's.
@@ -91,6 +105,7 @@ A status goes from `requested` to `approved` to `installed`, and ends as `cancel
 - A letter and an installation are dated by the database's clock, and the installation is within the letter's ninety days.
 - A work order ends as `expired` exactly when its letter has run out, and as `address_changed` only if its contact is left unconfirmed.
 - A status never goes back. A request, a letter, an installation and an ending can't be rewritten, and a cross-connect that's active or was ever installed can't be deleted.
+- A notice is for its cross-connect's requester or named contact, and its kind, time and lapse reason agree with that cross-connect. Nobody gets the same one twice, and none can be changed or deleted. The database doesn't check `canceled_by`, or that a change has its notices.
 
 The tables' owner can still turn those checks off, or truncate a table.
 
@@ -101,6 +116,8 @@ The tables' owner can still turn those checks off, or truncate a table.
 - That tenants' names ignore case as labels do, and that an older database keeps its tenants and its confirmed contacts' right to issue letters.
 - That the SQL for the list, the sheet and the nightly check agrees with the proved decision, at the instant of expiry and a microsecond before, and across a change to summer time.
 - The mailed codes and their limits, the sheet's contents and order, the quotas, and races between callers, including a code against a change of address.
-- That valid requests are accepted. The server is compared with a model of the spec, and a script runs two built copies through a race and a sheet of 20,000 orders.
+- Which notices each contact ends up with, against the model, and when `expiring` is due, to the microsecond. That an older database gets none for the past.
+- The words of each mail, its two minutes and its limits, through outages, refusals, kills and two copies of the server, and that mail which hangs holds up nothing else.
+- That valid requests are accepted. The server is compared with a model of the spec, and a script runs two built copies through a race, a sheet of 20,000 orders and the one mail for their lapses.
 
 No test uses a real mail relay or `SMTP_LOGIN`.

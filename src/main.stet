@@ -21,10 +21,9 @@
 // 9. A new token costs its contact a letter. Making one only writes the account, and only a change
 //    of address makes a contact unconfirmed.
 // 10. News of a cross-connect is mailed to a stranger. notice_mail.stet reads the contact as it
-//     writes
-//    a mail, and again just before the relay can take it. package.stet says who may send mail.
+//     writes a mail, and again before the relay can take it. package.stet says who may send mail.
 // 11. A change has no notice, or a notice is false. The ledger makes them as it saves, and the
-//    database refuses one that's untrue, repeated, changed or deleted.
+//     database refuses one that's untrue, repeated, changed or deleted.
 
 import cores
 import keys
