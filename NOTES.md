@@ -1,13 +1,13 @@
 # Notes
 
 ## Open questions about the spec
+- **May a port be handed over while it's part of an active cross-connect?** The ticket doesn't say. It gets 409 `port_in_use`, which names the cross-connect, since the new tenant would otherwise get a cable or a work order that none of its contacts agreed to (rules 2, 5 and 6). Staff cancel it first, or record the cable's removal. So a port that was entered under the wrong tenant can't be corrected while it has a cable.
 - **May any contact of the Z-side tenant issue the letter?** The spec's story has the named contact do it, and its rule says only "a contact of the Z-side tenant". Only the named contact may, which satisfies both.
 - **When is a cross-connect "active"?** From its request until it's canceled, lapses or is removed. So a request holds the requester's port, and a letter holds the Z-side port too.
 - **How does one end?** The spec has no way to withdraw a request or to take a cable out, so a port would be held for ever. Either tenant, or staff, may cancel before installation, and staff record a cable's removal.
 - **May tenants know of each other?** A requester has to name a contact, so everyone who's signed in can list the tenants and their contacts' names. They can't list another tenant's ports or addresses.
 - **How do people sign in?** The spec doesn't say. Staff add each account and hand over its token, so staff are trusted: any of them can make a token for a contact, and do everything as that contact but issue a letter under their address.
 - **How is someone who has left shut out?** Replace their token, and for a contact, change their address to lapse their letters. For staff, also replace every token that they made, since those go on working, and look for accounts that they added. No account can be closed, so a contact stays in the directory and can still be named in a request.
-- **What if it's unknown whether the relay took a bare mail?** The ticket allows one in 24 hours, and also wants failed mail tried again. The address may be a stranger's, so it counts toward the limit, and is sent again when that time is up, if it's still due.
 
 ## Rules that must always hold
 1. No cable is recorded as installed unless its letter is valid at that moment.
@@ -21,12 +21,18 @@
 9. Replacing my token never costs me a letter that I've issued.
 10. Nothing about my cross-connect is mailed anywhere but to the confirmed, present address of its requester or its named contact. A mail that the relay is already taking may finish.
 11. Every change of status that's saved has exactly one notice for each of those two, and no notice tells of something that didn't happen. Changes from before the database was upgraded to this rule have none.
+12. Only staff can change whose a port is.
+13. Handing a port over never changes its label, or the record of a cross-connect that has ended.
+14. A port never changes hands while it's part of an active cross-connect.
 
 ## Other rules
 - Ninety days is 2,160 hours by the database's clock, and at that instant the letter has lapsed. It's shown as lapsed, is off the sheet and gives up its ports straight away. The nightly check, at 02:00 UTC, saves that, and a missed night is made up at the next start.
 - A letter whose date is in the future, because the clock was put back, is off the sheet and can't be installed until that date.
 - A lapse frees its ports at once, even if a downloaded sheet still names them. Marking that order done is refused.
 - A lapse ends the whole cross-connect, so the requester has to ask again. A request with no letter never expires, and outlasts a change of its contact's address.
+- Naming the tenant that already has a port gets 200 and changes nothing, even if the port is in use. An unknown port or tenant gets 404 before a port in use gets 409.
+- A letter that has run out doesn't hold up a handover. The handover saves its lapse, and both sides get the usual `lapsed` notice. Nobody gets a notice of the handover itself.
+- A cross-connect stays with the tenants that it had. A port's former tenant still sees those that have ended, with the port's label, and its new tenant sees none of them but its own.
 - The two sides have to be different tenants. A requester needn't have confirmed their address.
 - Any of a tenant's contacts can see and cancel its cross-connects. Both tenants see both ports' labels, and the address on the letter.
 - A notice never changes. Its `id` counts that contact's notices from 1, in the order that they were saved, so it says nothing of anyone else's.
@@ -38,6 +44,7 @@
 - A notice is mailed twice only if it's unknown whether the relay took it. README.md says what becomes of mail that the relay doesn't take.
 - A mail gives times in UTC, and the Z-side port if the cross-connect has one by then.
 - While an address is unconfirmed its notices wait, and it gets a bare mail that names nobody and nothing. One is due when a notice is waiting that this address hasn't had one for, even if the contact has had other addresses in between. A contact gets at most one in 24 hours, and one that's held back goes when that time is up, if it's still due.
+- If it's unknown whether the relay took a bare mail, that counts toward the 24 hours, and it's sent again when they're up, if it's still due.
 - No request fails or waits because of the relay. One contact's mail holds up nobody else's, and no code, and it doesn't count toward any limit on codes.
 - Addresses are ASCII, need a domain with a dot in it, and are stored in lower case, so a change of case isn't a change. Contacts may share one, but each confirms it with a code of their own.
 - A new address takes effect at once, unconfirmed, whether the contact or staff changed it.
