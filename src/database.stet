@@ -347,6 +347,55 @@ pub Migrations is db.Schema {
           primary key (contact_id, email))
         """,
     ),
+
+    // The tenants that have a port in an active cross-connect are nobody, or its own, once. So it
+    // can't change hands while it's in one. That's one rule and not two, to keep lapses fast.
+    db_rules.always(
+      "port_has_one_cross_connect_of_its_own",
+      "port",
+      """
+        array(select a_tenant_id from cross_connect where a_port_id = port.id and is_active)
+          || array(select z_tenant_id from cross_connect where z_port_id = port.id and is_active)
+          in (array[]::bigint[], array[port.tenant_id])
+        """,
+    ),
+    db_rules.drop("port_has_one_cross_connect"),
+
+    // That rule wouldn't see a cross-connect that takes a port and ends in one transaction.
+    db_rules.on_insert(
+      "a_port_is_a_sides",
+      "cross_connect",
+      "exists (select 1 from port where port.id = new.a_port_id and port.tenant_id = new.a_tenant_id)",
+    ),
+    db_rules.on_update(
+      "z_port_is_z_sides",
+      "cross_connect",
+      """
+        new.z_port_id is not distinct from old.z_port_id or exists (
+          select 1 from port where port.id = new.z_port_id and port.tenant_id = new.z_tenant_id)
+        """,
+    ),
+
+    // One that has ended keeps its tenants and its ports, whoever has those ports now.
+    db_rules.on_update(
+      "tenants_are_final",
+      "cross_connect",
+      "(new.a_tenant_id, new.z_tenant_id) = (old.a_tenant_id, old.z_tenant_id)",
+    ),
+    db.step(
+      "let_ports_change_hands",
+      """
+        alter table cross_connect
+          drop constraint a_port_is_a_sides,
+          drop constraint z_port_is_z_sides,
+          add constraint a_port_exists foreign key (a_port_id) references port not valid,
+          add constraint z_port_exists foreign key (z_port_id) references port not valid
+        """,
+    ),
+    db.step(
+      "validate_ports_exist",
+      "alter table cross_connect validate constraint a_port_exists, validate constraint z_port_exists",
+    ),
   ]
 }
 

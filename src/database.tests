@@ -52,8 +52,59 @@ test "the database keeps a port to one active cross-connect, and to its own tena
     expect complaint([approve_second(3)]).contains("active_by_z_port")
     expect complaint([zoe_asks_from(3)]).contains("port_has_one_cross_connect")
     expect complaint([zoe_asks_from(4), zoe_asks_from(4)]).contains("active_by_a_port")
-    expect complaint([approve_second(1)]).contains("z_port_is_z_sides")
+    expect complaint([approve_second(1)]).contains("port_has_one_cross_connect_of_its_own")
+    expect complaint([approve_second(1), cancel_all]).contains("z_port_is_z_sides")
     expect complaint([approve_second(4)]) == "none"
+  })
+}
+
+fn hand_over(port: Int, tenant: Int) -> Sql {
+  "update port set tenant_id = {tenant} where id = {port}"
+}
+
+const cancel_all: Sql =
+  "update cross_connect set status = 'canceled', ended_at = now() where is_active"
+
+const add_third_tenant: Sql = "insert into tenant (name) values ('Bolt')"
+
+test "the database lets a port change hands only while it's in no active cross-connect" {
+  with_rows(() => {
+    write_rows([add_third_tenant])
+    for (port, tenant) in [(1, 3), (2, 3), (3, 3), (3, 1)] {
+      expect complaint([hand_over(port, tenant)]).contains("port_has_one_cross_connect_of_its_own")
+    }
+
+    write_rows([install_now(1), hand_over(1, 1)])
+    for port in [1, 3] {
+      expect complaint([hand_over(port, 3)]).contains("port_has_one_cross_connect_of_its_own")
+    }
+
+    write_rows([end_first("removed", none, "now()"), hand_over(1, 3), hand_over(3, 3)])
+    expect complaint([zoe_asks_from(3), cancel_all]).contains("a_port_is_a_sides")
+    expect complaint([approve_second(3), cancel_all]).contains("z_port_is_z_sides")
+    expect complaint([hand_over(1, 2), approve_second(1)]) == "none"
+  })
+}
+
+test "the database keeps the tenants and ports of a cross-connect that has ended" {
+  with_rows(() => {
+    write_rows([add_third_tenant, cancel_all, hand_over(1, 3), hand_over(3, 3)])
+    expect complaint(["delete from port where id = 1"]).contains("a_port_exists")
+    expect complaint(["delete from port where id = 3"]).contains("z_port_exists")
+
+    // Its contact moves in the same statement, or a foreign key would refuse first.
+    moves: List<Sql> = [
+      """
+        with moved as (update contact set tenant_id = 3 where id = 2)
+        update cross_connect set a_tenant_id = 3
+        """,
+      """
+        with moved as (update contact set tenant_id = 3 where id = 3)
+        update cross_connect set z_tenant_id = 3
+        """,
+    ]
+
+    for move in moves { expect complaint([move]).contains("tenants_are_final") }
   })
 }
 

@@ -7,7 +7,7 @@
 // 1. A cable is installed without a valid letter. Saving one takes a permit from rules.install, and
 //    the database checks the dates against its clock, and the contact again.
 // 2. The wrong person authorizes a cable. Saving a letter takes a permit from rules.authorize, and
-//    foreign keys tie the contact and the port to the Z-side tenant.
+//    the database ties the contact and the port to the Z-side tenant.
 // 3. A letter outlives its ninety days or its contact's address. lapses.stet ends it, and the
 //    database refuses a new address that leaves one standing, or a status that goes back.
 // 4. A port is in two active cross-connects. The database refuses that.
