@@ -213,7 +213,7 @@ pub type Ports {}
 
 Ports is tables.Shared {
   name = "port"
-  fixed = ["tenant_id"]
+  fixed = ["id", "label"]
 }
 
 pub Ports is row_ids.Table {

@@ -1,10 +1,11 @@
 // Reads the rows that decisions rest on, and saves what was decided. Nothing else writes a
-// cross-connect or a contact, so this is also where each change of status gets its notices.
+// cross-connect or a contact, or changes a port, so this is also where each change of status gets
+// its notices.
 import error
 import sql
 import server/db { Tx }
 import server/row
-import ./access { AsContact, Contacts, CrossConnectRows, CrossConnects }
+import ./access { AsContact, Contacts, CrossConnectRows, CrossConnects, Staff }
 import ./notices
 import ./rules { Canceler, Contact, CrossConnect, LapseReason, Port }
 
@@ -17,10 +18,18 @@ pub fn find(edit tx: Tx, rows: CrossConnectRows, id: Int) -> CrossConnect {
 
 // The active cross-connect that one of the contact's own ports is part of, on either side.
 pub fn find_holder(edit tx: Tx, me: AsContact, port: Port) -> CrossConnect? {
-  tx.one<CrossConnect>("""
-    select * from {access.own_cross_connects(me)}
-    where is_active and (a_port_id = {port.id} or z_port_id = {port.id})
-    """)
+  holder_among(edit tx, access.own_cross_connects(me), port)
+}
+
+// The same, for anyone's port.
+pub fn find_any_holder(edit tx: Tx, staff: Staff, port: Port) -> CrossConnect? {
+  holder_among(edit tx, access.cross_connects_for_staff(staff), port)
+}
+
+fn holder_among(edit tx: Tx, rows: CrossConnectRows, port: Port) -> CrossConnect? {
+  tx.one<CrossConnect>(
+    "select * from {rows} where is_active and (a_port_id = {port.id} or z_port_id = {port.id})"
+  )
 }
 
 // CrossConnect.has_expired, for the statements that have too many rows to ask it. Whatever reads a
@@ -100,6 +109,14 @@ pub fn find_own_port(edit tx: Tx, me: AsContact, id: Int) -> Port {
     some(port) if port.tenant_id == me.contact.tenant_id => port
     else => fail error.not_found("you have no such port")
   }
+}
+
+pub fn find_any_port(edit tx: Tx, staff: Staff, id: Int) -> Port {
+  tx.find<Port>(access.ports_for_staff(staff), id) else fail error.not_found("there's no such port")
+}
+
+pub fn hand_over(edit tx: Tx, staff: Staff, port: Port, tenant_id: Int) {
+  tx.save(access.ports_for_staff(staff), port, Port { ..port, tenant_id })
 }
 
 // ## Contacts

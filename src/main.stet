@@ -24,6 +24,10 @@
 //     writes a mail, and again before the relay can take it. package.stet says who may send mail.
 // 11. A change has no notice, or a notice is false. The ledger makes them as it saves, and the
 //     database refuses one that's untrue, repeated, changed or deleted.
+// 12. Someone but staff gives a port away. Writing one takes a Staff, which only access.stet makes.
+// 13. A handover changes a label or history. access.stet lets no statement set a label, and the
+//     database refuses a change to a cross-connect that has ended.
+// 14. A port changes hands while it's in use. ports.stet refuses that, and so does the database.
 
 import cores
 import keys
@@ -52,12 +56,13 @@ import ./promises
 import ./tenants
 import ./work_orders
 
-// Only the ledger writes a cross-connect or a contact. The others here write other tables, and one
-// that's added has to as well, or the claims below won't cover it.
+// Only the ledger writes a cross-connect or a contact, or changes a port. The others here leave
+// those alone, and one that's added has to as well, or the claims below won't cover it.
 claim never uses Db.write except [
   ledger.add,
   ledger.save,
   ledger.lapse,
+  ledger.hand_over,
   ledger.add_contact,
   ledger.save_contact,
   accounts.insert,

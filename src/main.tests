@@ -4,8 +4,9 @@ import server/access_test { Customer }
 import server/request_search
 import server/scenarios { day, kill, move_clock, start, wait }
 import ./scenes {
-  Person, Room, admin, approve, ask, confirm_address, finish, new_contact, new_port, new_technician,
-  new_tenant, notices_of, send_letter, set_address, sheet_rows, with_new_token, with_server,
+  Person, Room, admin, approve, ask, confirm_address, finish, hand_over, new_contact, new_port,
+  new_technician, new_tenant, notices_of, send_letter, set_address, sheet_rows, with_new_token,
+  with_server,
 }
 
 with scenarios
@@ -239,6 +240,7 @@ fn set_up_customer(name: Str) -> Customer {
   confirm_address(room.zoe)
   expect finish(tess, approve(room, 0)).status() == 200
   _ = (approve(room, 1), ask(room.ann, room.a_ports[2], room.zoe))
+  expect hand_over(room.a_ports[4], zenith).status() == 200
 
   Customer {
     people: [room.zoe.client, room.ann.client],
@@ -248,6 +250,7 @@ fn set_up_customer(name: Str) -> Customer {
       "/contacts/*",
       "POST /tenants",
       "POST /ports",
+      "PUT /ports/:id/tenant",
       "/work-orders.csv",
       "/work-orders/*",
       "POST /cross-connects/:id/remove",

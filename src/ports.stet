@@ -1,4 +1,4 @@
-// Staff register each tenant's ports in the meet-me room.
+// Staff register each tenant's ports in the meet-me room, and hand them from one to another.
 import error
 import json { Json }
 import sql { Row }
@@ -6,14 +6,18 @@ import unicode
 import server/db { Page, Tx }
 import server/http { Created }
 import server/owned
+import server/row
 import server/row_ids { Id }
 import server/verbs { Verbs }
 import ./access { Ports, Session, Staff, User }
+import ./cross_connects
+import ./ledger
 import ./names { Name }
 
 pub fn add_routes(edit router: http.Router<Session>) {
   router.query("GET /ports", list_ports)
   router.change("POST /ports", add_port)
+  router.change("PUT /ports/:id/tenant", set_tenant)
 }
 
 data Port is Json, Row { id: Id<Ports>, tenant_id: Int, label: Text }
@@ -33,4 +37,22 @@ fn add_port(staff: Staff, edit tx: Tx, new: NewPort) -> Created<Port> {
     on conflict do nothing returning *
     """)
   Created(added else fail error.conflict("a port has that label", code: "label_taken"))
+}
+
+data Handover is Json { tenant_id: Int }
+
+// A port that's in use stays where it is, or its new tenant would get a cable that none of its
+// contacts agreed to.
+fn set_tenant(staff: Staff, edit tx: Tx, id: Int, new: Handover) -> Port {
+  port = ledger.find_any_port(edit tx, staff, id)
+  access.require_tenant(edit tx, new.tenant_id)
+  if port.tenant_id != new.tenant_id {
+    if ledger.find_any_holder(edit tx, staff, port) is some(holder) {
+      cross_connects.lapse_or_refuse(edit tx, access.cross_connects_for_staff(staff), holder)
+    }
+
+    ledger.hand_over(edit tx, staff, port, new.tenant_id)
+  }
+
+  row.required(tx.find<Port>(access.ports_for_staff(staff), id))
 }

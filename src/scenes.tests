@@ -95,6 +95,10 @@ pub fn new_port(tenant_id: Int, label: Str) -> Int {
   admin().post("/ports", body).int_at("id")
 }
 
+pub fn hand_over(port_id: Int, tenant_id: Int, by: TestClient = admin()) -> Reply {
+  by.put("/ports/{port_id}/tenant", json.object().put("tenant_id", tenant_id).finish())
+}
+
 // Ann works for Acme, whose ports are A-1 and A-2, and Zoe for Zenith, which has Z-1 and Z-2.
 pub data Room { ann: Person, zoe: Person, a_ports: List<Int>, z_ports: List<Int> }
 
