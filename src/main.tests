@@ -4,16 +4,16 @@ import server/access_test { Customer }
 import server/request_search
 import server/scenarios { day, kill, move_clock, start, wait }
 import ./scenes {
-  Person, Room, admin, approve, ask, confirm_address, finish, hand_over, new_contact, new_port,
-  new_technician, new_tenant, notices_of, send_letter, set_address, sheet_rows, with_new_token,
-  with_server,
+  Person, Room, admin, approve, ask, confirm_address, finish, hand_over, labels_of, new_contact,
+  new_port, new_technician, new_tenant, notices_of, send_letter, set_address, sheet_rows,
+  with_new_token, with_server,
 }
 
 with scenarios
 
 // ## A model, written from SPEC.md and NOTES.md
-// There are three tenants with one contact each, so a number stands for both. Port p is tenant
-// p % 3's.
+// There are three tenants with one contact each, so a number stands for both. Port p starts as
+// tenant p % 3's.
 
 const tenant_count = 3
 const port_count = 9
@@ -25,6 +25,7 @@ data Told { link: Int, what: Text }
 
 data Model {
   links: List<Link> = [],
+  owners: List<Int> = List.filled_by(port_count, port => port % tenant_count),
   confirmed: List<Bool> = [false, false, false],
   token_confirmed: List<Bool> = [false, false, false],
   notices: List<Told> = [],
@@ -36,6 +37,7 @@ type Action =
   | cancel(who: Int, link: Int)
   | install(link: Int)
   | remove(link: Int)
+  | hand_over(port: Int, to: Int)
   | confirm(who: Int)
   | change_address(who: Int)
   | replace_token(who: Int)
@@ -44,8 +46,14 @@ type Action =
 
 fn Link.is_active(self) -> Bool { @status is "requested" | "approved" | "installed" }
 
-fn Model.may_use(self, who: Int, port: Int) -> Bool {
-  port % tenant_count == who and not @links.any(link => link.is_active() and link.ports.has(port))
+fn Model.is_free(self, port: Int) -> Bool {
+  not @links.any(link => link.is_active() and link.ports.has(port))
+}
+
+fn Model.may_use(self, who: Int, port: Int) -> Bool { @owners[port] == who and @is_free(port) }
+
+fn Model.ports_of(self, who: Int) -> List<Int> {
+  List.filled_by(port_count, port => port).filter(port => @owners[port] == who)
 }
 
 fn Model.may_issue(self, who: Int) -> Bool { @confirmed[who] and @token_confirmed[who] }
@@ -83,6 +91,10 @@ fn Model.apply(edit self, action: Action) -> Bool {
       if @links[at].status != "installed" { return false }
       @set_status(at, "removed")
     }
+    :hand_over(port, to) => {
+      if @owners[port] != to and not @is_free(port) { return false }
+      @owners[port] = to
+    }
     :confirm(who) => {
       @confirmed[who] = true
       @token_confirmed[who] = true
@@ -111,10 +123,16 @@ fn Model.apply(edit self, action: Action) -> Bool {
 fn Model.next_action(self, edit rng: random.Rng) -> Action {
   active = List.filled_by(@links.size, at => at).filter(at => @links[at].is_active())
   is_sensible = rng.below(5) > 0 and not active.is_empty()
-  kind = if @links.is_empty() { 0 } else { rng.below(32) }
+  kind = if @links.is_empty() { 0 } else { rng.below(35) }
   at = if is_sensible { active[rng.below(active.size)] } else { rng.below(max(@links.size, 1)) }
   who = if is_sensible and kind >= 7 { @links[at].z } else { rng.below(tenant_count) }
-  port = if is_sensible { who + tenant_count * rng.below(3) } else { rng.below(port_count) }
+  own = @ports_of(who)
+  port = if is_sensible and not own.is_empty() {
+    own[rng.below(own.size)]
+  } else {
+    rng.below(port_count)
+  }
+
   match kind {
     0..=6 => :ask(who, port, rng.below(tenant_count))
     7..=15 => :issue(who, at, port)
@@ -124,6 +142,7 @@ fn Model.next_action(self, edit rng: random.Rng) -> Action {
     22..=27 => if @may_issue(who) { :pass_thirty_days } else { :confirm(who) }
     28 => :change_address(who)
     29..=30 => :replace_token(who)
+    31..=33 => :hand_over(rng.below(port_count), rng.below(tenant_count))
     else => :crash
   }
 }
@@ -143,6 +162,7 @@ fn World.apply(edit self, action: Action) -> Bool {
     :cancel(who, at) => @people[who].client.post("/cross-connects/{@link_ids[at]}/cancel", "")
     :install(at) => finish(admin(), @link_ids[at])
     :remove(at) => admin().post("/cross-connects/{@link_ids[at]}/remove", "")
+    :hand_over(port, to) => hand_over(@port_ids[port], @people[to].tenant_id)
     :change_address(who) => {
       @addresses += 1
       set_address(@people[who], "new{@addresses}@example.com")
@@ -193,6 +213,14 @@ test "the server agrees with the model on a long walk" {
         expect me.json_at("may_issue_letters") == "{model.may_issue(who)}"
       }
 
+      if action is :hand_over(_, _) {
+        for who, person in world.people {
+          expect labels_of(person) == model.ports_of(who).map(port => "P{port}")
+          expect person.client.get("/cross-connects").int_at("items.size")
+            == model.links.count(link => who == link.a or who == link.z)
+        }
+      }
+
       listed = admin().get("/cross-connects")
       expect listed.int_at("items.size") == model.links.size
       for at, link in model.links { expect listed.text_at("items.{at}.status") == link.status }
@@ -217,6 +245,7 @@ test "the server agrees with the model on a long walk" {
     }
 
     // The walk went far enough to be worth comparing.
+    expect model.links.any(link => model.owners[link.ports[0]] != link.a)
     for ending in ["canceled", "lapsed", "removed"] {
       expect model.links.any(link => link.status == ending)
     }

@@ -3,8 +3,8 @@
 import server/scenarios
 import server/two_worlds
 import ./scenes {
-  Person, Room, admin, approve, ask, confirm_address, finish, mailed_code, new_contact, new_port,
-  new_room, new_tenant, send_code, send_letter, set_address, with_server, write_rows,
+  Person, Room, admin, approve, ask, confirm_address, finish, hand_over, mailed_code, new_contact,
+  new_port, new_room, new_tenant, send_code, send_letter, set_address, with_server, write_rows,
 }
 
 with scenarios
@@ -86,6 +86,29 @@ test "a contact can't tell what ports other tenants have" {
     skip_ids()
     outsider.pry(room, [], [added.int_at("id")])
     worlds.also_get(lists)
+  })
+}
+
+test "a contact can't tell what a port was used for before it was theirs" {
+  set_time_limit(10m)
+  two_worlds.run(with_server, worlds => {
+    room = new_room()
+    outsider = new_outsider(room)
+    confirm_address(room.zoe)
+    _ = worlds.secretly(owner: room.ann.client, outsiders: [outsider.eve.client], () => {
+      id = approve(room, 0)
+      expect finish(admin(), id).status() == 200
+      admin().post("/cross-connects/{id}/remove", "")
+    })
+
+    skip_ids()
+    for port in [room.a_ports[0], room.z_ports[0]] {
+      expect hand_over(port, outsider.eve.tenant_id).status() == 200
+    }
+
+    expect ask(outsider.eve, room.a_ports[0], room.zoe).status() == 201
+    outsider.pry(room, [3], [])
+    worlds.also_get(lists + ["/ports", "/cross-connects?status=removed"])
   })
 }
 

@@ -99,6 +99,11 @@ pub fn hand_over(port_id: Int, tenant_id: Int, by: TestClient = admin()) -> Repl
   by.put("/ports/{port_id}/tenant", json.object().put("tenant_id", tenant_id).finish())
 }
 
+pub fn labels_of(person: Person) -> List<Text> {
+  listed = person.client.get("/ports")
+  List.filled_by(listed.int_at("items.size"), at => listed.text_at("items.{at}.label"))
+}
+
 // Ann works for Acme, whose ports are A-1 and A-2, and Zoe for Zenith, which has Z-1 and Z-2.
 pub data Room { ann: Person, zoe: Person, a_ports: List<Int>, z_ports: List<Int> }
 

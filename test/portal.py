@@ -1,7 +1,7 @@
 #!/usr/bin/env python3
 """Runs two copies of the built server on one database: a whole cross-connect, a race for one port
-through both copies, and a sheet of 20,000 work orders with the longest names, which outlast a new
-token, and whose lapses are told in one mail."""
+through both copies, races against a handover, and a sheet of 20,000 work orders with the longest
+names, which outlast a new token, and whose lapses are told in one mail."""
 import concurrent.futures
 import csv
 import io
@@ -98,6 +98,19 @@ def add_port(tenant, label):
     return post(ADMIN, "/ports", {"tenant_id": tenant, "label": label})["id"]
 
 
+def hand_over(port, tenant):
+    return call(ADMIN, "PUT", f"/ports/{port}/tenant", {"tenant_id": tenant}, copy=1)[0]
+
+
+def race_handover(port, tenant, token, path, body, head_start):
+    """One copy is asked to take the port while the other hands it over, and just one does."""
+    with concurrent.futures.ThreadPoolExecutor(1) as pool:
+        taken = pool.submit(call, token, "POST", path, body)
+        time.sleep(head_start)
+        handed = hand_over(port, tenant)
+    assert (taken.result()[0], handed) in [(201, 409), (404, 200)], (taken.result(), handed)
+
+
 def sheet():
     status, text = call(ADMIN, "GET", "/work-orders.csv", copy=1)
     assert status == 200, (status, text)
@@ -129,6 +142,14 @@ def check():
     assert post(ADMIN, f"/work-orders/{order}/done")["status"] == "installed"
     assert sheet() == []
 
+    for n in range(20):
+        port = add_port(acme, f"RA{n}")
+        race_handover(port, zenith, ann, "/cross-connects", {"a_port_id": port, "z_contact_id": zoe_id}, n / 10_000)
+        order = post(ann, "/cross-connects", {"a_port_id": add_port(acme, f"RB{n}"), "z_contact_id": zoe_id})["id"]
+        port = add_port(zenith, f"RZ{n}")
+        race_handover(port, acme, zoe, f"/cross-connects/{order}/letter", {"z_port_id": port}, n / 10_000)
+        post(zoe, f"/cross-connects/{order}/cancel")
+
     # Making these by HTTP would take minutes.
     psql(f"""
         insert into port (id, tenant_id, label)
@@ -145,6 +166,7 @@ def check():
     began = time.monotonic()
     assert len(sheet()) == ORDERS
     print(f"the sheet took {time.monotonic() - began:.1f} s")
+    assert hand_over(1000, zenith) == 409
 
     # A new token costs none of them, and the other copy won't take a letter from it.
     zoe = post(ADMIN, f"/accounts/{zoe_id}/token")["token"]
@@ -166,6 +188,7 @@ def check():
         assert change.result()[0] == 200
     print(f"lapsing them all took {time.monotonic() - began:.1f} s")
     assert sheet() == []
+    assert hand_over(1000, zenith) == 200
 
     for token in (ann, zoe):
         lapses = notices(token)[earlier:]
