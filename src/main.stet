@@ -3,7 +3,7 @@
 // may reach which rows.
 //
 // What must never happen, in the order of NOTES.md, and what stops it. The claims below also cover
-// the first five and 8, for every route and job, given the rows that ledger.stet reads.
+// the first five, 8 and 14, for every route and job, given the rows that ledger.stet reads.
 // 1. A cable is installed without a valid letter. Saving one takes a permit from rules.install, and
 //    the database checks the dates against its clock, and the contact again.
 // 2. The wrong person authorizes a cable. Saving a letter takes a permit from rules.authorize, and
@@ -130,6 +130,11 @@ claim before ledger.save_contact(_, _, was, new) {
 
 // Rule 11. Each of these claims that it tells of its own change, once.
 claim never uses notices.tell_of_change except [ledger.add, ledger.save, ledger.lapse]
+
+// Rule 14
+claim before ledger.hand_over(_, _, port, _) inside db.change {
+  promises.hands_over_only_free_port(port)
+}
 
 fn add_routes(edit router: http.Router<Session>, relay: mail.Relay, sender: smtp.Address) {
   from relay

@@ -44,6 +44,20 @@ data Handover is Json { tenant_id: Int }
 // A port that's in use stays where it is, or its new tenant would get a cable that none of its
 // contacts agreed to.
 fn set_tenant(staff: Staff, edit tx: Tx, id: Int, new: Handover) -> Port {
+  // Rule 13. It ends nothing but a work order whose letter has run out, and rewrites nothing.
+  claim ledger.save never called and ledger.save_contact never called
+  claim every ledger.lapse(_, _, _, reason) returned _ { reason is :expired }
+
+  // Naming the tenant that has it saves nothing, and otherwise it goes to the one that's named.
+  claim if succeeds {
+    last ledger.find_any_port(_, _, id) returned found
+      and if found.tenant_id == new.tenant_id {
+        ledger.hand_over never called and ledger.lapse never called
+      } else {
+        ledger.hand_over(_, _, found, new.tenant_id) returned _
+      }
+  }
+
   port = ledger.find_any_port(edit tx, staff, id)
   access.require_tenant(edit tx, new.tenant_id)
   if port.tenant_id != new.tenant_id {

@@ -63,6 +63,7 @@ pub spec fn only_confirmed_contact_authorizes(was: CrossConnect, new: CrossConne
       and issuer.confirmed_with == some(me.token)
       and last ledger.find_own_port returned port
       and port.tenant_id == issuer.tenant_id
+      and ledger.hand_over never called
       and any database.now(_) returned now { new.issued_at == some(now) }
       and new == CrossConnect {
         ..was,
@@ -110,6 +111,7 @@ pub spec fn lapses_for_true_reason(orders: [CrossConnect], reason: LapseReason) 
 
 spec fn was_read(order: CrossConnect) -> Bool {
   (last ledger.find_holder returned holder and holder == some(order))
+    or (last ledger.find_any_holder returned holder and holder == some(order))
     or (last ledger.find_expired returned expired and expired.has(order))
     or (last ledger.find_work_orders returned issued and issued.has(order))
 }
@@ -136,6 +138,7 @@ pub spec fn requests_only_own_free_port(me: AsContact, port: Port) -> Bool {
   last ledger.find_own_port returned found
     and found == port
     and port.tenant_id == me.contact.tenant_id
+    and ledger.hand_over never called
     and is_free(port.id)
     and after ledger.add(_, _, _, _, _) returned _ { ledger.find_holder called }
     and ledger.save never called
@@ -155,4 +158,16 @@ pub spec fn keeps_installed_cable(was: CrossConnect, new: CrossConnect) -> Bool 
   if was.status is :installed {
     new == CrossConnect { ..was, status: :removed, ended_at: new.ended_at }
   }
+}
+
+// ## 14. A port never changes hands while it's part of an active cross-connect
+
+pub spec fn hands_over_only_free_port(port: Port) -> Bool {
+  last ledger.find_any_holder(_, _, asked) returned found
+    and asked.id == port.id
+    and if found is some(holder) {
+      any ledger.lapse(_, _, orders, _) returned _ { orders.has(holder) }
+    }
+    and ledger.add never called
+    and ledger.save never called
 }
