@@ -4,6 +4,8 @@ An HTTP service on Postgres for a data center's meet-me room. A tenant requests 
 
 A contact's new token has to confirm a code before it can issue a letter, and the letters that they've already issued stand. Staff can still add a contact, or change an address, to a mailbox of their own. The letter then bears that address, for both tenants to see.
 
+Staff can hand a port to another tenant, with its id and its label. If it's part of an active cross-connect, they first cancel that, or record the cable's removal. Cross-connects that have ended keep the tenants and ports that they had.
+
 ## Notices and mail
 The requester and the named contact each get a notice when a cross-connect is `requested`, `approved`, `installed`, `removed`, `canceled` or `lapsed`, and an `expiring` one when the nightly check finds its letter with two weeks or less left. A confirmed address is mailed them, in at most one mail a minute. An unconfirmed one only gets a bare mail, at most once in 24 hours, and the notices wait until it's confirmed.
 
@@ -58,6 +60,7 @@ Each takes a bearer token, apart from `GET /healthz`. A refusal is `{"error": â€
 |-|-|-|
 | `POST /tenants` `{name}` | staff | Adds a tenant |
 | `POST /ports` `{tenant_id, label}` | staff | Adds a port |
+| `PUT /ports/:id/tenant` `{tenant_id}` | staff | Hands a port to that tenant. One that's in an active cross-connect gets 409 `port_in_use`, unless it's theirs already |
 | `POST /contacts` `{tenant_id, name, email}` | staff | Adds one of a tenant's people. Their id is their account's |
 | `GET /contacts/:id`, `PUT /contacts/:id/email` `{email}` | staff | Shows a contact, or changes their address |
 | `GET /accounts`, `POST /accounts` `{name, role}` | staff | Lists accounts, or adds a `technician` or `staff` |
@@ -89,6 +92,12 @@ A status goes from `requested` to `approved` to `installed`, and ends as `cancel
 - Rule 8. On any route, a letter is saved only if the caller's token is the one on record as having confirmed their address. A contact is saved as confirmed only with the token of the caller who used up the code.
 - Rule 9. The route that makes a token neither lapses a letter nor saves a change to a contact or a cross-connect. On any route, a contact becomes unconfirmed only with a new address. That the token's own statement leaves letters standing is only tested.
 
+**Proved of handing a port over:**
+- Rule 14. On any route, a port is handed over only if no active cross-connect was found on it, or the one that was found has just been lapsed.
+- Rule 13. No route saves a change to a cross-connect that has ended, as in 3. The handover's own route changes none but to lapse it as `expired`.
+- When that route succeeds, it has asked for the port to be saved as the named tenant's. If it was theirs already, nothing is handed over or lapsed.
+- The compiler checks that handing one over takes a caller who was admitted as staff (rule 12), and that no statement updates a port's id or label (rule 13).
+
 **Proved of the two decisions** in src/rules.stet: an installation is allowed exactly when the conditions in 1 are met, and a letter exactly when those in 2 and 8 are. So an installation doesn't depend on any token of the contact's.
 
 **Proved of notices and their mail:**
@@ -96,10 +105,11 @@ A status goes from `requested` to `approved` to `installed`, and ends as `cancel
 - Rule 11. Each function that saves a change of status asks for the notices of just those cross-connects, once, and nothing else asks for a status's notices. The statement that writes them is only tested.
 - Of the decisions in src/mail_rules.stet: a mail covers all of the waiting notices and no earlier one, and they count as mailed only once the relay has taken it. Any try puts off the next for a minute, and a bare mail that may have gone puts off the next for 24 hours. Nothing else holds back a mail that's due, and only a refusal for good ends the tries. That those decisions are saved, and that a new notice sets them off, is only tested.
 
-**Where the proofs stop.** They can't see what a SQL statement does. That the statements in src/ledger.stet and src/access.stet find the right rows, including the caller's own, and save what they're given is only tested. The compiler checks that no other function of this program writes to the database, apart from nine for accounts, tenants, ports, requests for codes, `expiring` notices and the state of mail, and nothing proves that those keep to their own tables. The proofs rely on sign-in, on the library's check of a code, and on transactions being serializable. They don't say that a valid request gets through its route, that the nightly check is started, that an address really changed when a letter lapses for that reason, or anything about a reply.
+**Where the proofs stop.** They can't see what a SQL statement does. That the statements in src/ledger.stet and src/access.stet find the right rows, including the caller's own, and save what they're given is only tested. The compiler checks that no other function of this program writes to the database, apart from nine for accounts, tenants, new ports, requests for codes, `expiring` notices and the state of mail, and nothing proves that those keep to their own tables. The proofs rely on sign-in, on the library's check of a code, and on transactions being serializable. They don't say that a valid request gets through its route, that the nightly check is started, that an address really changed when a letter lapses for that reason, or anything about a reply.
 
 **Checked by the database at every commit,** whichever program writes, and each tested with a write that breaks it:
-- No port is part of two active cross-connects, on either side, and a letter's port is the Z-side tenant's.
+- No port is part of two active cross-connects, on either side. A request's port is the A-side tenant's and a letter's is the Z-side tenant's, and neither changes hands while the cross-connect is active.
+- A cross-connect's tenants never change, and its ports can't be deleted.
 - No order is approved or installed unless its contact has the letter's address, confirmed. A new contact or a changed address is unconfirmed, and a change of address leaves none of that contact's work orders standing.
 - A letter is issued only while its contact's present token is the one on record as having confirmed a code.
 - A letter and an installation are dated by the database's clock, and the installation is within the letter's ninety days.
@@ -115,9 +125,10 @@ The tables' owner can still turn those checks off, or truncate a table.
 - That `may_issue_letters` agrees with what a letter then gets, and that a code which races a new token never counts for it.
 - That tenants' names ignore case as labels do, and that an older database keeps its tenants and its confirmed contacts' right to issue letters.
 - That the SQL for the list, the sheet and the nightly check agrees with the proved decision, at the instant of expiry and a microsecond before, and across a change to summer time.
-- The mailed codes and their limits, the sheet's contents and order, the quotas, and races between callers, including a code against a change of address.
+- The mailed codes and their limits, the sheet's contents and order, the quotas, and races between callers, including a code against a change of address, and a request or a letter against a handover.
+- That a port's new tenant learns nothing of what it was used for, that an ended cross-connect is shown as before, and that an older database's ports can be handed over.
 - Which notices each contact ends up with, against the model, and when `expiring` is due, to the microsecond. That an older database gets none for the past.
 - The words of each mail, its two minutes and its limits, through outages, refusals, kills and two copies of the server, and that mail which hangs holds up nothing else.
-- That valid requests are accepted. The server is compared with a model of the spec, and a script runs two built copies through a race, a sheet of 20,000 orders and the one mail for their lapses.
+- That valid requests are accepted. The server is compared with a model of the spec, and a script runs two built copies through races, a sheet of 20,000 orders and the one mail for their lapses.
 
 No test uses a real mail relay or `SMTP_LOGIN`.
