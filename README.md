@@ -94,7 +94,7 @@ A status goes from `requested` to `approved` to `installed`, and ends as `cancel
 
 **Proved of handing a port over:**
 - Rule 14. On any route, a port is handed over only if no active cross-connect was found on it, or the one that was found has just been lapsed.
-- Rule 13. No route saves a change to a cross-connect that has ended, as in 3. The handover's own route changes none but to lapse it as `expired`.
+- Rule 13. No route saves a change to a cross-connect that has ended, as in 3. The only change that the handover's own route makes to any cross-connect is to lapse it as `expired`.
 - When that route succeeds, it has asked for the port to be saved as the named tenant's. If it was theirs already, nothing is handed over or lapsed.
 - The compiler checks that handing one over takes a caller who was admitted as staff (rule 12), and that no statement updates a port's id or label (rule 13).
 
