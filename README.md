@@ -81,10 +81,10 @@ Each takes a bearer token, apart from `GET /healthz`. A refusal is `{"error": â€
 A status goes from `requested` to `approved` to `installed`, and ends as `canceled`, `lapsed` or `removed`.
 
 ## What's proved, checked and tested
-**Proved of every route and the nightly check,** including any that are added later (src/main.stet and src/promises.stet). Each is about the rows and the time that were read in the transaction that saves the change, and is numbered as in NOTES.md:
+**Proved of every route and the nightly check,** including any that are added later (src/main.stet and src/promises.stet). Each goes by the rows and the time that the change's own transaction read. The numbers are those of the rules in NOTES.md:
 1. A cable is saved as installed only if its order is approved, its letter was issued less than ninety days before, and the Z-side contact still has the letter's address, confirmed. It's dated at that moment.
 2. A letter is saved only for a waiting request, when the caller is the contact it names, their address is confirmed and the port is their tenant's. It bears that address and that moment. A contact starts unconfirmed, and is confirmed only by using up a code for the address that they then have.
-3. A letter is never altered, and what has ended never comes back. A work order whose letter is ninety days old can only lapse, as `expired`, and no younger one lapses for that reason. A new address is saved only after all of the work orders that were found for that contact have lapsed. The nightly check lapses every expired one that it finds.
+3. A letter is never altered, and what has ended never comes back. A work order whose letter is ninety days old can only lapse, as `expired`, and no younger one lapses for that reason. A new address is saved only after all of the work orders that were found for that contact have lapsed. A nightly check that finishes has lapsed every expired one that it found.
 4. A request or a letter takes a port only if no active cross-connect was found on it, or the one that was found has just been lapsed. A request's port is the caller's tenant's.
 5. An installed cable never lapses, and can only become removed, with its ports, letter and installation unchanged.
 
@@ -95,17 +95,17 @@ A status goes from `requested` to `approved` to `installed`, and ends as `cancel
 **Proved of handing a port over:**
 - Rule 14. On any route, a port is handed over only if no active cross-connect was found on it, or the one that was found has just been lapsed.
 - Rule 13. No route saves a change to a cross-connect that has ended, as in 3. The only change that the handover's own route makes to any cross-connect is to lapse it as `expired`.
-- When that route succeeds, it has asked for the port to be saved as the named tenant's. If it was theirs already, nothing is handed over or lapsed.
+- A handover succeeds only by asking for the port to be saved as the named tenant's, unless it was theirs already. In that case nothing is handed over or lapsed.
 - The compiler checks that handing one over takes a caller who was admitted as staff (rule 12), and that no statement updates a port's id or label (rule 13).
 
-**Proved of the two decisions** in src/rules.stet: an installation is allowed exactly when the conditions in 1 are met, and a letter exactly when those in 2 and 8 are. So an installation doesn't depend on any token of the contact's.
+**Proved of the two decisions** in src/rules.stet: an installation is allowed exactly when the conditions in 1 are met, so it doesn't depend on any token of the contact's. A letter is allowed exactly when those in 2 and 8 are met, and its port then has to be free, as in 4.
 
 **Proved of notices and their mail:**
-- Rule 10. A mail is drafted for the address that its contact was just read to have, and is the fixed bare text unless that's confirmed. A draft is sent to its own address and no other. The check that's made just before the relay can take it passes only if that's all still so. Finding a contact's own notices, and that the library joins up those steps, are only tested.
-- Rule 11. Each function that saves a change of status asks for the notices of just those cross-connects, once, and nothing else asks for a status's notices. The statement that writes them is only tested.
-- Of the decisions in src/mail_rules.stet: a mail covers all of the waiting notices and no earlier one, and they count as mailed only once the relay has taken it. Any try puts off the next for a minute, and a bare mail that may have gone puts off the next for 24 hours. Nothing else holds back a mail that's due, and only a refusal for good ends the tries. That those decisions are saved, and that a new notice sets them off, is only tested.
+- Rule 10. A mail about notices is written for its contact's present address, and has only the fixed bare text unless that's confirmed. It's sent to that address and no other. A last check passes only if the address is still the same, and still confirmed if the mail has notices. It's only tested that this check is made before the relay can take the mail, that the mail has only that contact's notices, and that no news is mailed any other way.
+- Rule 11. Each saved change of status asks once for its own notices, and nothing else asks for a status's notices. That both sides then get the right one is only tested.
+- When mail is due (src/mail_rules.stet). A mail is for all of the notices that are waiting, and no earlier one. They count as mailed only after a try that ends as taken. Any try puts off the next for a minute, and a bare mail that may have gone puts off the next bare one for 24 hours. Those are the only waits that it sets, and only a try that ends as `refused` stops the retries. It's only tested that the relay's answer is read correctly, that these decisions are saved, and that a new notice sets them off.
 
-**Where the proofs stop.** They can't see what a SQL statement does. That the statements in src/ledger.stet and src/access.stet find the right rows, including the caller's own, and save what they're given is only tested. The compiler checks that no other function of this program writes to the database, apart from nine for accounts, tenants, new ports, requests for codes, `expiring` notices and the state of mail, and nothing proves that those keep to their own tables. The proofs rely on sign-in, on the library's check of a code, and on transactions being serializable. They don't say that a valid request gets through its route, that the nightly check is started, that an address really changed when a letter lapses for that reason, or anything about a reply.
+**Where the proofs stop.** They can't see what a SQL statement does. That the statements in src/ledger.stet and src/access.stet find the right rows, including the caller's own, and save what they're given is only tested. The compiler checks that no other function of this program writes to the database, apart from nine for accounts, tenants, new ports, requests for codes, `expiring` notices and the state of mail, and nothing proves that those keep to their own tables. The proofs rely on sign-in, on the library's check of a code, and on transactions being serializable. They don't say that a valid request gets through its route, that the nightly check is started or finishes, that an address really changed when a letter lapses for that reason, or anything about a reply.
 
 **Checked by the database at every commit,** whichever program writes, and each tested with a write that breaks it:
 - No port is part of two active cross-connects, on either side. A request's port is the A-side tenant's and a letter's is the Z-side tenant's, and neither changes hands while the cross-connect is active.
@@ -128,7 +128,7 @@ The tables' owner can still turn those checks off, or truncate a table.
 - The mailed codes and their limits, the sheet's contents and order, the quotas, and races between callers, including a code against a change of address, and a request or a letter against a handover.
 - That a port's new tenant learns nothing of what it was used for, that an ended cross-connect is shown as before, and that an older database's ports can be handed over.
 - Which notices each contact ends up with, against the model, and when `expiring` is due, to the microsecond. That an older database gets none for the past.
-- The words of each mail, its two minutes and its limits, through outages, refusals, kills and two copies of the server, and that mail which hangs holds up nothing else.
+- The words of each mail, its two minutes and its limits, through outages, refusals, kills and two copies of the server, and that a mail about notices which hangs holds up nothing else.
 - That valid requests are accepted. The server is compared with a model of the spec, and a script runs two built copies through races, a sheet of 20,000 orders and the one mail for their lapses.
 
 No test uses a real mail relay or `SMTP_LOGIN`.
