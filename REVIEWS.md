@@ -31,3 +31,30 @@ Nothing went wrong with: odd labels, addresses, ids, cursors and keys; the insta
 - **Any contact can use up another address's five codes,** by taking that address unconfirmed. One of two colleagues who shared it confirmed with such a code, which ended the rest. The other then got 202 and no mail, and has to wait up to an hour.
 - **A relay that limits its connections makes mail late.** A change of address told 150 requesters at once, through a relay that takes 20 connections. 62 mails were put off for a minute, and 17 of those for another, just past the two minutes in NOTES.md.
 - **A port under the wrong tenant can't be corrected while it has a cable** (the first question in NOTES.md). The only way is to record a removal that didn't happen.
+
+## 2027-01-07, again, at 115cac4
+The code is the same as above, so those bugs stand, and I looked elsewhere. I ran the built program on Postgres 15 with a relay of my own, and built three earlier commits to write older databases. Large tables were filled, and nights missed, in the database. I didn't try a clock that's put back.
+
+Nothing went wrong with:
+- Upgrades from 62e75c2, 8714768 and 1e16286, apart from bug 1. Three new copies started at once, and old tokens, codes and keys went on working. 100,000 orders took 3 s, while the last build kept serving.
+- The database cut off for 5 s and 90 s just as the relay took a mail, a quarter of its answers to commits lost, and a copy frozen partway through a mail. No change or notice was lost or doubled.
+- 60 callers at once, a change of address that told 6,000 requesters, a nightly check of 60,000 letters, and a sheet of 100,000.
+- One contact's codes being put off or refused, a relay that was down for 400 s, and one without 8BITMIME.
+- Hidden characters other than joiners, labels that a spreadsheet would run, and README.md's example.
+
+### Bugs, worst first
+1. **After an upgrade, the very same label can be registered for a second port.**
+   - Input: with the build of 62e75c2, give Zenith a port labeled `"Su\u0308d-1"`, which is Süd-1 with its accent typed separately. Start today's program on that database, and send `POST /ports` for Bolt with the same bytes. Likewise `POST /tenants` with `"Ze\u0301nith"`, before and after. It takes a name that was stored before 8b1707a.
+   - Right: 409 `label_taken` and `name_taken`, which the old build gave. NOTES.md says that labels and tenants' names are unique "however an accented letter was typed", and a technician finds a port by its label alone.
+   - Seen: 201 for both. Zenith and Bolt each issued a letter for their Süd-1, the sheet had two orders to that label, and both were marked done. So one port on the panel is in two active cross-connects.
+2. **Requests for a code that get 429 use up the address's five, so it's sent none for an hour.**
+   - Input: 610 contacts each ask for one code from the same IP address, as they would through a proxy, since README.md doesn't mention `STET_BEHIND_PROXY`. 31 contacts who each ask for their 20 do as well. Zoe, who has never asked, then tries five times in a row, and gets 429 with `Retry-After: 3`. She asks again two minutes later.
+   - Right: that one is mailed. She was refused and told to retry, and her address has been sent none of its 5. The 429s are the library's limit of 600 an hour for an IP address, which NOTES.md doesn't give.
+   - Seen: 202, and no mail, so she can't confirm her address or issue a letter. A colleague who hadn't tried during the 429s got his code.
+
+### Known gaps, for the owner to decide
+- **NOTES.md's steps for shutting out staff leave them a contact's letters and mail.** Sam, who is staff, made a token for Zoe, set her address to his own, confirmed it and issued a letter. I replaced both of their tokens, and he had added no account. His letter stayed on the sheet, and her notices were still mailed to him. The steps also say to replace "every token that they made", but no route shows those, and the log doesn't name the account: `POST /accounts/:id/token caller sum:… on -`.
+- **A refusal that passes can stop a contact's mail until their next notice.** `550 relay not permitted`, as a relay may say to everyone when its login is missing, and `552 5.2.2 mailbox full` both ended as `refused`. The relay worked again 5 s later, and neither side had been mailed three minutes after that. A request that's never mailed may get no next notice. Nine other 5xx replies, such as about the login, the sender or a quota, were retried.
+- **Restoring a backup gives out work orders' numbers again.** Order 2, from A-1 to Z-1, was made after the backup and went on a sheet. After `pg_restore`, a new order from A-2 to Z-2 was also 2. Marking 2 done, as the holder of that sheet would, recorded the wrong cable as installed. The restore itself worked, and README.md says nothing of backups.
+- **One request for a code can send more than the five mails.** When the relay took each one and closed the connection without answering, the address got 9 in under six minutes.
+- **About 500 mails that hang hold up everyone's notices.** With 600 contacts' mail unanswered at the relay, another tenant's notice hadn't gone after 140 s. Codes and requests were unaffected.
