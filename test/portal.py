@@ -3,99 +3,20 @@
 through both copies, races against a handover, and a sheet of 20,000 work orders with the longest
 names, which outlast a new token, and whose lapses are told in one mail."""
 import concurrent.futures
-import csv
-import io
 import json
-import os
-import re
-import subprocess
 import time
-import urllib.error
-import urllib.request
 
-ADMIN = "the-admin-token-for-this-script"
-PORTS = [int(os.environ["PORT"]), int(os.environ["PORT"]) + 1]
+from harness import (
+    ADMIN, add_orders, add_port, add_tenant, call, confirm, logs, notices, post, psql, sheet, two_copies, wait_for,
+)
+
 ORDERS = 20_000
-
-
-def call(token, method, path, body=None, copy=0):
-    request = urllib.request.Request(
-        f"http://127.0.0.1:{PORTS[copy]}{path}",
-        data=None if body is None else json.dumps(body).encode(),
-        headers={"authorization": f"Bearer {token}", "content-type": "application/json"},
-        method=method,
-    )
-    try:
-        with urllib.request.urlopen(request, timeout=60) as reply:
-            return reply.status, reply.read().decode("utf-8-sig")
-    except urllib.error.HTTPError as refusal:
-        return refusal.code, refusal.read().decode()
-
-
-def post(token, path, body=None):
-    status, text = call(token, "POST", path, body)
-    assert status < 300, (path, status, text)
-    return json.loads(text)
-
-
-def wait_for(find):
-    deadline = time.monotonic() + 60
-    while not (found := find()):
-        assert time.monotonic() < deadline, f"gave up on {find.__name__}:\n{logs()}"
-        time.sleep(0.1)
-    return found
-
-
-def logs():
-    return "".join(open(f"{port}.log").read() for port in PORTS)
-
-
-def both_are_up():
-    try:
-        return all(call(ADMIN, "GET", "/tenants", copy=copy)[0] == 200 for copy in (0, 1))
-    except OSError:
-        return False
-
-
-def psql(statements):
-    command = ["psql", os.environ["DATABASE_URL"], "-qAt", "-v", "ON_ERROR_STOP=1"]
-    return subprocess.run(command, check=True, text=True, input=statements, stdout=subprocess.PIPE).stdout.strip()
-
-
-def codes():
-    return set(re.findall(r"Your code is (\w{4}-\w{4}-\w{4})", logs()))
-
-
-def confirm(token):
-    earlier = codes()
-    post(token, "/me/email/code")
-    post(token, "/me/email/confirm", {"code": wait_for(lambda: codes() - earlier).pop()})
 
 
 def all_is_mailed():
     """Cuts short the minute between a contact's mails."""
     psql("update outbox set not_before = now(), due_at = now()")
     return psql("select count(*) from inbox left join outbox using (id) where mailed_through is distinct from last_notice") == "0"
-
-
-def notices(token):
-    found, after = [], ""
-    while after is not None:
-        page = json.loads(call(token, "GET", f"/me/notices?after={after}")[1])
-        found += page["items"]
-        after = page.get("next")
-    return found
-
-
-def add_tenant(name):
-    tenant = post(ADMIN, "/tenants", {"name": name})["id"]
-    contact = post(ADMIN, "/contacts", {"tenant_id": tenant, "name": name, "email": "noc@example.com"})
-    token = post(ADMIN, f"/accounts/{contact['id']}/token")["token"]
-    return tenant, contact["id"], token
-
-
-def add_port(tenant, label):
-    return post(ADMIN, "/ports", {"tenant_id": tenant, "label": label})["id"]
 
 
 def hand_over(port, tenant):
@@ -111,14 +32,7 @@ def race_handover(port, tenant, token, path, body, head_start):
     assert (taken.result()[0], handed) in [(201, 409), (404, 200)], (taken.result(), handed)
 
 
-def sheet():
-    status, text = call(ADMIN, "GET", "/work-orders.csv", copy=1)
-    assert status == 200, (status, text)
-    return list(csv.DictReader(io.StringIO(text)))
-
-
 def check():
-    wait_for(both_are_up)
     acme, ann_id, ann = add_tenant("Ä" * 100)
     zenith, zoe_id, zoe = add_tenant("Ž" * 100)
     confirm(ann)
@@ -150,19 +64,7 @@ def check():
         race_handover(port, acme, zoe, f"/cross-connects/{order}/letter", {"z_port_id": port}, n / 10_000)
         post(zoe, f"/cross-connects/{order}/cancel")
 
-    # Making these by HTTP would take minutes.
-    psql(f"""
-        insert into port (id, tenant_id, label)
-          select 1000 + n, case when n < {ORDERS} then {acme} else {zenith} end, lpad(n::text, 100, 'P')
-          from generate_series(0, 2 * {ORDERS} - 1) n;
-        analyze port;
-        insert into cross_connect (a_tenant_id, a_port_id, requested_by, z_tenant_id, z_contact_id)
-          select {acme}, 1000 + n, {ann_id}, {zenith}, {zoe_id} from generate_series(0, {ORDERS} - 1) n;
-        analyze cross_connect;
-        update cross_connect set status = 'approved', z_port_id = a_port_id + {ORDERS},
-          letter_email = 'noc@example.com', issued_at = now() where a_port_id >= 1000;
-        analyze cross_connect;
-        """)
+    add_orders(ORDERS, ann_id, zoe_id, first_port=1000)
     began = time.monotonic()
     assert len(sheet()) == ORDERS
     print(f"the sheet took {time.monotonic() - began:.1f} s")
@@ -198,20 +100,5 @@ def check():
     assert logs().count("lapsed, because") == 100 and logs().count(f"{ORDERS} notices about") == 1
 
 
-settings = {"ADMIN_TOKEN": ADMIN, "SMTP": "log", "MAIL_FROM": "portal@example.com"}
-servers = [
-    subprocess.Popen(
-        [os.environ["PROGRAM"]],
-        env={**os.environ, **settings, "PORT": str(port)},
-        stdout=open(f"{port}.log", "w"),
-        stderr=subprocess.STDOUT,
-    )
-    for port in PORTS
-]
-try:
+with two_copies():
     check()
-finally:
-    for server in servers:
-        server.terminate()
-    for server in servers:
-        server.wait()
