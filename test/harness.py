@@ -99,9 +99,9 @@ def notices(token):
     return found
 
 
-def add_tenant(name):
+def add_tenant(name, email="noc@example.com"):
     tenant = post(ADMIN, "/tenants", {"name": name})["id"]
-    contact = post(ADMIN, "/contacts", {"tenant_id": tenant, "name": name, "email": "noc@example.com"})
+    contact = post(ADMIN, "/contacts", {"tenant_id": tenant, "name": name, "email": email})
     token = post(ADMIN, f"/accounts/{contact['id']}/token")["token"]
     return tenant, contact["id"], token
 
@@ -124,7 +124,7 @@ def add_orders(count, requester_id, z_contact_id, first_port):
           from generate_series(0, {count} - 1) n;
         analyze cross_connect;
         update cross_connect set status = 'approved', z_port_id = a_port_id + {count},
-          letter_email = 'noc@example.com', issued_at = now()
+          letter_email = (select email from contact where id = {z_contact_id}), issued_at = now()
           where a_port_id between {first_port} and {first_port} + {count} - 1;
         analyze cross_connect;
         """)

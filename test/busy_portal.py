@@ -1,0 +1,115 @@
+"""Work on thousands of letters at once, while other people go on using the portal."""
+import concurrent.futures
+import itertools
+import json
+import threading
+import time
+
+from harness import ADMIN, add_orders, add_port, add_tenant, call, confirm, notices, post, psql, sheet, wait_for
+
+serial = itertools.count(1)
+
+
+class Person:
+    """The confirmed contact of a new tenant."""
+
+    def __init__(self, name):
+        self.tenant, self.id, self.token = add_tenant(f"{name} {next(serial)}", f"{next(serial)}@example.com")
+        confirm(self.token)
+
+    def new_port(self):
+        return add_port(self.tenant, f"{self.id}-{next(serial)}")
+
+    def ask(self, port, other):
+        return post(self.token, "/cross-connects", {"a_port_id": port, "z_contact_id": other.id})["id"]
+
+
+class Room:
+    """Zoe has this many work orders, which Ann requested."""
+
+    def __init__(self, count):
+        self.count = count
+        self.ann, self.zoe, self.bob, self.cy = map(Person, ["Acme", "Zenith", "Bolt", "Cora"])
+        self.first_port = 1_000_000 * self.zoe.id
+        add_orders(count, self.ann.id, self.zoe.id, self.first_port)
+        self.orders = f"a_port_id between {self.first_port} and {self.first_port + count - 1}"
+
+    def age_letters(self, days):
+        psql(f"""
+            begin;
+            alter table cross_connect disable trigger user;
+            update cross_connect set issued_at = now() - {days} * interval '24 hours' where {self.orders};
+            alter table cross_connect enable trigger user;
+            commit;
+            """)
+
+    def saved(self):
+        return psql(f"select status, lapse_reason, count(*) from cross_connect where {self.orders} group by 1, 2")
+
+    def expect_told(self, kind, lapse_reason=None):
+        for person in (self.ann, self.zoe):
+            told = [notice for notice in notices(person.token) if notice["kind"] == kind]
+            assert len({notice["cross_connect_id"] for notice in told}) == len(told) == self.count
+            assert {notice.get("lapse_reason") for notice in told} == {lapse_reason}
+
+    def expect_lapsed(self, reason):
+        assert self.saved() == f"lapsed|{reason}|{self.count}"
+        self.expect_told("lapsed", reason)
+        assert not [row for row in sheet() if row["a_port"].lstrip("P") == str(self.first_port)]
+        order = psql(f"select id from cross_connect where a_port_id = {self.first_port}")
+        status, text = call(ADMIN, "POST", f"/work-orders/{order}/done")
+        assert (status, json.loads(text)["code"]) == (409, "letter_lapsed"), text
+
+
+# Other people's use. Each of these yields after a write, and fails if one is refused.
+
+
+def bob_asks_and_cancels(room):
+    port = room.bob.new_port()
+    while True:
+        asked = room.bob.ask(port, room.cy)
+        yield
+        post(room.bob.token, f"/cross-connects/{asked}/cancel")
+        yield
+
+
+def keep_up(writes, pause, stop):
+    for _ in writes:
+        if stop.wait(pause):
+            return
+
+
+def amid(room, uses, pause, work):
+    """The work has to be done within 30 s of its start, and none of the other calls may fail."""
+    stop = threading.Event()
+    with concurrent.futures.ThreadPoolExecutor(len(uses)) as pool:
+        users = [pool.submit(keep_up, use(room), pause, stop) for use in uses]
+        try:
+            time.sleep(0.5)
+            began = time.monotonic()
+            delay = work(room) or 0
+            took = time.monotonic() - began
+        finally:
+            stop.set()
+    for user in users:
+        user.result()
+    print(f"{work.__name__} took {took:.1f} s for {room.count} letters")
+    assert took < 30 + delay
+
+
+# The work. One that may not start at once returns how late it may be, in seconds.
+
+
+def zoe_moves(room):
+    status, text = call(room.zoe.token, "PUT", "/me/email", {"email": "new@example.com"}, copy=1)
+    assert status == 200, text
+
+
+def check_nightly(is_done):
+    psql("update st_timer set last_turn = last_turn - 86400000")
+    wait_for(is_done)
+    return 10
+
+
+def letters_run_out(room):
+    return check_nightly(lambda: "approved" not in room.saved())
