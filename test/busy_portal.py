@@ -10,6 +10,22 @@ from harness import ADMIN, add_orders, add_port, add_tenant, call, confirm, noti
 serial = itertools.count(1)
 
 
+def put(token, path, body):
+    """This goes to the second copy, and `post` to the first."""
+    status, text = call(token, "PUT", path, body, copy=1)
+    assert status == 200, (path, status, text)
+
+
+def age_letters(which, days):
+    psql(f"""
+        begin;
+        alter table cross_connect disable trigger user;
+        update cross_connect set issued_at = now() - {days} * interval '24 hours' where {which};
+        alter table cross_connect enable trigger user;
+        commit;
+        """)
+
+
 class Person:
     """The confirmed contact of a new tenant."""
 
@@ -29,19 +45,11 @@ class Room:
 
     def __init__(self, count):
         self.count = count
+        self.requests = []
         self.ann, self.zoe, self.bob, self.cy = map(Person, ["Acme", "Zenith", "Bolt", "Cora"])
         self.first_port = 1_000_000 * self.zoe.id
         add_orders(count, self.ann.id, self.zoe.id, self.first_port)
         self.orders = f"a_port_id between {self.first_port} and {self.first_port + count - 1}"
-
-    def age_letters(self, days):
-        psql(f"""
-            begin;
-            alter table cross_connect disable trigger user;
-            update cross_connect set issued_at = now() - {days} * interval '24 hours' where {self.orders};
-            alter table cross_connect enable trigger user;
-            commit;
-            """)
 
     def saved(self):
         return psql(f"select status, lapse_reason, count(*) from cross_connect where {self.orders} group by 1, 2")
@@ -73,6 +81,37 @@ def bob_asks_and_cancels(room):
         yield
 
 
+def ann_asks_zoe(room):
+    while True:
+        room.requests.append(room.ann.ask(room.ann.new_port(), room.zoe))
+        yield
+
+
+def cables_come_and_go(room):
+    while True:
+        port = room.cy.new_port()
+        order = room.bob.ask(room.bob.new_port(), room.cy)
+        yield
+        post(room.cy.token, f"/cross-connects/{order}/letter", {"z_port_id": port})
+        yield
+        post(ADMIN, f"/work-orders/{order}/done")
+        yield
+        post(ADMIN, f"/cross-connects/{order}/remove")
+        yield
+        put(ADMIN, f"/ports/{port}/tenant", {"tenant_id": room.bob.tenant})
+        yield
+
+
+def people_join_and_move(_room):
+    while True:
+        _, _, token = add_tenant(f"Newcomer {next(serial)}")
+        yield
+        put(token, "/me/email", {"email": f"{next(serial)}@example.com"})
+        yield
+        post(token, "/me/email/code")
+        yield
+
+
 def keep_up(writes, pause, stop):
     for _ in writes:
         if stop.wait(pause):
@@ -93,6 +132,8 @@ def amid(room, uses, pause, work):
             stop.set()
     for user in users:
         user.result()
+    for id in room.requests:
+        assert json.loads(call(ADMIN, "GET", f"/cross-connects/{id}")[1])["status"] == "requested"
     print(f"{work.__name__} took {took:.1f} s for {room.count} letters")
     assert took < 30 + delay
 
@@ -101,8 +142,11 @@ def amid(room, uses, pause, work):
 
 
 def zoe_moves(room):
-    status, text = call(room.zoe.token, "PUT", "/me/email", {"email": "new@example.com"}, copy=1)
-    assert status == 200, text
+    put(room.zoe.token, "/me/email", {"email": "new@example.com"})
+
+
+def staff_move_zoe(room):
+    put(ADMIN, f"/contacts/{room.zoe.id}/email", {"email": "new@example.com"})
 
 
 def check_nightly(is_done):
@@ -113,3 +157,8 @@ def check_nightly(is_done):
 
 def letters_run_out(room):
     return check_nightly(lambda: "approved" not in room.saved())
+
+
+def letters_near_their_end(room):
+    told = f"select count(*) from notice where contact_id = {room.zoe.id} and kind = 'expiring'"
+    return check_nightly(lambda: psql(told) == str(room.count))
