@@ -1,6 +1,6 @@
 // A contact confirms their email address with a code that's mailed to it, and may change it.
 import json { Json }
-import server/db { Tx }
+import server/db { Db, Tx }
 import server/email_codes
 import server/http { Accepted }
 import server/members_sql
@@ -12,16 +12,25 @@ import ./code_limit
 import ./contacts { Email, Profile }
 import ./lapses
 import ./ledger { ContactRows }
+import ./locking
 import ./rules { Contact }
 
-pub fn add_routes(edit router: http.Router<Session>) {
+pub fn add_routes(edit router: http.Router<Session>, read_committed: db.Database) {
+  from read_committed
+
   router.write("POST /me/email/code", request_code)
   router.with(http.Options { sensitive: true }, group => {
     group.change("POST /me/email/confirm", confirm)
   })
 
-  router.change("PUT /me/email", change_own_address)
-  router.change("PUT /contacts/:id/email", change_contacts_address)
+  // A change of address lapses all of its contact's letters, and there may be thousands.
+  router.writes(own_address_route, call => {
+    with Db = read_committed { locking.change(call, change_own_address) }
+  })
+
+  router.writes(contacts_address_route, call => {
+    with Db = read_committed { locking.change(call, change_contacts_address) }
+  })
 }
 
 // Our accounts are in our own tables, so this only tells the library that its codes are in SQL.
@@ -60,6 +69,11 @@ fn confirm(me: AsContact, edit tx: Tx, sent: Confirmation) -> Profile {
 }
 
 data NewAddress is Json { email: Email }
+data OwnAddress { new: NewAddress }
+data ContactsAddress { id: Int, new: NewAddress }
+
+const own_address_route = locking.route<AsContact, OwnAddress>("PUT /me/email")
+const contacts_address_route = locking.route<Staff, ContactsAddress>("PUT /contacts/:id/email")
 
 // These two are inline so that the proofs of main.stet's claims look inside them.
 inline fn change_own_address(me: AsContact, edit tx: Tx, new: NewAddress) -> Profile {
@@ -71,7 +85,7 @@ inline fn change_contacts_address(staff: Staff, edit tx: Tx, id: Int, new: NewAd
 }
 
 fn change_address(edit tx: Tx, rows: ContactRows, id: Int, new: Email) -> Profile {
-  was = ledger.find_contact(edit tx, rows.read_only(), id)
+  was = ledger.lock_contact(edit tx, rows, id)
   email = new.lower_ascii()
   if email != was.email {
     lapses.lapse_for_new_address(edit tx, was.id)

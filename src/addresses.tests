@@ -118,6 +118,20 @@ test "staff can change a contact's address, and a colleague can't" {
   })
 }
 
+test "a change of address that's repeated under its key isn't made again" {
+  with_server(() => {
+    zoe = new_contact(new_tenant("Zenith"), "zoe")
+    for (client, path) in [(zoe.client, "/me/email"), (admin(), "/contacts/{zoe.id}/email")] {
+      keyed = client.with_header("idempotency-key", "k")
+      first = keyed.put(path, `{"email":"first@example.com"}`)
+      expect first.status() == 200 and set_address(zoe, "second@example.com").status() == 200
+      expect keyed.put(path, `{"email":"first@example.com"}`).body == first.body
+      expect is_refused(keyed.put(path, `{"email":"third@example.com"}`), 409, "key_reused")
+      expect zoe.client.get("/me").text_at("email") == "second@example.com"
+    }
+  })
+}
+
 test "a code is mailed once the relay is back" {
   with_server(() => {
     zoe = new_contact(new_tenant("Zenith"), "zoe")

@@ -83,6 +83,7 @@ test "a contact who is past their quota of writes can still read and cancel" {
     }
 
     expect ask(room.ann, room.a_ports[1], room.zoe).status() == 429
+    expect scenes.set_address(room.ann, "a@example.com").status() == 429
     for method in ["GET", "HEAD"] {
       expect room.ann.client.call(method, "/me", "").status() == 200
     }

@@ -47,6 +47,7 @@ pub fn lapse_for_new_address(edit tx: Tx, contact_id: Int) {
 
   rows = access.cross_connects_for_lapses()
   found = ledger.find_work_orders(edit tx, rows, contact_id)
+  notices.lock_inboxes(edit tx, rows.where("status = 'approved' and z_contact_id = {contact_id}"))
   now = database.now(edit tx)
 
   // Any that had already run out keep that as their reason.

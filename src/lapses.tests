@@ -131,6 +131,26 @@ test "a letter that races a change of address never stands" {
   })
 }
 
+test "two changes of address and two requests at once lapse each letter once, and nothing else" {
+  set_time_limit(5m)
+  with_room(room => {
+    confirm_address(room.zoe)
+    _ = approve(room, 0)
+    statuses = simulate(only: [], () => tasks.map_index(4, i => match i {
+      0 => set_address(room.zoe, "z@example.com").status()
+      1 => admin().put("/contacts/{room.zoe.id}/email", `{"email":"noc@example.com"}`).status()
+      2 => ask(room.ann, room.a_ports[1], room.zoe).status()
+      else => ask(room.zoe, room.z_ports[1], room.ann).status()
+    }))
+
+    expect statuses == [200, 200, 201, 201] and saved_statuses() == "lapsed requested requested"
+    for person in [room.ann, room.zoe] {
+      told = scenes.notices_of(person)
+      expect told.size == 5 and told.has("1 lapsed address_changed")
+    }
+  })
+}
+
 test "a mistyped address that can't be confirmed is refused, and lapses nothing" {
   with_room(room => {
     confirm_address(room.zoe)

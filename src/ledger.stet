@@ -1,6 +1,9 @@
 // Reads the rows that decisions rest on, and saves what was decided. Nothing else writes a
 // cross-connect or a contact, or changes a port, so this is also where each change of status gets
 // its notices.
+//
+// Work on thousands of letters isn't serializable (locking.stet), so it locks what it reads. To
+// keep clear of deadlocks, take a contact first, then work orders by age, and then inboxes by id.
 import error
 import sql
 import server/db { Tx }
@@ -42,14 +45,16 @@ pub fn find_expired(edit tx: Tx, rows: CrossConnectRows) -> List<CrossConnect> {
   tx.all<CrossConnect>("select * from {rows} where {has_expired()}")
 }
 
+// They stay locked, so none can be installed or canceled meanwhile.
 pub fn find_work_orders(
   edit tx: Tx,
   rows: CrossConnectRows,
   contact_id: Int,
 ) -> List<CrossConnect> {
-  tx.all<CrossConnect>(
-    "select * from {rows} where status = 'approved' and z_contact_id = {contact_id}"
-  )
+  tx.all<CrossConnect>("""
+    select * from {rows} where status = 'approved' and z_contact_id = {contact_id}
+    order by issued_at, id for no key update
+    """)
 }
 
 spec fn told_once_of(ids: [Int]) -> Bool {
@@ -128,9 +133,15 @@ pub fn find_contact(edit tx: Tx, rows: sql.Rows<Contacts>, id: Int) -> Contact {
   error.found(tx.find<Contact>(rows, id))
 }
 
+// The same, and they stay locked. So issuing a letter, confirming a code and changing the address
+// take turns.
+pub fn lock_contact(edit tx: Tx, rows: ContactRows, id: Int) -> Contact {
+  error.found(tx.find_for_update<Contact>(rows, id))
+}
+
 // A proof can't tell when `me` was admitted, so whatever rests on their address reads it again.
 pub fn find_caller(edit tx: Tx, me: AsContact) -> Contact {
-  find_contact(edit tx, access.own_contact(me).read_only(), me.contact.id)
+  lock_contact(edit tx, access.own_contact(me), me.contact.id)
 }
 
 pub fn add_contact(edit tx: Tx, rows: ContactRows, new: Contact) { tx.insert(rows, new) }

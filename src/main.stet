@@ -107,6 +107,11 @@ claim before ledger.save_contact(_, _, was, new) inside db.change {
   promises.new_address_lapses_letters(was, new)
 }
 
+// With the contact locked, no letter can be issued after their work orders have been found.
+claim before lapses.lapse_for_new_address(_, id) inside db.change {
+  last ledger.lock_contact returned contact and contact.id == id
+}
+
 // Rule 4
 claim before ledger.add(_, me, port, _, _) inside db.change {
   promises.requests_only_own_free_port(me, port)
@@ -136,14 +141,19 @@ claim before ledger.hand_over(_, _, port, _) inside db.change {
   promises.hands_over_only_free_port(port)
 }
 
-fn add_routes(edit router: http.Router<Session>, relay: mail.Relay, sender: smtp.Address) {
-  from relay
+fn add_routes(
+  edit router: http.Router<Session>,
+  relay: mail.Relay,
+  sender: smtp.Address,
+  read_committed: db.Database,
+) {
+  from relay, read_committed
 
   accounts.add_routes(edit router)
   tenants.add_routes(edit router)
   ports.add_routes(edit router)
   contacts.add_routes(edit router)
-  addresses.add_routes(edit router)
+  addresses.add_routes(edit router, read_committed)
   cross_connects.add_routes(edit router)
   letters.add_routes(edit router)
   work_orders.add_routes(edit router)
@@ -177,6 +187,9 @@ fn main() {
   var opened = db.open_from_settings(db.all_serializable())
   opened.migrate<database.Migrations>()
 
+  // The same database, for the routes in which that would fail (locking.stet).
+  read_committed = db.open_from_settings(db.all_read_committed())
+
   // Up to four cores serve requests. They share what's created above, and the database's
   // connections. Each has its own copy of anything that's created inside this call.
   cores.each(config.core_count(port), _ => {
@@ -188,7 +201,7 @@ fn main() {
         http_config,
         request => access.sign_in(request, admin_token),
         http.json_errors,
-        router => add_routes(edit router, relay, sender),
+        router => add_routes(edit router, relay, sender, read_committed),
       )
     }
   })

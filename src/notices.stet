@@ -43,6 +43,16 @@ pub fn tell_of_change(
   add(edit tx, events, canceled_by)
 }
 
+// For a transaction that will tell of these in several goes, which could deadlock if each took its
+// own locks.
+pub fn lock_inboxes(edit tx: Tx, rows: access.CrossConnectRows) {
+  _ = tx.all<Int>("""
+    select id from {access.inboxes_for_notices()}
+    where id in (select unnest(array[x.requested_by, x.z_contact_id]) from {rows} x)
+    order by id for no key update
+    """)
+}
+
 const warning_time = 336h
 
 // Tells of each work order whose letter is about to run out, unless that has been told before.

@@ -22,9 +22,9 @@ pub spec fn is_current(was: CrossConnect) -> Bool {
 }
 
 pub spec fn is_current_contact(was: Contact) -> Bool {
-  last ledger.find_contact returned found
+  last ledger.lock_contact returned found
     and found == was
-    and after ledger.save_contact(_, _, _, _) returned _ { ledger.find_contact called }
+    and after ledger.save_contact(_, _, _, _) returned _ { ledger.lock_contact called }
 }
 
 // ## 1. No cable is recorded as installed unless its letter is valid at that moment

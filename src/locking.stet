@@ -1,0 +1,34 @@
+// Routes whose change may take seconds. A serializable transaction starts again for almost any
+// write that commits meanwhile, so a long one may never finish. These run at read committed
+// instead, where only their locks keep what they've read true. ledger.stet takes those.
+//
+// `router.change` always uses the server's own level, so this has its steps for another:
+//
+//     router.writes(route, call => with Db = read_committed { locking.change(call, handler) })
+import error
+import server/db { Tx }
+import server/http { Input }
+import server/marks
+import server/repeats
+import server/row_ids
+import server/verbs { Caller }
+import ./access { Session }
+
+// `W` is the handler's caller, and `A` has its other inputs.
+pub fn route<W: Caller<Session>, A: record of Input>(text: Str) -> http.Planned<http.Writes, W.By> {
+  http.plan<http.Writes, Session, W.By>(text, W.checks, http.taken_by<A>, role: W.role)
+}
+
+// It's inline so that the proofs of main.stet's claims look inside it.
+pub inline fn change<W: Caller<Session>, A: record of Input, R: row_ids.Searchable + verbs.Outcome of db.Recorded>(
+  call: http.Call<W.By>,
+  handler: pure fn(W, edit Tx, ..A) -> R fails error.Error allowing marks.InTx,
+) -> http.Response {
+  W.enter(call.verified(), call.request)
+  verbs.change_once<http.Router<Session>, W, A, R>(
+    call,
+    repeats.key_sent(call),
+    :optional,
+    (caller, tx) => handler(caller, edit tx, ..call.inputs<A>()),
+  )
+}
