@@ -2,6 +2,7 @@
 // waiting for its cable can.
 import zone { Zone }
 import server/db { Tx }
+import server/jobs
 import server/jobs_sql
 import ./access
 import ./database
@@ -9,19 +10,38 @@ import ./ledger
 import ./notices
 import ./rules { CrossConnect }
 
-// Age is all that's left to check, since a change of address lapses its letters as it's saved.
-pub fn check_nightly() {
+// The nightly check may have any number of letters, so it's a job that takes them in batches.
+data Checks {}
+Checks is jobs_sql.Queue<Text> { name = "nightly checks" }
+
+// Other writes may have to wait for a batch, which takes a second or two.
+const batch_size = 5000
+
+pub fn start_checks() {
   jobs_sql.daily("lapse expired letters", Zone.new_utc(), hour: 2, tx => {
-    lapse_expired(edit tx)
-    notices.tell_of_expiring(edit tx, access.cross_connects_for_lapses().read_only())
+    Checks {}.add(edit tx, "portal", "")
   })
+}
+
+pub fn run_checks() {
+  options = jobs.Options { give_up: :not_ever, try_timeout: 30m }
+  Checks {}.run_calls(:exact, (_: Text, _: jobs.Job<Text>) => check_letters(batch_size), options)
+}
+
+// Age is all that's left to check, since a change of address lapses its letters as it's saved. A
+// batch locks its work orders, so it needn't be serializable, and no other write can undo it.
+fn check_letters(limit: Int) {
+  while db.read_committed(tx => lapse_expired(edit tx, limit)) > 0 {}
+  rows = access.cross_connects_for_lapses()
+  while db.read_committed(tx => notices.tell_of_expiring(edit tx, rows, limit)) > 0 {}
 }
 
 spec fn was_lapsed(order: CrossConnect) -> Bool {
   any ledger.lapse(_, _, orders, _) returned _ { orders.has(order) }
 }
 
-pub fn lapse_expired(edit tx: Tx) {
+// Returns how many it lapsed.
+pub fn lapse_expired(edit tx: Tx, limit: Int) -> Int {
   // No work order that it finds is left standing once it has run out.
   claim if succeeds {
     last ledger.find_expired returned orders
@@ -32,9 +52,11 @@ pub fn lapse_expired(edit tx: Tx) {
   }
 
   rows = access.cross_connects_for_lapses()
-  found = ledger.find_expired(edit tx, rows)
+  found = ledger.find_expired(edit tx, rows, limit)
   now = database.now(edit tx)
-  ledger.lapse(edit tx, rows, found.filter(order => order.has_expired(now)), :expired)
+  expired = found.filter(order => order.has_expired(now))
+  ledger.lapse(edit tx, rows, expired, :expired)
+  expired.size
 }
 
 pub fn lapse_for_new_address(edit tx: Tx, contact_id: Int) {

@@ -50,6 +50,33 @@ test "a night that the server was off is made up for" {
   })
 }
 
+test "the nightly check goes on until it has had every letter, however small its batches" {
+  limit = each(1, 2, 3)
+  with_room(first => {
+    confirm_address(first.zoe)
+    room = scenes.Room {
+      ..first,
+      a_ports: List.filled_by(6, n => scenes.new_port(first.ann.tenant_id, "A{n}")),
+      z_ports: List.filled_by(6, n => scenes.new_port(first.zoe.tenant_id, "Z{n}")),
+    }
+
+    for n in 0..6 {
+      if n == 3 { move_clock(day * 5) }
+      _ = approve(room, n)
+    }
+
+    kill()  // so that this test's is the only check
+    move_clock(day * 86)
+    with db.Pool = db.new_pool(), db.Db = test_db.of_scene() {
+      check_letters(limit) catch e { panic("the check failed: {e.operator_message()}") }
+    }
+
+    expect saved_statuses() == "lapsed lapsed lapsed approved approved approved"
+    warned = test_db.rows("select cross_connect_id from notice where kind = 'expiring' order by 1")
+    expect warned.map(row => row[0] else "null").join(" ") == "4 4 5 5 6 6"
+  })
+}
+
 test "an expired letter's ports are free before the nightly check" {
   with_room(room => {
     confirm_address(room.zoe)

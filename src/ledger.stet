@@ -41,11 +41,13 @@ pub fn has_expired() -> sql.Fragment<CrossConnects> {
   "(status = 'approved' and issued_at <= now() - {rules.letter_lifetime})"
 }
 
-pub fn find_expired(edit tx: Tx, rows: CrossConnectRows) -> List<CrossConnect> {
-  tx.all<CrossConnect>("select * from {rows} where {has_expired()}")
+// These two lock what they find, so that none can be installed, canceled or lapsed meanwhile.
+pub fn find_expired(edit tx: Tx, rows: CrossConnectRows, limit: Int) -> List<CrossConnect> {
+  tx.all<CrossConnect>("""
+    select * from {rows} where {has_expired()} order by issued_at, id limit {limit} for no key update
+    """)
 }
 
-// They stay locked, so none can be installed or canceled meanwhile.
 pub fn find_work_orders(
   edit tx: Tx,
   rows: CrossConnectRows,

@@ -161,7 +161,8 @@ fn add_routes(
   router.background(() => code_mail.run(relay, sender))
   router.background(() => notice_mail.run(relay, sender))
   router.background(notice_mail.take_cues)
-  router.background(lapses.check_nightly)
+  router.background(lapses.start_checks)
+  router.background(lapses.run_checks)
   router.health("/healthz", () => true)
 }
 

@@ -6,7 +6,7 @@ import server/http
 import server/jobs_sql
 import server/owned
 import server/verbs { Verbs }
-import ./access { AsContact, CrossConnects, Session }
+import ./access { AsContact, CrossConnectRows, CrossConnects, Session }
 import ./rules { Canceler, LapseReason }
 
 pub fn add_routes(edit router: http.Router<Session>) { router.query("GET /me/notices", list) }
@@ -45,7 +45,7 @@ pub fn tell_of_change(
 
 // For a transaction that will tell of these in several goes, which could deadlock if each took its
 // own locks.
-pub fn lock_inboxes(edit tx: Tx, rows: access.CrossConnectRows) {
+pub fn lock_inboxes(edit tx: Tx, rows: CrossConnectRows) {
   _ = tx.all<Int>("""
     select id from {access.inboxes_for_notices()}
     where id in (select unnest(array[x.requested_by, x.z_contact_id]) from {rows} x)
@@ -55,19 +55,25 @@ pub fn lock_inboxes(edit tx: Tx, rows: access.CrossConnectRows) {
 
 const warning_time = 336h
 
-// Tells of each work order whose letter is about to run out, unless that has been told before.
-pub fn tell_of_expiring(edit tx: Tx, rows: sql.Rows<CrossConnects>) {
-  events: sql.Rows<Event> = """
-    select id, requested_by, z_contact_id, 'expiring' as kind, lapse_reason, now() as at
-    from {rows}
+// Tells of the work orders whose letters are about to run out, unless that has been told before.
+// Returns how many there were, up to the limit.
+pub fn tell_of_expiring(edit tx: Tx, rows: CrossConnectRows, limit: Int) -> Int {
+  ids = tx.all<Int>("""
+    select id from {rows}
     where status = 'approved'
       and issued_at > now() - {rules.letter_lifetime}
       and issued_at <= now() - {rules.letter_lifetime - warning_time}
       and not exists (
         select 1 from {access.all_notices()}
         where notice.cross_connect_id = cross_connect.id and notice.kind = 'expiring')
+    order by issued_at, id limit {limit} for no key update
+    """)
+  events: sql.Rows<Event> = """
+    select id, requested_by, z_contact_id, 'expiring' as kind, lapse_reason, now() as at
+    from {rows.read_only()} where id = any({ids})
     """
   add(edit tx, events, none)
+  ids.size
 }
 
 // Something that happened to the cross-connect with this id.

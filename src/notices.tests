@@ -143,7 +143,7 @@ test "a warning is due from 336 hours before a letter runs out until it does, to
     with db.Pool = db.new_pool(), Db = test_db.of_scene() {
       db.transaction(tx => {
         for statement in age_letters(2160h - left) { tx.execute(db.unchecked(statement)) }
-        tell_of_expiring(edit tx, access.cross_connects_for_lapses().read_only())
+        _ = tell_of_expiring(edit tx, access.cross_connects_for_lapses(), limit: 1)
       }) catch e {
         panic("the transaction failed: {e.operator_message()}")
       }

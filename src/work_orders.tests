@@ -90,7 +90,7 @@ fn verdicts_at(age: Duration, time_zone: Str) -> Verdicts {
       }
 
       is_on_sheet = not installable(edit tx, rows.read_only()).is_empty()
-      lapses.lapse_expired(edit tx)
+      _ = lapses.lapse_expired(edit tx, limit: 1)
       checked = row.required(tx.find<CrossConnect>(rows, 1))
       expect checked.status == shown.status
       Verdicts {
