@@ -1,0 +1,68 @@
+// Labels and tenants' names that an earlier build stored.
+import json
+import sql
+import server/scenarios { Reply }
+import ./scenes {
+  admin, ask, hand_over, is_refused, new_contact, new_port, new_tenant, with_old_database,
+}
+
+with scenarios
+
+// How many migrations two builds had. The first stored a name just as it was typed, and the other
+// in one spelling, which it only compared with the bytes of the rest.
+const first_build = 20
+const later_build = 45
+
+fn post_label(label: Str) -> Reply {
+  admin().post("/ports", json.object().put("tenant_id", 1).put("label", label).finish())
+}
+
+fn post_name(name: Str) -> Reply {
+  admin().post("/tenants", json.object().put("name", name).finish())
+}
+
+fn listed(path: Str, field: Str) -> List<Text> {
+  page = admin().get(path)
+  List.filled_by(page.int_at("items.size"), at => page.text_at("items.{at}.{field}"))
+}
+
+test "a label and a name that were stored with a separate accent stay taken, and as they were" {
+  (name, label): (Str, Str) = ("Ze\u{301}nith", "Su\u{308}d-1")
+  old_rows: List<Sql> = [
+    "insert into tenant (name) values ({name})",
+    "insert into port (tenant_id, label) values (1, {label})",
+  ]
+
+  with_old_database(first_build, old_rows, () => {
+    for twin in [label, "S\u{fc}d-1", "s\u{fc}d-1"] {
+      expect is_refused(post_label(twin), 409, "label_taken")
+    }
+
+    for twin in [name, "Z\u{e9}nith"] { expect is_refused(post_name(twin), 409, "name_taken") }
+    expect post_label("Sud-1").status() == 201
+    expect listed("/ports", "label") == [label, "Sud-1"] and listed("/tenants", "name") == [name]
+  })
+}
+
+test "twins that were already stored go on working, and keep out a third" {
+  names: List<Text> = ["Ze\u{301}nith", "Z\u{e9}nith"]
+  labels: List<Text> = ["Su\u{308}d-1", "S\u{fc}d-1"]
+  old_rows: List<Sql> = [
+    "insert into tenant (name) values ({names[0]}), ({names[1]})",
+    "insert into port (tenant_id, label) values (1, {labels[0]}), (2, {labels[1]})",
+  ]
+
+  with_old_database(later_build, old_rows, () => {
+    expect listed("/ports", "label") == labels and listed("/tenants", "name") == names
+    cy = new_contact(new_tenant("Cora"), "cy")
+    for id in [1, 2] {
+      asked = ask(new_contact(id, "owner{id}"), id, cy)
+      expect asked.text_at("a_port") == labels[id - 1]
+      expect admin().post("/cross-connects/{asked.int_at("id")}/cancel", "").status() == 200
+      expect hand_over(id, cy.tenant_id).text_at("label") == labels[id - 1]
+    }
+
+    for label in labels { expect is_refused(post_label(label), 409, "label_taken") }
+    for name in names { expect is_refused(post_name(name), 409, "name_taken") }
+  })
+}
