@@ -1,6 +1,8 @@
 // Labels and tenants' names that an earlier build stored.
 import json
+import random
 import sql
+import unicode
 import server/scenarios { Reply }
 import ./scenes {
   admin, ask, hand_over, is_refused, new_contact, new_port, new_tenant, with_old_database,
@@ -64,5 +66,50 @@ test "twins that were already stored go on working, and keep out a third" {
 
     for label in labels { expect is_refused(post_label(label), 409, "label_taken") }
     for name in names { expect is_refused(post_name(name), 409, "name_taken") }
+  })
+}
+
+// Each of these is one letter, in the ways that it can be typed.
+const letters: List<List<Text>> = [
+  ["u"],
+  ["\u{fc}", "u\u{308}"],
+  ["\u{1ec7}", "\u{1eb9}\u{302}", "\u{ea}\u{323}", "e\u{323}\u{302}", "e\u{302}\u{323}"],
+  ["\u{c5}", "\u{212b}", "A\u{30a}"],
+  ["\u{1f0}", "j\u{30c}", "J\u{30c}"],
+  ["\u{d55c}", "\u{1112}\u{1161}\u{11ab}"],
+]
+
+// Returns which two letters it has, and one way to type them.
+fn draw_word(edit rng: random.Rng) -> (List<Int>, Text) {
+  word = List.filled_by(2, _ => rng.below(letters.size))
+  (copy word, word.map(at => copy letters[at][rng.below(letters[at].size)]).join(""))
+}
+
+test "a label or a name is taken just if one with the same letters is stored, by whichever build" {
+  set_time_limit(5m)
+  var rng = random.new(each(1, 2)), taken = Set<List<Int>>(), stored = List<Text>()
+  var old_rows = List<Sql>()
+  for _ in 0..30 {
+    (word, typed) = draw_word(edit rng)
+
+    // Every build refused one that only differed by case.
+    if stored.any(other => unicode.lower(other) == unicode.lower(typed)) { continue }
+    old_rows.push("insert into tenant (name) values ({typed})")
+    old_rows.push("insert into port (tenant_id, label) values (1, {typed})")
+    taken.add(word)
+    stored.push(typed)
+  }
+
+  expect taken.size < stored.size  // Some are twins already.
+  with_old_database(each(first_build, later_build), old_rows, () => {
+    for _ in 0..80 {
+      (word, typed) = draw_word(edit rng)
+      status = if taken.has(word) { 409 } else { 201 }
+      expect post_label(typed).status() == status and post_name(typed).status() == status
+      taken.add(word)
+    }
+
+    expect listed("/ports", "label")[..stored.size] == stored
+    expect listed("/tenants", "name")[..stored.size] == stored
   })
 }
