@@ -396,6 +396,31 @@ pub Migrations is db.Schema {
       "validate_ports_exist",
       "alter table cross_connect validate constraint a_port_exists, validate constraint z_port_exists",
     ),
+
+    // A name or a label may be stored with its accents typed either way. Twins all stay as they
+    // are, and the first of them holds the name.
+    db.step(
+      "tenant_names_ignore_spelling",
+      """
+        update tenant set is_namesake = true
+        where id in (select id from tenant
+          except select min(id) from tenant group by lower(normalize(name, nfd)));
+        create unique index tenant_by_letters on tenant (lower(normalize(name, nfd)))
+          where not is_namesake
+        """,
+    ),
+    db.step(
+      "port_labels_ignore_spelling",
+      """
+        alter table port add is_namesake boolean not null default false;
+        update port set is_namesake = true
+        where id in (select id from port
+          except select min(id) from port group by lower(normalize(label, nfd)));
+        set constraints all immediate;
+        create unique index port_by_letters on port (lower(normalize(label, nfd)))
+          where not is_namesake
+        """,
+    ),
   ]
 }
 

@@ -2,8 +2,8 @@
 import server/account
 
 // Names go on the technicians' sheet, where a line break or a hidden character could mislead.
-// One that has to be unique is stored as `unicode.nfc` spells it, since an accented letter can be
-// typed in two ways.
+// An accented letter can be typed in several ways. The database's unique indexes allow for that,
+// and a new tenant's name or label is stored as `unicode.nfc` spells it.
 pub type Name = Text
   where is_name(it),
     "must be 1 to 100 visible characters, with only plain spaces, and none at either end"
