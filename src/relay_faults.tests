@@ -1,4 +1,5 @@
 // Mail about notices, when the relay or the server goes wrong.
+import sql
 import tasks
 import server/scenarios {
   becomes_true, checkpoint, host, kill, move_clock, send_sigterm, set_peer, start, wait,
@@ -6,7 +7,8 @@ import server/scenarios {
 import ./mail_text
 import ./scenes {
   Person, admin, approve, ask, confirm_address, listed_in, mail_to, mailed_code, new_contact,
-  new_port, notices_of, send_letter, set_address, with_five_people, with_room, write_rows,
+  new_port, notices_of, send_letter, set_address, with_five_people, with_old_database, with_room,
+  write_rows,
 }
 
 with scenarios
@@ -102,6 +104,85 @@ test "mail that's put off is tried again, and mail that's refused waits for the 
     wait(2m)
     expect mail_to("zoe@example.com", since).flat_map(listed_in)
       == ["1 was requested", "2 was requested"]
+  })
+}
+
+fn count_refusals(person: Person, since: scenarios.Checkpoint) -> Int {
+  since.log_lines().count(line => line.contains("mail for contact {person.id} ended as refused"))
+}
+
+test "a mail that's refused is tried again an hour later, even after a restart, and goes once" {
+  code = each(550, 552)
+  is_bare = each(false, true)
+  with_five_people((room, others) => {
+    (named, email) = if is_bare {
+      (others.zak, "zak@example.com")
+    } else {
+      (room.zoe, "zoe@example.com")
+    }
+
+    set_peer("smtp", :status(code))
+    began = checkpoint()
+    expect ask(room.ann, room.a_ports[0], named).status() == 201
+    wait(5s)
+    expect count_refusals(named, began) == 1
+
+    set_peer("smtp", :ok)
+    since = checkpoint()
+    kill()
+    start([])
+    wait(59m, jumps: 4)
+    expect mail_to(email, since).is_empty()
+    wait(3m)
+    listed: List<Text> = if is_bare { [] } else { ["1 was requested"] }
+    expect mail_to(email, since).map(listed_in) == [listed]
+    wait(2h, jumps: 4)
+    expect mail_to(email, since).size == 1
+  })
+}
+
+test "a mail that's always refused has a try each hour, for days" {
+  with_five_people((room, _) => {
+    set_peer("smtp", :status(550))
+    since = checkpoint()
+    expect ask(room.ann, room.a_ports[0], room.zoe).status() == 201
+    for tries, time in [0s, 1h, 1h, 100h, 1h] {
+      move_clock(time)
+      wait(10s)
+      expect count_refusals(room.zoe, since) == tries + 1
+    }
+  })
+}
+
+// An earlier build gave up on Ann's bare mail and on Zoe's full one, half an hour before the scene.
+// Bob has had his.
+const given_up: List<Sql> = [
+  """
+    insert into tenant (name) values ('Acme'), ('Zenith');
+    insert into account (name, role) values ('ann', 'contact'), ('zoe', 'contact'), ('bob', 'contact');
+    insert into contact (id, tenant_id, email)
+      select id, least(id - 1, 2), name || '@example.com' from account where id > 1;
+    insert into port (tenant_id, label) values (1, 'A-1'), (1, 'A-2');
+    set constraints all immediate;
+    update contact set is_confirmed = true where id = 3;
+    insert into cross_connect (a_tenant_id, a_port_id, requested_by, z_tenant_id, z_contact_id)
+      values (1, 1, 2, 2, 3), (1, 2, 2, 2, 4);
+    insert into notice (contact_id, id, cross_connect_id, kind, at)
+      select *, 'requested', now() from (values (2, 1, 1), (2, 2, 2), (3, 1, 1), (4, 1, 2)) told;
+    insert into inbox values (2, 2), (3, 1), (4, 1);
+    insert into outbox (id, due_at, not_before) select id, null, now() + interval '31 minutes' from inbox;
+    insert into bare_mail values (4, 'bob@example.com', 1)
+    """,
+]
+
+test "mail that an earlier build gave up on is tried an hour after it was refused" {
+  with_old_database(45, given_up, () => {
+    since = checkpoint()
+    wait(28m, jumps: 2)
+    expect mail_to("", since).is_empty()
+    wait(4m)
+    expect mail_to("zoe@example.com", since).map(listed_in) == [["1 was requested"]]
+    expect mail_to("ann@example.com", since).size == 1 and mail_to("", since).size == 2
   })
 }
 
