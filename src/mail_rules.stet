@@ -115,6 +115,9 @@ pub fn Outbox.after(self, attempt: Attempt, outcome: Outcome, wanted: Step, now:
       @bare_not_before
     }
 
+  // Whatever the relay said, the contact's mail is looked at again within the hour.
+  claim result.due_at is some(time) and time <= now + 1h
+
   // Only a refusal for good ends the tries.
   claim outcome is :refused or result.due_at == some(result.not_before)
 

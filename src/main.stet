@@ -49,6 +49,7 @@ import ./database
 import ./lapses
 import ./ledger
 import ./letters
+import ./mail_rules
 import ./notice_mail
 import ./notices
 import ./ports
@@ -139,6 +140,11 @@ claim never uses notices.tell_of_change except [ledger.add, ledger.save, ledger.
 // Rule 14
 claim before ledger.hand_over(_, _, port, _) inside db.change {
   promises.hands_over_only_free_port(port)
+}
+
+// Rule 16. A contact's mail is only set aside when none is due.
+claim before notice_mail.save(_, was, new) {
+  if new.due_at is none and was.due_at is not none { last mail_rules.next_step returned :rest }
 }
 
 fn add_routes(
