@@ -421,6 +421,17 @@ pub Migrations is db.Schema {
           where not is_namesake
         """,
     ),
+
+    // Mail that was given up on is tried an hour after its refusal, which set `not_before` a minute
+    // ahead. An older build would give up on more, so it mustn't start again.
+    db.step(
+      "retry_refused_mail",
+      """
+        update outbox set due_at = not_before + interval '59 minutes'
+        where due_at is null
+          and mailed_through < (select last_notice from inbox where inbox.id = outbox.id)
+        """,
+    ).block_rollback(),
   ]
 }
 

@@ -4,6 +4,7 @@ import ./rules { Contact }
 
 const pause = 1m
 const bare_pause = 24h
+const refusal_pause = 1h
 
 // A full mail carries notices. A bare one is for an unconfirmed address, and only says that
 // something is waiting.
@@ -81,7 +82,7 @@ pub fn Attempt.is_part_of(self, step: Step) -> Bool {
   step is :send(wanted) and self == Attempt { ..wanted, last: @last }
 }
 
-// What the relay did. `refused` is for good, and `not_taken` is worth another try.
+// What the relay did. `not_taken` is likely to pass soon. `refused` may pass too, whatever it says.
 pub type Outcome = taken | unknown | not_taken | refused
 
 // A pause runs from the end of a try, since the relay may have taken the mail at any point in it.
@@ -118,16 +119,17 @@ pub fn Outbox.after(self, attempt: Attempt, outcome: Outcome, wanted: Step, now:
   // Whatever the relay said, the contact's mail is looked at again within the hour.
   claim result.due_at is some(time) and time <= now + 1h
 
-  // Only a refusal for good ends the tries.
-  claim outcome is :refused or result.due_at == some(result.not_before)
+  // Only a mail that was refused, and would be just the same again, waits that long.
+  claim result.due_at
+    == some(if outcome is :refused and wanted == :send(attempt) { now + 1h } else { now + 1m })
 
   paused = @paused(now)
   match outcome {
     :taken if attempt.kind is :full => Outbox { ..paused, mailed_through: attempt.last }
     :taken | :unknown => @counting(attempt.kind, now)
 
-    // The notices wait until there's a different mail to try.
-    :refused if wanted == :send(attempt) => Outbox { ..paused, due_at: none }
+    // A new notice or a change to the contact brings this forward.
+    :refused if wanted == :send(attempt) => Outbox { ..paused, due_at: now + refusal_pause }
     :refused | :not_taken => paused
   }
 }

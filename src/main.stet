@@ -143,7 +143,9 @@ claim before ledger.hand_over(_, _, port, _) inside db.change {
 }
 
 // Rule 16. A contact's mail is only set aside when none is due.
-claim before notice_mail.save(_, was, new) {
+claim before notice_mail.save(_, was, new) inside notice_mail.begin,
+    notice_mail.hand_over,
+    notice_mail.settle {
   if new.due_at is none and was.due_at is not none { last mail_rules.next_step returned :rest }
 }
 

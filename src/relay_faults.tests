@@ -89,7 +89,7 @@ test "a steady stream of notices through two copies is mailed once a minute, and
   })
 }
 
-test "mail that's put off is tried again, and mail that's refused waits for the next notice" {
+test "mail that's put off is tried again, and mail that's refused goes with the next notice" {
   code = each(451, 550)
   with_five_people((room, _) => {
     set_peer("smtp", :status(code))
