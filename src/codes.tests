@@ -1,5 +1,6 @@
 // Whose a code is, and how many a contact gets.
-import server/scenarios { checkpoint, wait }
+import random
+import server/scenarios { checkpoint, kill, move_clock, start, wait }
 import ./scenes {
   Person, is_refused, mailed_code, new_contact, new_tenant, send_code, set_address, with_server,
 }
@@ -61,5 +62,69 @@ test "someone who takes my address uses up their own five codes, and none of min
     }
 
     expect try_for_code(bob) is none
+  })
+}
+
+// ## A model, written from the rules
+
+// Time passes in turns of 25 minutes, so an hour is over after three.
+data Mailed { code: Text, who: Int, email: Text, turn: Int, is_ended: Bool = false }
+
+fn Mailed.is_recent_for(self, who: Int, email: Str, turn: Int) -> Bool {
+  @who == who and @email == email and turn - @turn < 3
+}
+
+test "a contact's codes depend on nothing that anyone else does" {
+  set_time_limit(5m)
+  var rng = random.new(each(1, 2))
+  mailboxes: List<Text> = ["noc@example.com", "ops@example.com"]
+  with_server(() => {
+    tenants = [new_tenant("Zenith"), new_tenant("Bolt")]
+    people = List.filled_by(3, n => contact_at(mailboxes[0], tenants[n / 2], "person{n}"))
+    var emails = List.filled(3, mailboxes[0]), confirmed = [false; 3]
+    var mailed = List<Mailed>(), turn = 0, withheld = 0
+    for _ in 0..200 {
+      who = rng.below(3)
+      match rng.below(40) {
+        0..=19 => {
+          has_room = mailed.count(mail => mail.is_recent_for(who, emails[who], turn)) < 5
+          sent = try_for_code(people[who])
+          expect (sent is not none) == has_room
+          if sent is some(code) {
+            mailed.push(Mailed { code, who, email: emails[who], turn })
+          } else {
+            withheld += 1
+          }
+        }
+        20..=33 => {
+          picked = copy (rng.choice(mailed.last_items(12)) else continue)
+          if not picked.is_ended and picked.is_recent_for(who, emails[who], turn) {
+            expect send_code(people[who], picked.code).status() == 200
+            confirmed[who] = true
+            for edit mail in mailed {
+              if mail.who == who { mail.is_ended = true }
+            }
+          } else {
+            expect is_refused(send_code(people[who], picked.code), 403, "bad_code")
+          }
+        }
+        34..=38 => {
+          emails[who] = mailboxes[if emails[who] == mailboxes[0] { 1 } else { 0 }]
+          confirmed[who] = false
+          expect set_address(people[who], emails[who]).status() == 200
+        }
+        else => {
+          kill()
+          move_clock(25m)
+          start([])
+          turn += 1
+        }
+      }
+
+      expect is_confirmed(people[who]) == confirmed[who]
+    }
+
+    // The walk went far enough to be worth comparing.
+    expect turn >= 3 and withheld > 0 and mailed.any(mail => mail.is_ended)
   })
 }
