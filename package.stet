@@ -9,6 +9,7 @@ limits src/main.stet
   // One file says which rows a statement can reach.
   only src/access may use server/tables
   only src/code_limit may use src/access.code_requests
+  only src/codes may use src/access.codes
   only src/details may use src/access.ports_for_details
   only src/lapses may use src/access.cross_connects_for_lapses
   only src/notices may use src/access.all_notices, src/access.inboxes_for_notices

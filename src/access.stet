@@ -199,13 +199,19 @@ pub fn directory() -> sql.Rows<DirectoryEntry> {
     """
 }
 
-// ## Requests for codes
+// ## Codes
 
 pub type CodeRequests {}
 CodeRequests is tables.Shared { name = "code_request" }
 
-// Everyone's, since contacts may share an address. package.stet lets only code_limit.stet call it.
+// Everyone's, to clear out the old ones. package.stet lets only code_limit.stet call it.
 pub fn code_requests() -> sql.Writable<CodeRequests, sql.Everyone> { CodeRequests.rows() }
+
+pub type Codes {}
+Codes is tables.Shared { name = "code" }
+
+// Everyone's, since a code is made with no caller. package.stet lets only codes.stet call it.
+pub fn codes() -> sql.Writable<Codes, sql.Everyone> { Codes.rows() }
 
 // ## Ports
 

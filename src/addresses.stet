@@ -1,14 +1,13 @@
 // A contact confirms their email address with a code that's mailed to it, and may change it.
 import json { Json }
 import server/db { Db, Tx }
-import server/email_codes
 import server/http { Accepted }
-import server/members_sql
 import server/rate
 import server/row
 import server/verbs { Verbs }
 import ./access { AsContact, Session, Staff }
 import ./code_limit
+import ./codes
 import ./contacts { Email, Profile }
 import ./lapses
 import ./ledger { ContactRows }
@@ -33,21 +32,20 @@ pub fn add_routes(edit router: http.Router<Session>, read_committed: db.Database
   })
 }
 
-// Our accounts are in our own tables, so this only tells the library that its codes are in SQL.
-pub const code_store = members_sql.Accounts {}
-
-// The mail to each address is limited, but a contact can keep changing theirs.
+// Their mail to each address is limited, but a contact can keep changing it.
 const code_requests = rate.Rate { name: "a contact's codes", n: 20, per: 1h }
+
+const codes_per_ip = rate.Rate { name: "an IP address's codes", n: 600, per: 1h, burst: 600 }
 
 data CodeQueued is Json { email: Text }
 
 fn request_code(me: AsContact, request: http.Request) -> Accepted<CodeQueued> {
   rate.enforce(code_requests, "{me.contact.id}")
-  if code_limit.spend(me.contact.email) {
-    email_codes.request(request, me.contact.email, code_store)
+  if code_limit.spend(me.contact) {
+    rate.enforce(codes_per_ip, "{request.source()}")
+    db.transaction(tx => codes.queue_mail(edit tx, me.contact))
   }
 
-  // The reply is the same past the limit, or it would tell who else has been using the address.
   Accepted(CodeQueued { email: me.contact.email })
 }
 
@@ -57,7 +55,7 @@ data Confirmation is Json { code: Text }
 // It only counts for the token that sent it, so replacing a token needs no change to the contact.
 fn confirm(me: AsContact, edit tx: Tx, sent: Confirmation) -> Profile {
   was = ledger.find_caller(edit tx, me)
-  email_codes.use_up(edit tx, was.email, sent.code, code_store)
+  codes.use_up(edit tx, was, sent.code)
   own = access.own_contact(me)
   ledger.save_contact(edit tx, own, was, Contact {
     ..was,

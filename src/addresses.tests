@@ -32,7 +32,7 @@ test "a code lasts an hour" {
   })
 }
 
-test "using a code ends its address's other codes, and no other address's" {
+test "using a code ends its contact's other codes, and no other contact's" {
   with_server(() => {
     zenith = new_tenant("Zenith")
     (zoe, zak) = (new_contact(zenith, "zoe"), new_contact(zenith, "zak"))
@@ -43,7 +43,7 @@ test "using a code ends its address's other codes, and no other address's" {
   })
 }
 
-test "when contacts who share an address race to use one code, only one is confirmed" {
+test "when its contact twice and a colleague race to use one code, it's used once, by its contact" {
   set_time_limit(5m)
   with_server(() => {
     zenith = new_tenant("Zenith")
@@ -51,11 +51,11 @@ test "when contacts who share an address race to use one code, only one is confi
     expect set_address(people[1], "zoe@example.com").status() == 200
     code = mailed_code(people[0])
     statuses =
-      simulate(only: [], () => tasks.map_index(2, i => send_code(people[i], code).status()))
+      simulate(only: [], () => tasks.map_index(3, i => send_code(people[i % 2], code).status()))
 
-    expect statuses.sorted() == [200, 403]
+    expect statuses.sorted() == [200, 403, 403]
     for i, person in people {
-      expect person.client.get("/me").json_at("is_confirmed") == "{statuses[i] == 200}"
+      expect person.client.get("/me").json_at("is_confirmed") == "{i == 0}"
     }
   })
 }
@@ -157,14 +157,12 @@ test "a contact can't have codes mailed to stranger after stranger" {
   })
 }
 
-test "an address is sent 5 codes in an hour and no more, whoever asks" {
+test "a contact is sent 5 codes in an hour at one address, and no more" {
   set_time_limit(5m)
   with_server(() => {
-    zenith = new_tenant("Zenith")
-    people = [new_contact(zenith, "zoe"), new_contact(zenith, "zak")]
-    expect set_address(people[1], "zoe@example.com").status() == 200
+    zoe = new_contact(new_tenant("Zenith"), "zoe")
     since = checkpoint()
-    for n in 0..5 { _ = mailed_code(people[n % 2]) }
+    for _ in 0..5 { _ = mailed_code(zoe) }
 
     for n in 0..4 {
       wait(14m, jumps: 2)
@@ -173,24 +171,25 @@ test "an address is sent 5 codes in an hour and no more, whoever asks" {
         start([])
       }
 
-      expect people[n % 2].client.post("/me/email/code", "").status() == 202
+      expect zoe.client.post("/me/email/code", "").status() == 202
       wait(10s)
       expect since.outgoing_calls("MAIL zoe@example.com").size == 5
     }
 
     wait(5m)
-    expect send_code(people[0], mailed_code(people[0])).status() == 200
+    expect send_code(zoe, mailed_code(zoe)).status() == 200
   })
 }
 
-test "requests for codes that come at once can't pass the limit together" {
+test "requests for codes that come at once, to two copies, can't pass the limit together" {
   with_server(() => {
     zoe = new_contact(new_tenant("Zenith"), "zoe")
     since = checkpoint()
     for _ in 0..4 { _ = mailed_code(zoe) }
-    kill()  // The library forgets its own count.
-    start([])
-    expect tasks.map_index(4, _ => zoe.client.post("/me/email/code", "").status()) == [202; 4]
+    scenarios.main_host().start_service("PORT=8200")
+    wait(2s)
+    copies = [zoe.client, zoe.client.with_port(8200)]
+    expect tasks.map_index(4, i => copies[i % 2].post("/me/email/code", "").status()) == [202; 4]
     wait(20s)
     expect since.outgoing_calls("MAIL zoe@example.com").size == 5
   })

@@ -1,19 +1,24 @@
-// Limits the codes that an address is sent. The library's own limit refills during the hour, and
-// each copy of the server has its own, so this one is counted in the database.
+// Limits the codes that a contact is sent at one address. It's counted in the database, so that it
+// holds across all copies of the server.
 import server/db
 import server/row
 import ./access
+import ./rules { Contact }
 
 const max_codes_per_hour = 5
 
-// Counts a code for this address, or returns false if it has had its fill in the last hour.
-pub fn spend(email: Str) -> Bool {
+// Counts a code, or returns false if they've had their fill at this address in the last hour.
+pub fn spend(contact: Contact) -> Bool {
   db.transaction(tx => {
     requests = access.code_requests()
     tx.execute("delete from {requests} where requested_at <= now() - {1h}")
-    sent = row.required(tx.one<Int>("select count(*) from {requests} where email = {email}"))
+    sent = row.required(tx.one<Int>("""
+      select count(*) from {requests} where contact_id = {contact.id} and email = {contact.email}
+      """))
     if sent >= max_codes_per_hour { return false }
-    tx.execute("insert into {requests} (email, requested_at) values ({email}, now())")
+    tx.execute("""
+      insert into {requests} (contact_id, email, requested_at) values ({contact.id}, {contact.email}, now())
+      """)
     true
   })
 }

@@ -65,6 +65,34 @@ test "someone who takes my address uses up their own five codes, and none of min
   })
 }
 
+test "a code can be typed in capitals and with spaces, and only its hash is stored" {
+  with_server(() => {
+    zoe = new_contact(new_tenant("Zenith"), "zoe")
+    code = mailed_code(zoe)
+    expect send_code(zoe, " {code.upper_ascii().replace("-", " ")}").status() == 200
+    for text in [code, code.replace("-", "")] {
+      expect scenarios.count_writes_containing(text) == 0
+    }
+  })
+}
+
+test "a code that's waiting for the relay is dropped after an hour, or once another is used" {
+  is_used = each(false, true)
+  with_server(() => {
+    zoe = new_contact(new_tenant("Zenith"), "zoe")
+    code = mailed_code(zoe)
+    scenarios.set_peer("smtp", :down)
+    expect try_for_code(zoe) is none
+    if is_used { expect send_code(zoe, code).status() == 200 } else { move_clock(1h) }
+
+    since = checkpoint()
+    scenarios.set_peer("smtp", :ok)
+    wait(2m)
+    _ = mailed_code(zoe)
+    expect since.outgoing_calls("MAIL").size == 1
+  })
+}
+
 // ## A model, written from the rules
 
 // Time passes in turns of 25 minutes, so an hour is over after three.

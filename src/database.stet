@@ -432,6 +432,25 @@ pub Migrations is db.Schema {
           and mailed_through < (select last_notice from inbox where inbox.id = outbox.id)
         """,
     ).block_rollback(),
+
+    // Earlier codes and their counts belonged to an address, so they're no longer used. An older
+    // build would let one confirm anyone there, so it mustn't start again.
+    db.step(
+      "give_codes_to_contacts",
+      """
+        create table code (
+          hash bytea primary key,
+          contact_id bigint not null references contact,
+          email text not null,
+          expires_at timestamptz not null);
+        create index code_by_contact on code (contact_id);
+        create index code_by_expiry on code (expires_at);
+        alter table code_request add contact_id bigint references contact
+        """,
+    ).block_rollback(),
+
+    // A backup still has the codes that have been used since.
+    db.clear_in_copies("delete from code"),
   ]
 }
 

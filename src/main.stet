@@ -43,6 +43,7 @@ import ./accounts
 import ./addresses
 import ./code_limit
 import ./code_mail
+import ./codes
 import ./contacts
 import ./cross_connects
 import ./database
@@ -69,6 +70,8 @@ claim never uses Db.write except [
   accounts.insert,
   accounts.replace_token,
   code_limit.spend,
+  codes.add,
+  codes.end_all,
   notice_mail.make_due,
   notice_mail.save,
   notice_mail.save_bare_mail,
@@ -147,6 +150,11 @@ claim before notice_mail.save(_, was, new) inside notice_mail.begin,
     notice_mail.hand_over,
     notice_mail.settle {
   if new.due_at is none and was.due_at is not none { last mail_rules.next_step returned :rest }
+}
+
+// Rule 17. Nobody ends any codes but their own.
+claim before codes.end_all(_, contact_id) inside db.change {
+  last ledger.find_caller returned caller and caller.id == contact_id
 }
 
 fn add_routes(

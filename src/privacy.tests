@@ -112,7 +112,7 @@ test "a contact can't tell what a port was used for before it was theirs" {
   })
 }
 
-// Zoe also uses up the address's codes for the hour, and has one left that works.
+// Zoe also uses up her codes for the hour, and has one left that works.
 test "a contact can't tell another's address, or whether it's confirmed" {
   set_time_limit(10m)
   two_worlds.run(with_server, worlds => {

@@ -1,8 +1,8 @@
 // The rules of NOTES.md, as conditions on one change and on what its transaction has done so far.
 // main.stet claims them of every route and job. They're written apart from the code that decides,
 // so don't call that from here.
-import server/email_codes
 import ./access { AsContact }
+import ./codes
 import ./database
 import ./lapses
 import ./ledger
@@ -75,12 +75,15 @@ pub spec fn only_confirmed_contact_authorizes(was: CrossConnect, new: CrossConne
   }
 }
 
+// The code was their own, which is rule 17.
 pub spec fn confirms_only_by_code(was: Contact, new: Contact) -> Bool {
   if new.is_confirmed {
     last ledger.find_caller(_, me) returned caller
       and caller == was
       and new == Contact { ..was, is_confirmed: true, confirmed_with: me.token }
-      and any email_codes.use_up(_, email, _, _) returned _ { email == was.email }
+      and last codes.find returned found
+      and found == some(codes.Asker { contact_id: was.id, email: was.email })
+      and codes.end_all(_, was.id) returned _
   }
 }
 
