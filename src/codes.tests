@@ -93,6 +93,39 @@ test "a code that's waiting for the relay is dropped after an hour, or once anot
   })
 }
 
+// ## Requests that are refused
+
+fn request_status(person: Person) -> Int { person.client.post("/me/email/code", "").status() }
+
+// Others ask until they get 429, which takes 600 codes since every client has the same IP address.
+fn crowd_out(tenant_id: Int) {
+  for n in 0..=600 by 20 {
+    person = new_contact(tenant_id, "other{n}")
+    for at in 0..20 {
+      if at % 5 == 0 {
+        expect set_address(person, "other{n + at}@example.com").status() == 200
+      }
+
+      status = request_status(person)
+      if status == 429 and n == 600 { return }
+      expect status == 202
+    }
+  }
+
+  panic("an IP address has a limit")
+}
+
+test "requests that get 429 for their IP address use up none of my codes" {
+  set_time_limit(5m)
+  with_server(() => {
+    zoe = new_contact(new_tenant("Zenith"), "zoe")
+    crowd_out(new_tenant("Bolt"))
+    for _ in 0..5 { expect request_status(zoe) == 429 }
+    wait(2m)
+    expect send_code(zoe, mailed_code(zoe)).status() == 200
+  })
+}
+
 // ## A model, written from the rules
 
 // Time passes in turns of 25 minutes, so an hour is over after three.
