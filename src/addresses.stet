@@ -40,6 +40,9 @@ const codes_per_ip = rate.Rate { name: "an IP address's codes", n: 600, per: 1h,
 data CodeQueued is Json { email: Text }
 
 fn request_code(me: AsContact, request: http.Request) -> Accepted<CodeQueued> {
+  // A request only counts toward the five if its mail is queued.
+  claim after code_limit.spend returned true { codes.queue_mail called }
+
   rate.enforce(code_requests, "{me.contact.id}")
   if code_limit.spend(me.contact) {
     rate.enforce(codes_per_ip, "{request.source()}")

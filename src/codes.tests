@@ -117,12 +117,26 @@ fn crowd_out(tenant_id: Int) {
 
 test "requests that get 429 for their IP address use up none of my codes" {
   set_time_limit(5m)
+  tries = each(5, 25)  // The second is past her 20 requests an hour too.
   with_server(() => {
     zoe = new_contact(new_tenant("Zenith"), "zoe")
     crowd_out(new_tenant("Bolt"))
-    for _ in 0..5 { expect request_status(zoe) == 429 }
+    for _ in 0..tries { expect request_status(zoe) == 429 }
     wait(2m)
     expect send_code(zoe, mailed_code(zoe)).status() == 200
+    for _ in 0..4 { _ = mailed_code(zoe) }
+  })
+}
+
+test "whatever goes wrong with a request, I can still be sent five codes" {
+  set_time_limit(10m)
+  with_server(() => {
+    zoe = new_contact(new_tenant("Zenith"), "zoe")
+    for _ in 0..4 { _ = mailed_code(zoe) }
+    since = checkpoint()
+    simulate(() => { _ = zoe.client.post("/me/email/code", "") })
+    expect request_status(zoe) == 202
+    expect scenarios.becomes_true(15m, () => not since.outgoing_calls("MAIL").is_empty())
   })
 }
 
