@@ -43,12 +43,24 @@ fn request_code(me: AsContact, request: http.Request) -> Accepted<CodeQueued> {
   // A request only counts toward the five if its mail is queued.
   claim after code_limit.spend returned true { codes.queue_mail called }
 
-  rate.enforce(code_requests, "{me.contact.id}")
-  if code_limit.spend(me.contact) {
-    rate.enforce(codes_per_ip, "{request.source()}")
-    db.transaction(tx => codes.queue_mail(edit tx, me.contact))
+  // This limit is asked first, so that a request which it refuses counts toward no other. It's
+  // shared, so it only counts the codes that are sent.
+  source = "{request.source()}"
+  receipt =
+    rate.try_charge(codes_per_ip, source, 1) else fail rate.over_limit_error(codes_per_ip, source)
+  is_queued = {
+    rate.enforce(code_requests, "{me.contact.id}")
+    db.transaction(tx => {
+      has_room = code_limit.spend(edit tx, me.contact)
+      if has_room { codes.queue_mail(edit tx, me.contact) }
+      has_room
+    })
+  } catch e {
+    rate.refund(codes_per_ip, take receipt)
+    fail e
   }
 
+  if is_queued { rate.commit(take receipt) } else { rate.refund(codes_per_ip, take receipt) }
   Accepted(CodeQueued { email: me.contact.email })
 }
 

@@ -128,6 +128,18 @@ test "requests that get 429 for their IP address use up none of my codes" {
   })
 }
 
+test "a contact who keeps asking in vain uses up nothing that others at their IP address need" {
+  set_time_limit(5m)
+  with_server(() => {
+    bob = new_contact(new_tenant("Bolt"), "bob")
+    for n in 0..700 {
+      expect request_status(bob) == if n < 20 { 202 } else { 429 }
+    }
+
+    expect request_status(new_contact(bob.tenant_id, "zoe")) == 202
+  })
+}
+
 test "whatever goes wrong with a request, I can still be sent five codes" {
   set_time_limit(10m)
   with_server(() => {
