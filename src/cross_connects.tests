@@ -74,6 +74,24 @@ test "a retry gets the first reply, even if that was lost" {
   })
 }
 
+// That's what a write meets while another's commit is waiting for the disk.
+test "a write that conflicts fifty times in a row waits, and doesn't fail" {
+  with_room(room => {
+    scenes.write_rows([
+      "create sequence tries",
+      """
+        create function conflict() returns trigger language plpgsql as $$ begin
+          if nextval('tries') <= 50 then raise serialization_failure; end if;
+          return null;
+        end $$
+        """,
+      "create trigger conflict after insert on cross_connect execute function conflict()",
+    ])
+
+    expect ask(room.ann, room.a_ports[0], room.zoe).status() == 201
+  })
+}
+
 test "a contact who is past their quota of writes can still read and cancel" {
   set_time_limit(5m)
   with_room(room => {

@@ -204,6 +204,10 @@ fn main() {
   var opened = db.open_from_settings(db.all_serializable())
   opened.migrate<database.Migrations>()
 
+  // Thousands of lapses can keep the disk busy, and while one commit waits for it, every try of
+  // another write may conflict with that one. The usual ten tries don't outlast that.
+  opened.max_attempts = 1000
+
   // The same database, for the routes in which that would fail (locking.stet).
   read_committed = db.open_from_settings(db.all_read_committed())
 
