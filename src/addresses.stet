@@ -25,7 +25,7 @@ pub fn add_routes(edit router: http.Router<Session>, read_committed: db.Database
   // A change of address lapses all of its contact's letters, and there may be thousands.
   router.writes(own_address_route, call => {
     with Db = read_committed { locking.change(call, change_own_address) }
-  })
+  }, before_body: locking.require_contact)
 
   router.writes(contacts_address_route, call => {
     with Db = read_committed { locking.change(call, change_contacts_address) }

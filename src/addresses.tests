@@ -118,6 +118,14 @@ test "staff can change a contact's address, and a colleague can't" {
   })
 }
 
+test "someone who isn't a contact is told so, however large their new address" {
+  with_server(() => {
+    body = json.object().put("email", "z".repeat(70_000)).finish()
+    expect admin().put("/me/email", body).status() == 403
+    expect new_contact(new_tenant("Zenith"), "zoe").client.put("/me/email", body).status() == 413
+  })
+}
+
 test "a change of address that's repeated under its key isn't made again" {
   with_server(() => {
     zoe = new_contact(new_tenant("Zenith"), "zoe")

@@ -12,11 +12,17 @@ import server/marks
 import server/repeats
 import server/row_ids
 import server/verbs { Caller }
-import ./access { Session }
+import ./access { AsContact, Session }
 
 // `W` is the handler's caller, and `A` has its other inputs.
 pub fn route<W: Caller<Session>, A: record of Input>(text: Str) -> http.Planned<http.Writes, W.By> {
   http.plan<http.Writes, Session, W.By>(text, W.checks, http.taken_by<A>, role: W.role)
+}
+
+// No role marks a contact, so this is what refuses anyone else before a large or slow body is read.
+pub fn require_contact(call: http.Call<http.SignedIn<Session>>) {
+  AsContact.enter(call.verified(), call.request)
+  db.snapshot(tx => { _ = AsContact.admit(call.verified(), (), edit tx) })
 }
 
 // It's inline so that the proofs of main.stet's claims look inside it.
@@ -24,7 +30,7 @@ pub inline fn change<W: Caller<Session>, A: record of Input, R: row_ids.Searchab
   call: http.Call<W.By>,
   handler: pure fn(W, edit Tx, ..A) -> R fails error.Error allowing marks.InTx,
 ) -> http.Response {
-  W.enter(call.verified(), call.request)
+  if not call.ran_before_body() { W.enter(call.verified(), call.request) }
   verbs.change_once<http.Router<Session>, W, A, R>(
     call,
     repeats.key_sent(call),
