@@ -49,7 +49,8 @@ fn send(relay: mail.Relay, sender: smtp.Address, owner: Str, job: jobs.Job<Text>
     text: """
       Your code is {code}
 
-      This is for {name}, and it won't work for anyone else at this address.
+      This is for {name}.
+      It won't work for anyone else at this address.
 
       Enter it in the cross-connect portal within an hour. Don't pass it on, since whoever has it
       can issue authorization letters under this address. If you didn't ask for it, ignore it.
