@@ -2,7 +2,7 @@
 
 An HTTP service on Postgres for a data center's meet-me room. A tenant requests a cross-connect from one of its ports to a contact at another tenant, the Z side. That contact confirms their email address and issues an authorization letter for one of their own ports. Technicians download the approved work orders as a sheet, and mark each one done. A letter lapses after ninety days, or when its contact's address changes before installation. NOTES.md has the finer rules and the open questions.
 
-A contact's new token has to confirm a code before it can issue a letter, and the letters that they've already issued stand. Staff can still add a contact, or change an address, to a mailbox of their own. The letter then bears that address, for both tenants to see.
+A contact's new token has to confirm a code before it can issue a letter, and the letters that they've already issued stand. Staff can still add a contact with a mailbox of their own, and they or anyone with a contact's token can change the address to one. The letter then bears that address, for both tenants to see.
 
 Staff can hand a port to another tenant, with its id and its label. If it's part of an active cross-connect, they first cancel that, or record the cable's removal. Cross-connects that have ended keep the tenants and ports that they had.
 
@@ -11,11 +11,13 @@ The requester and the named contact each get a notice when a cross-connect is `r
 
 Each try that fails is logged as `mail for contact N ended as …`:
 - **`not_taken`:** The relay is down, put the mail off, or refused it in a way that may pass, such as for a wrong login. It's tried again each minute, for as long as it takes.
-- **`refused`:** The relay refused the address or the message for good. That mail isn't tried again, but nothing is lost. Its notices stay in the portal and still count as waiting, so they go with the next try, which comes when the contact gets another notice, changes their address or confirms it.
+- **`refused`:** The relay refused the address or the message, as for a full mailbox or an unknown user. Its words can't settle whether that will pass, so the mail is tried again each hour for as long as it's due, across restarts. It's tried sooner if the contact gets another notice, changes their address or confirms it.
 - **`unknown`:** The relay got the whole mail, and the connection broke or it didn't answer in ten minutes. That contact's other mail waits meanwhile. The notices are sent again, as they are if the server dies at that point, so they may arrive twice. A shutdown waits up to 25 s for the answer.
 
 ## Running it
-`stet build` writes the program to tmp/main. It needs Postgres 14 or later, and creates its own tables. Several copies can share a database. A build from before there were notices won't start on a database that this one has opened. Stop any that's still running first, since the changes that it saves get no notices.
+`stet build` writes the program to tmp/main. It needs a UTF-8 database on Postgres 14 or later, and creates its own tables. Several copies can share a database.
+
+A build from before codes belonged to contacts won't start on a database that this one has opened. Stop any that's still running first, since it would take one contact's code from another, and give up on refused mail. Codes that were asked for before that upgrade stop working.
 
 | Setting | What it is |
 |-|-|
@@ -25,6 +27,11 @@ Each try that fails is logged as `mail for contact N ended as …`:
 | `SMTP_LOGIN` | user:password@HOST, if the relay needs a login |
 | `MAIL_FROM` | The address that codes and notices are sent from |
 | `HOST`, `PORT`, `HOSTS` | Where it listens, by default 127.0.0.1:8080, and the names that it answers to |
+| `STET_BEHIND_PROXY` | Set it behind a proxy that adds to `X-Forwarded-For`: `https` or `http`, by how clients reach the proxy, or `https,2` for two proxies. If the nearest isn't on this machine or at a private address, write `https,1,public`, and let only that proxy reach the port |
+
+An IP address, or an IPv6 /48, may have 600 codes sent at once, and then one every 6 s, which is 600 an hour. Past that, asking for a code gets 429 with a `Retry-After`. Each copy counts for itself. Behind a proxy, everyone shares the proxy's 600 unless `STET_BEHIND_PROXY` is set.
+
+After restoring a backup, and before starting, run `update st_origin set is_copy = true`, which ends the codes in it. A restore also gives out work orders' numbers again, so a sheet from before it may name another cable. Withdraw those sheets.
 
 With `DATABASE_URL` set to an empty database:
 
@@ -68,7 +75,7 @@ Each takes a bearer token, apart from `GET /healthz`. A refusal is `{"error": �
 | `GET /tenants`, `GET /tenants/:id/contacts` | all | The directory |
 | `GET /ports` | all | Lists ports. A contact gets their tenant's |
 | `GET /me`, `PUT /me/email` `{email}` | contact | Shows the caller, with `is_confirmed` and `may_issue_letters`, or changes their address |
-| `POST /me/email/code`, `POST /me/email/confirm` `{code}` | contact | Mails a code, and takes it, which confirms the address and the caller's token |
+| `POST /me/email/code`, `POST /me/email/confirm` `{code}` | contact | Mails the caller a code of their own, and takes it, which confirms the address and the caller's token |
 | `GET /me/notices` | contact | Lists the caller's notices, oldest first. Each has `id`, `cross_connect_id`, `kind` and `at`. A cancellation has `canceled_by` (`a_side`, `z_side` or `staff`), and a lapse has `lapse_reason` |
 | `POST /cross-connects` `{a_port_id, z_contact_id}` | contact | Requests a cross-connect |
 | `GET /cross-connects?status=`, `GET /cross-connects/:id` | all | Shows cross-connects with their letters. A contact gets their tenant's |
@@ -83,14 +90,18 @@ A status goes from `requested` to `approved` to `installed`, and ends as `cancel
 ## What's proved, checked and tested
 **Proved of every route and the nightly check,** including any that are added later (src/main.stet and src/promises.stet). Each goes by the rows and the time that the change's own transaction read. The numbers are those of the rules in NOTES.md:
 1. A cable is saved as installed only if its order is approved, its letter was issued less than ninety days before, and the Z-side contact still has the letter's address, confirmed. It's dated at that moment.
-2. A letter is saved only for a waiting request, when the caller is the contact it names, their address is confirmed and the port is their tenant's. It bears that address and that moment. A contact starts unconfirmed, and is confirmed only by using up a code for the address that they then have.
-3. A letter is never altered, and what has ended never comes back. A work order whose letter is ninety days old can only lapse, as `expired`, and no younger one lapses for that reason. A new address is saved only after all of the work orders that were found for that contact have lapsed. A nightly check that finishes has lapsed every expired one that it found.
+2. A letter is saved only for a waiting request, when the caller is the contact it names, their address is confirmed and the port is their tenant's. It bears that address and that moment. A contact starts unconfirmed, and is confirmed only by using up a code that was found to be theirs, for the address that they then have.
+3. A letter is never altered, and what has ended never comes back. A work order whose letter is ninety days old can only lapse, as `expired`, and no younger one lapses for that reason. A new address is saved only after all of the work orders that were found for that contact have lapsed. They're looked for only after that contact has been locked. Each batch of the nightly check lapses every expired one that it found.
 4. A request or a letter takes a port only if no active cross-connect was found on it, or the one that was found has just been lapsed. A request's port is the caller's tenant's.
 5. An installed cable never lapses, and can only become removed, with its ports, letter and installation unchanged.
 
 **Proved of tokens,** in the same way:
 - Rule 8. On any route, a letter is saved only if the caller's token is the one on record as having confirmed their address. A contact is saved as confirmed only with the token of the caller who used up the code.
 - Rule 9. The route that makes a token neither lapses a letter nor saves a change to a contact or a cross-connect. On any route, a contact becomes unconfirmed only with a new address. That the token's own statement leaves letters standing is only tested.
+
+**Proved of codes** (rule 17), beside 2 above:
+- On any route, codes are only ended in the name of the caller.
+- A request that's counted toward the five goes on to queue its mail. It's only tested that the two are saved together, that the count is that contact's own, and that a code is stored for the contact and the address that it's mailed to.
 
 **Proved of handing a port over:**
 - Rule 14. On any route, a port is handed over only if no active cross-connect was found on it, or the one that was found has just been lapsed.
@@ -103,9 +114,10 @@ A status goes from `requested` to `approved` to `installed`, and ends as `cancel
 **Proved of notices and their mail:**
 - Rule 10. A mail about notices is written for its contact's present address, and has only the fixed bare text unless that's confirmed. It's sent to that address and no other. A last check passes only if the address is still the same, and still confirmed if the mail has notices. It's only tested that this check is made before the relay can take the mail, that the mail has only that contact's notices, and that no news is mailed any other way.
 - Rule 11. Each saved change of status asks once for its own notices, and nothing else asks for a status's notices. That both sides then get the right one is only tested.
-- When mail is due (src/mail_rules.stet). A mail is for all of the notices that are waiting, and no earlier one. They count as mailed only after a try that ends as taken. Any try puts off the next for a minute, and a bare mail that may have gone puts off the next bare one for 24 hours. Those are the only waits that it sets, and only a try that ends as `refused` stops the retries. It's only tested that the relay's answer is read correctly, that these decisions are saved, and that a new notice sets them off.
+- Rule 16. Every try sets a time for the next, within an hour, and that time is only cleared when no mail was found to be due. That the try is then made is only tested.
+- When mail is due (src/mail_rules.stet). A mail is for all of the notices that are waiting, and no earlier one. They count as mailed only after a try that ends as taken. Any try puts off the next for a minute, and a bare mail that may have gone puts off the next bare one for 24 hours. A mail that's refused is looked at again in an hour, or in a minute if what's due has changed meanwhile. Those are the only waits that it sets. It's only tested that the relay's answer is read correctly, that these decisions are saved, and that a new notice sets them off.
 
-**Where the proofs stop.** They can't see what a SQL statement does. That the statements in src/ledger.stet and src/access.stet find the right rows, including the caller's own, and save what they're given is only tested. The compiler checks that no other function of this program writes to the database, apart from nine for accounts, tenants, new ports, requests for codes, `expiring` notices and the state of mail, and nothing proves that those keep to their own tables. The proofs rely on sign-in, on the library's check of a code, and on transactions being serializable. They don't say that a valid request gets through its route, that the nightly check is started or finishes, that an address really changed when a letter lapses for that reason, or anything about a reply.
+**Where the proofs stop.** They can't see what a SQL statement does. That the statements in src/ledger.stet and src/access.stet find the right rows, including the caller's own, and save what they're given is only tested. The compiler checks that no other function of this program writes to the database, apart from eleven for accounts, tenants, new ports, codes and the requests for them, `expiring` notices and the state of mail, and nothing proves that those keep to their own tables. The proofs rely on sign-in, on src/codes.stet finding a code by its hash, and on what a transaction read staying true. Most are serializable. A change of address and the nightly check lock their rows instead, and it's only tested that those locks are enough. They don't say that a valid request gets through its route, that the nightly check is started or finishes, that an address really changed when a letter lapses for that reason, or anything about a reply.
 
 **Checked by the database at every commit,** whichever program writes, and each tested with a write that breaks it:
 - No port is part of two active cross-connects, on either side. A request's port is the A-side tenant's and a letter's is the Z-side tenant's, and neither changes hands while the cross-connect is active.
@@ -123,12 +135,13 @@ The tables' owner can still turn those checks off, or truncate a table.
 - Who may see and do what (rule 6). Each route is tried as each kind of caller, and long lists page by page. A contact gets the same replies, refusals included, with and without other tenants' cross-connects, ports and addresses. That leaves out how long a reply takes, and the gaps between ids (NOTES.md).
 - That a replaced token is refused (rule 7), on each route, by a request that began before it was replaced.
 - That `may_issue_letters` agrees with what a letter then gets, and that a code which races a new token never counts for it.
-- That tenants' names ignore case as labels do, and that an older database keeps its tenants and its confirmed contacts' right to issue letters.
+- That tenants' names ignore case as labels do, and that both stay taken in any spelling, whichever build stored them. That an older database keeps its tenants and its confirmed contacts' right to issue letters.
 - That the SQL for the list, the sheet and the nightly check agrees with the proved decision, at the instant of expiry and a microsecond before, and across a change to summer time.
-- The mailed codes and their limits, the sheet's contents and order, the quotas, and races between callers, including a code against a change of address, and a request or a letter against a handover.
+- The mailed codes and their limits, against a model and when requests are refused or fail. The sheet's contents and order, the quotas, and races between callers, including a code against a change of address, and a request or a letter against a handover.
 - That a port's new tenant learns nothing of what it was used for, that an ended cross-connect is shown as before, and that an older database's ports can be handed over.
 - Which notices each contact ends up with, against the model, and when `expiring` is due, to the microsecond. That an older database gets none for the past.
-- The words of each mail, its two minutes and its limits, through outages, refusals, kills and two copies of the server, and that a mail about notices which hangs holds up nothing else.
+- The words of each mail, its two minutes and its limits, through outages, refusals, kills and two copies of the server, and that 21 mails about notices which hang hold up nothing else. That mail which an earlier build gave up on is tried again.
+- That other people's use doesn't make a change of address (rule 15) or the nightly check fail, and that none of their calls fails. A script lapses 20,000 letters each way amid other writes. slow/every_busy_lapse.py, which the gate doesn't run, does so amid every kind of write.
 - That valid requests are accepted. The server is compared with a model of the spec, and a script runs two built copies through races, a sheet of 20,000 orders and the one mail for their lapses.
 
 No test uses a real mail relay or `SMTP_LOGIN`.

@@ -28,6 +28,12 @@
 // 13. A handover changes a label or history. access.stet lets no statement set a label, and the
 //     database refuses a change to a cross-connect that has ended.
 // 14. A port changes hands while it's in use. ports.stet refuses that, and so does the database.
+// 15. Other people's writes make a change of address fail. It locks its rows, and isn't started
+//     again for theirs (locking.stet). test/busy_lapses.py tries it with 20,000 letters.
+// 16. Mail that's due is given up on. Every try sets a time for the next, which a claim below only
+//     lets be cleared when none is due.
+// 17. One contact's code works for another, or spoils theirs. codes.stet and code_limit.stet go by
+//     the contact, and the claims below cover using a code and ending the rest.
 
 import cores
 import keys
@@ -208,7 +214,7 @@ fn main() {
   // another write may conflict with that one. The usual ten tries don't outlast that.
   opened.max_attempts = 1000
 
-  // The same database, for the routes in which that would fail (locking.stet).
+  // The same database, for the routes that take too long to be serializable (locking.stet).
   read_committed = db.open_from_settings(db.all_read_committed())
 
   // Up to four cores serve requests. They share what's created above, and the database's
