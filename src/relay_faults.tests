@@ -154,6 +154,23 @@ test "a mail that's always refused has a try each hour, for days" {
   })
 }
 
+test "while one contact's refused mail waits its hour, another's goes as usual" {
+  with_five_people((room, others) => {
+    set_peer("smtp", :status(550))
+    began = checkpoint()
+    expect ask(others.abe, room.a_ports[0], room.zoe).status() == 201
+    wait(5s)
+    expect count_refusals(room.zoe, began) == 1
+
+    set_peer("smtp", :ok)
+    since = checkpoint()
+    expect ask(room.ann, room.a_ports[1], others.eve).status() == 201
+    wait(2m)
+    expect mail_to("ann@example.com", since).map(listed_in) == [["2 was requested"]]
+    expect mail_to("zoe@example.com", since).is_empty()
+  })
+}
+
 // An earlier build gave up on Ann's bare mail and on Zoe's full one, half an hour before the scene.
 // Bob has had his.
 const given_up: List<Sql> = [
