@@ -1,6 +1,6 @@
 # Cross-Connect Authorization Portal
 
-An HTTP service on Postgres for a data center's meet-me room. A tenant requests a cross-connect from one of its ports to a contact at another tenant, the Z side. That contact confirms their email address and issues an authorization letter for one of their own ports. Technicians download the approved work orders as a sheet, and mark each one done. A letter lapses after ninety days, or when its contact's address changes before installation. NOTES.md has the finer rules and the open questions.
+An HTTP service on Postgres for a data center's meet-me room. A tenant requests a cross-connect from one of its ports to a contact at another tenant, the Z side. That contact confirms their email address and issues an authorization letter for one of their own ports. Technicians download the approved work orders as a sheet, and mark each one done. A letter lapses after ninety days, or when its contact's address changes before installation. NOTES.md has the finer rules.
 
 A contact's new token has to confirm a code before it can issue a letter, and the letters that they've already issued stand. Staff can still add a contact with a mailbox of their own, and they or anyone with a contact's token can change the address to one. The letter then bears that address, for both tenants to see.
 
@@ -96,25 +96,25 @@ A status goes from `requested` to `approved` to `installed`, and ends as `cancel
 5. An installed cable never lapses, and can only become removed, with its ports, letter and installation unchanged.
 
 **Proved of tokens,** in the same way:
-- Rule 8. On any route, a letter is saved only if the caller's token is the one on record as having confirmed their address. A contact is saved as confirmed only with the token of the caller who used up the code.
-- Rule 9. The route that makes a token neither lapses a letter nor saves a change to a contact or a cross-connect. On any route, a contact becomes unconfirmed only with a new address. That the token's own statement leaves letters standing is only tested.
+- Rule 2. On any route, a letter is saved only if the caller's token is the one on record as having confirmed their address. A contact is saved as confirmed only with the token of the caller who used up the code.
+- Rule 8. The route that makes a token neither lapses a letter nor saves a change to a contact or a cross-connect. On any route, a contact becomes unconfirmed only with a new address. That the token's own statement leaves letters standing is only tested.
 
-**Proved of codes** (rule 17), beside 2 above:
+**Proved of codes** (rule 13), beside 2 above:
 - On any route, codes are only ended in the name of the caller.
 - A request that's counted toward the five goes on to queue its mail. It's only tested that the two are saved together, that the count is that contact's own, and that a code is stored for the contact and the address that it's mailed to.
 
 **Proved of handing a port over:**
-- Rule 14. On any route, a port is handed over only if no active cross-connect was found on it, or the one that was found has just been lapsed.
-- Rule 13. No route saves a change to a cross-connect that has ended, as in 3. The only change that the handover's own route makes to any cross-connect is to lapse it as `expired`.
+- Rule 9. On any route, a port is handed over only if no active cross-connect was found on it, or the one that was found has just been lapsed.
+- Rule 9. No route saves a change to a cross-connect that has ended, as in 3. The only change that the handover's own route makes to any cross-connect is to lapse it as `expired`.
 - A handover succeeds only by asking for the port to be saved as the named tenant's, unless it was theirs already. In that case nothing is handed over or lapsed.
-- The compiler checks that handing one over takes a caller who was admitted as staff (rule 12), and that no statement updates a port's id or label (rule 13).
+- The compiler checks that handing one over takes a caller who was admitted as staff, and that no statement updates a port's id or label (rule 9).
 
-**Proved of the two decisions** in src/rules.stet: an installation is allowed exactly when the conditions in 1 are met, so it doesn't depend on any token of the contact's. A letter is allowed exactly when those in 2 and 8 are met, and its port then has to be free, as in 4.
+**Proved of the two decisions** in src/rules.stet: an installation is allowed exactly when the conditions in 1 are met, so it doesn't depend on any token of the contact's. A letter is allowed exactly when those of rule 2 are met, and its port then has to be free, as in 4.
 
 **Proved of notices and their mail:**
 - Rule 10. A mail about notices is written for its contact's present address, and has only the fixed bare text unless that's confirmed. It's sent to that address and no other. A last check passes only if the address is still the same, and still confirmed if the mail has notices. It's only tested that this check is made before the relay can take the mail, that the mail has only that contact's notices, and that no news is mailed any other way.
 - Rule 11. Each saved change of status asks once for its own notices, and nothing else asks for a status's notices. That both sides then get the right one is only tested.
-- Rule 16. Every try sets a time for the next, within an hour, and that time is only cleared when no mail was found to be due. That the try is then made is only tested.
+- Rule 12. Every try sets a time for the next, within an hour, and that time is only cleared when no mail was found to be due. That the try is then made is only tested.
 - When mail is due (src/mail_rules.stet). A mail is for all of the notices that are waiting, and no earlier one. They count as mailed only after a try that ends as taken. Any try puts off the next for a minute, and a bare mail that may have gone puts off the next bare one for 24 hours. A mail that's refused is looked at again in an hour, or in a minute if what's due has changed meanwhile. Those are the only waits that it sets. It's only tested that the relay's answer is read correctly, that these decisions are saved, and that a new notice sets them off.
 
 **Where the proofs stop.** They can't see what a SQL statement does. That the statements in src/ledger.stet and src/access.stet find the right rows, including the caller's own, and save what they're given is only tested. The compiler checks that no other function of this program writes to the database, apart from eleven for accounts, tenants, new ports, codes and the requests for them, `expiring` notices and the state of mail, and nothing proves that those keep to their own tables. The proofs rely on sign-in, on src/codes.stet finding a code by its hash, and on what a transaction read staying true. Most are serializable. A change of address and the nightly check lock their rows instead, and it's only tested that those locks are enough. They don't say that a valid request gets through its route, that the nightly check is started or finishes, that an address really changed when a letter lapses for that reason, or anything about a reply.
@@ -141,7 +141,7 @@ The tables' owner can still turn those checks off, or truncate a table.
 - That a port's new tenant learns nothing of what it was used for, that an ended cross-connect is shown as before, and that an older database's ports can be handed over.
 - Which notices each contact ends up with, against the model, and when `expiring` is due, to the microsecond. That an older database gets none for the past.
 - The words of each mail, its two minutes and its limits, through outages, refusals, kills and two copies of the server, and that 21 mails about notices which hang hold up nothing else. That mail which an earlier build gave up on is tried again.
-- That other people's use doesn't make a change of address (rule 15) or the nightly check fail, and that none of their calls fails. A script lapses 20,000 letters each way amid other writes. slow/every_busy_lapse.py, which the gate doesn't run, does so amid every kind of write.
+- That other people's use doesn't make a change of address (rule 3) or the nightly check fail, and that none of their calls fails. A script lapses 20,000 letters each way amid other writes. slow/every_busy_lapse.py, which the gate doesn't run, does so amid every kind of write.
 - That valid requests are accepted. The server is compared with a model of the spec, and a script runs two built copies through races, a sheet of 20,000 orders and the one mail for their lapses.
 
 No test uses a real mail relay or `SMTP_LOGIN`.

@@ -2,37 +2,38 @@
 // number of copies can share the database. database.stet has the tables, and access.stet says who
 // may reach which rows.
 //
-// What must never happen, in the order of NOTES.md, and what stops it. The claims below also cover
-// the first five, 8 and 14, for every route and job, given the rows that ledger.stet reads.
+// What must never happen, by the numbers of the rules in NOTES.md, and what stops it. A claim below
+// is marked with the rule that it speaks to, and goes by the rows that its transaction read.
+// README.md says how much of each rule is proved.
 // 1. A cable is installed without a valid letter. Saving one takes a permit from rules.install, and
 //    the database checks the dates against its clock, and the contact again.
-// 2. The wrong person authorizes a cable. Saving a letter takes a permit from rules.authorize, and
-//    the database ties the contact and the port to the Z-side tenant.
+// 2. The wrong person authorizes a cable, or a token that hasn't confirmed a code. Saving a letter
+//    takes a permit from rules.authorize, which compares the caller's token with the one in the
+//    contact's row. The database compares that with the account's, and ties the contact and the
+//    port to the Z-side tenant.
 // 3. A letter outlives its ninety days or its contact's address. lapses.stet ends it, and the
-//    database refuses a new address that leaves one standing, or a status that goes back.
+//    database refuses a new address that leaves one standing, or a status that goes back. A change
+//    of address locks its rows, so other people's writes don't make it start again (locking.stet).
+//    test/busy_lapses.py tries that with 20,000 letters.
 // 4. A port is in two active cross-connects. The database refuses that.
 // 5. An installed cable lapses or is forgotten. The database only lets it become removed.
 // 6. A tenant reaches another's rows. A statement can only name a table through access.stet.
 //    main.tests tries each route as each kind of caller, and privacy.tests looks for leaks.
 // 7. A replaced token still acts. Each caller in access.stet looks at it again in the request's
 //    transaction, and package.stet rules out the library's callers, which don't.
-// 8. A token issues a letter without having confirmed a code. A contact's row says which token did,
-//    rules.authorize compares that with the caller's, and the database with the account's.
-// 9. A new token costs its contact a letter. Making one only writes the account, and only a change
+// 8. A new token costs its contact a letter. Making one only writes the account, and only a change
 //    of address makes a contact unconfirmed.
+// 9. A port is given away by someone but staff, or while it's in use, or loses its label or its
+//    history. Writing one takes a Staff, which only access.stet makes, and that lets no statement
+//    set a label. ports.stet refuses one that's in use. So does the database, which also refuses a
+//    change to a cross-connect that has ended.
 // 10. News of a cross-connect is mailed to a stranger. notice_mail.stet reads the contact as it
 //     writes a mail, and again before the relay can take it. package.stet says who may send mail.
 // 11. A change has no notice, or a notice is false. The ledger makes them as it saves, and the
 //     database refuses one that's untrue, repeated, changed or deleted.
-// 12. Someone but staff gives a port away. Writing one takes a Staff, which only access.stet makes.
-// 13. A handover changes a label or history. access.stet lets no statement set a label, and the
-//     database refuses a change to a cross-connect that has ended.
-// 14. A port changes hands while it's in use. ports.stet refuses that, and so does the database.
-// 15. Other people's writes make a change of address fail. It locks its rows, and isn't started
-//     again for theirs (locking.stet). test/busy_lapses.py tries it with 20,000 letters.
-// 16. Mail that's due is given up on. Every try sets a time for the next, which a claim below only
+// 12. Mail that's due is given up on. Every try sets a time for the next, which a claim below only
 //     lets be cleared when none is due.
-// 17. One contact's code works for another, or spoils theirs. codes.stet and code_limit.stet go by
+// 13. One contact's code works for another, or spoils theirs. codes.stet and code_limit.stet go by
 //     the contact, and the claims below cover using a code and ending the rest.
 
 import cores
@@ -95,13 +96,14 @@ claim before ledger.save(_, _, was, new) inside db.change {
   promises.installs_only_under_valid_letter(was, new)
 }
 
-// Rules 2 and 8
+// Rule 2
 claim before ledger.save(_, _, was, new) inside db.change {
   promises.only_confirmed_contact_authorizes(was, new)
 }
 
 claim before ledger.add_contact(_, _, new) { not new.is_confirmed }
 
+// Rules 2 and 13
 claim before ledger.save_contact(_, _, was, new) inside db.change {
   promises.confirms_only_by_code(was, new)
 }
@@ -138,7 +140,7 @@ claim before ledger.lapse(_, _, orders, _) {
   every order in orders { order.status is :approved }
 }
 
-// Rule 9. A letter can't be installed while its contact is unconfirmed.
+// Rule 8. A letter can't be installed while its contact is unconfirmed.
 claim before ledger.save_contact(_, _, was, new) {
   if was.is_confirmed and new.email == was.email { new.is_confirmed }
 }
@@ -146,19 +148,19 @@ claim before ledger.save_contact(_, _, was, new) {
 // Rule 11. Each of these claims that it tells of its own change, once.
 claim never uses notices.tell_of_change except [ledger.add, ledger.save, ledger.lapse]
 
-// Rule 14
+// Rule 9
 claim before ledger.hand_over(_, _, port, _) inside db.change {
   promises.hands_over_only_free_port(port)
 }
 
-// Rule 16. A contact's mail is only set aside when none is due.
+// Rule 12. A contact's mail is only set aside when none is due.
 claim before notice_mail.save(_, was, new) inside notice_mail.begin,
     notice_mail.hand_over,
     notice_mail.settle {
   if new.due_at is none and was.due_at is not none { last mail_rules.next_step returned :rest }
 }
 
-// Rule 17. Nobody ends any codes but their own.
+// Rule 13. Nobody ends any codes but their own.
 claim before codes.end_all(_, contact_id) inside db.change {
   last ledger.find_caller returned caller and caller.id == contact_id
 }

@@ -44,7 +44,7 @@ data Handover is Json { tenant_id: Int }
 // A port that's in use stays where it is, or its new tenant would get a cable that none of its
 // contacts agreed to.
 fn set_tenant(staff: Staff, edit tx: Tx, id: Int, new: Handover) -> Port {
-  // Rule 13. It ends nothing but a work order whose letter has run out, and rewrites nothing.
+  // Rule 9. It ends nothing but a work order whose letter has run out, and rewrites nothing.
   claim ledger.save never called and ledger.save_contact never called
   claim every ledger.lapse(_, _, _, reason) returned _ { reason is :expired }
 

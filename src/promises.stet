@@ -45,7 +45,7 @@ pub spec fn installs_only_under_valid_letter(was: CrossConnect, new: CrossConnec
 }
 
 // ## 2. Nobody authorizes a cable to my equipment but my own contact, whose address is confirmed
-// These also cover rule 8, that the token which issues a letter is the one that confirmed the code.
+// The token which issues a letter has to be the one that confirmed the code.
 
 spec fn has_same_letter(was: CrossConnect, new: CrossConnect) -> Bool {
   new.z_port_id == was.z_port_id
@@ -75,7 +75,7 @@ pub spec fn only_confirmed_contact_authorizes(was: CrossConnect, new: CrossConne
   }
 }
 
-// The code was their own, which is rule 17.
+// The code was their own, which is rule 13.
 pub spec fn confirms_only_by_code(was: Contact, new: Contact) -> Bool {
   if new.is_confirmed {
     last ledger.find_caller(_, me) returned caller
@@ -163,7 +163,7 @@ pub spec fn keeps_installed_cable(was: CrossConnect, new: CrossConnect) -> Bool 
   }
 }
 
-// ## 14. A port never changes hands while it's part of an active cross-connect
+// ## 9. A port never changes hands while it's part of an active cross-connect
 
 pub spec fn hands_over_only_free_port(port: Port) -> Bool {
   last ledger.find_any_holder(_, _, asked) returned found
