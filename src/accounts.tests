@@ -1,6 +1,6 @@
 import tasks
 import server/scenarios { Reply, TestClient, served_routes, wait }
-import ./scenes { admin, new_contact, new_technician, new_tenant, sign_in, with_server }
+import ./scenes { admin, new_contact, new_technician, new_tenant, sign_in, with_server, with_token }
 
 with scenarios
 
@@ -24,6 +24,17 @@ test "staff can add staff, but not a contact without a tenant" {
     id = admin().post("/accounts", `{"name":"sam","role":"staff"}`).int_at("id")
     expect sign_in("sam", id).get("/accounts").status() == 200
     expect admin().post("/accounts", `{"name":"ann","role":"contact"}`).status() == 400
+  })
+}
+
+test "a token that's asked for twice under one key is made twice, and only the second works" {
+  with_server(() => {
+    ann = new_contact(new_tenant("Acme"), "ann")
+    keyed = admin().with_header("idempotency-key", "k")
+    made = List.filled_by(2, _ => keyed.post("/accounts/{ann.id}/token", ""))
+    expect made.map(reply => reply.status()) == [201, 201]
+    expect made.map(reply => with_token("ann", reply.text_at("token")).get("/me").status())
+      == [401, 200]
   })
 }
 

@@ -1,8 +1,9 @@
 // Whose a code is, and how many a contact gets.
 import random
-import server/scenarios { checkpoint, kill, move_clock, start, wait }
+import server/scenarios { Reply, checkpoint, kill, move_clock, start, wait }
 import ./scenes {
-  Person, is_refused, mailed_code, new_contact, new_tenant, send_code, set_address, with_server,
+  Person, admin, approve, confirm_address, sheet_rows, with_room, write_rows, is_refused,
+  mailed_code, new_contact, new_tenant, send_code, set_address, with_server,
 }
 
 with scenarios
@@ -93,26 +94,77 @@ test "a code that's waiting for the relay is dropped after an hour, or once anot
   })
 }
 
+fn with_key(person: Person, key: Str) -> Person {
+  Person { ..person, client: person.client.with_header("idempotency-key", key) }
+}
+
+test "under one key, each request gets a new code, and a confirmation isn't made twice" {
+  with_server(() => {
+    zoe = new_contact(new_tenant("Zenith"), "zoe")
+    codes = List.filled_by(2, _ => try_for_code(with_key(zoe, "ask")) else panic("it's mailed"))
+    expect codes[0] != codes[1]
+    expect send_code(with_key(zoe, "confirm"), codes[0]).status() == 200
+    expect is_refused(send_code(with_key(zoe, "confirm"), codes[0]), 409, "already_done")
+    expect is_confirmed(zoe)
+  })
+}
+
+test "a code outlasts a restart but not a restore, which ends nothing else" {
+  is_restored = each(false, true)
+  with_room(room => {
+    confirm_address(room.zoe)
+    id = approve(room, 0)
+    code = mailed_code(room.zoe)
+    scenarios.send_sigterm()
+    if is_restored { write_rows(["update st_origin set is_copy = true"]) }
+    start([])
+
+    used = send_code(room.zoe, code)
+    expect if is_restored { is_refused(used, 403, "bad_code") } else { used.status() == 200 }
+    expect sheet_rows(admin()).map(row => row[0]) == ["{id}"]
+    expect room.zoe.client.get("/me").json_at("may_issue_letters") == "true"
+    expect send_code(room.zoe, mailed_code(room.zoe)).status() == 200
+  })
+}
+
 // ## Requests that are refused
 
 fn request_status(person: Person) -> Int { person.client.post("/me/email/code", "").status() }
 
-// Others ask until they get 429, which takes 600 codes since every client has the same IP address.
-fn crowd_out(tenant_id: Int) {
+// What a proxy passes on of a client at this IP address.
+fn forwarded_for(person: Person, ip_address: Str) -> Person {
+  Person { ..person, client: person.client.with_header("x-forwarded-for", ip_address) }
+}
+
+// Others ask until one gets 429, which is returned. That takes 600 codes. Unless the server is told
+// that it's behind a proxy, it ignores their header, and every client has the same IP address.
+fn crowd_out(tenant_id: Int) -> Reply {
   for n in 0..=600 by 20 {
-    person = new_contact(tenant_id, "other{n}")
+    person = forwarded_for(new_contact(tenant_id, "other{n}"), "198.51.100.1")
     for at in 0..20 {
       if at % 5 == 0 {
         expect set_address(person, "other{n + at}@example.com").status() == 200
       }
 
-      status = request_status(person)
-      if status == 429 and n == 600 { return }
-      expect status == 202
+      asked = person.client.post("/me/email/code", "")
+      if asked.status() == 429 and n == 600 { return asked }
+      expect asked.status() == 202
     }
   }
 
   panic("an IP address has a limit")
+}
+
+test "behind a proxy, each client's IP address has 600 codes of its own" {
+  set_time_limit(5m)
+  with_server(() => {
+    kill()
+    start(["STET_BEHIND_PROXY=http"])
+    ann = new_contact(new_tenant("Acme"), "ann")
+    expect crowd_out(new_tenant("Bolt")).header("retry-after").to_int() is some(1..=6)
+    expect request_status(forwarded_for(ann, "198.51.100.1")) == 429
+    expect request_status(forwarded_for(ann, "198.51.100.2")) == 202
+  })
 }
 
 test "requests that get 429 for their IP address use up none of my codes" {
@@ -120,7 +172,7 @@ test "requests that get 429 for their IP address use up none of my codes" {
   tries = each(5, 25)  // The second is past her 20 requests an hour too.
   with_server(() => {
     zoe = new_contact(new_tenant("Zenith"), "zoe")
-    crowd_out(new_tenant("Bolt"))
+    _ = crowd_out(new_tenant("Bolt"))
     for _ in 0..tries { expect request_status(zoe) == 429 }
     wait(2m)
     expect send_code(zoe, mailed_code(zoe)).status() == 200

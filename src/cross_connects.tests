@@ -1,7 +1,8 @@
 import tasks
 import server/scenarios
 import ./scenes {
-  admin, ask, is_refused, new_contact, new_port, new_technician, new_tenant, status_of, with_room,
+  admin, ask, hand_over, is_refused, new_contact, new_port, new_technician, new_tenant, status_of,
+  with_room,
 }
 
 with scenarios
@@ -19,6 +20,23 @@ test "a request names the requester's own port and another tenant's contact" {
     shown = ["a_tenant", "a_port", "z_tenant", "z_contact"].map(field => asked.text_at(field))
     expect shown == ["Acme", "A-1", "Zenith", "zoe"]
     expect is_refused(ask(room.ann, room.a_ports[0], room.zoe), 409, "port_in_use")
+  })
+}
+
+test "a port in use is refused in the same words for a request and for a handover" {
+  with_room(room => {
+    port = room.a_ports[0]
+    expect ask(room.ann, port, room.zoe).int_at("id") == 1
+    for refusal in [ask(room.ann, port, room.zoe), hand_over(port, room.zoe.tenant_id)] {
+      expect is_refused(refusal, 409, "port_in_use")
+      expect refusal.text_at("error") == "that port is part of cross-connect 1"
+    }
+  })
+}
+
+test "a lapse's reason isn't a status to list by" {
+  with_room(room => {
+    expect room.ann.client.get("/cross-connects?status=expired").status() == 400
   })
 }
 

@@ -1,15 +1,38 @@
-// Tests of the whole server: against a model of the spec, and as every kind of caller.
+// Tests of the whole server: as it starts, against a model of the spec, and as every kind of
+// caller.
 import random
 import server/access_test { Customer }
 import server/request_search
-import server/scenarios { day, kill, move_clock, start, wait }
+import server/scenarios { anonymous, day, kill, move_clock, start, wait }
+import server/test_db
 import ./scenes {
-  Person, Room, admin, approve, ask, confirm_address, finish, hand_over, labels_of, new_contact,
-  new_port, new_technician, new_tenant, notices_of, send_letter, set_address, sheet_rows,
-  with_new_token, with_server,
+  good_settings, Person, Room, admin, approve, ask, confirm_address, finish, hand_over, labels_of,
+  new_contact, new_port, new_technician, new_tenant, notices_of, send_letter, set_address,
+  sheet_rows, with_new_token, with_server,
 }
 
 with scenarios
+
+// ## Starting
+
+test "a bad setting is named, and stops the server before it makes any table" {
+  (name, value): (Str, Str?) =
+    each(("ADMIN_TOKEN", "fifteen-letters"), ("MAIL_FROM", none), ("MAIL_FROM", "nonsense"))
+  var settings = good_settings().filter(setting => not setting.starts_with(name))
+  if value is some(text) { settings.push("{name}={text}") }
+  test_db.run(main, [], autostart: false, settings: settings.map(setting => setting[..]), () => {
+    ended = scenarios.run_command("")
+    expect ended.exit_code == 2 and ended.stderr.contains(name)
+    expect test_db.rows("select tablename from pg_tables where schemaname = 'public'") == []
+  })
+}
+
+test "the health check needs no token, though the directory does" {
+  with_server(() => {
+    expect anonymous().get("/healthz").status() == 200
+    expect anonymous().get("/tenants").status() == 401
+  })
+}
 
 // ## A model, written from SPEC.md and NOTES.md
 // There are three tenants with one contact each, so a number stands for both. Port p starts as

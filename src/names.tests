@@ -6,6 +6,7 @@ import unicode
 import server/scenarios { Reply }
 import ./scenes {
   admin, ask, hand_over, is_refused, new_contact, new_port, new_tenant, with_old_database,
+  with_server,
 }
 
 with scenarios
@@ -26,6 +27,14 @@ fn post_name(name: Str) -> Reply {
 fn listed(path: Str, field: Str) -> List<Text> {
   page = admin().get(path)
   List.filled_by(page.int_at("items.size"), at => page.text_at("items.{at}.{field}"))
+}
+
+test "an older form of a character is stored as its usual one, which is then taken" {
+  with_server(() => {
+    added = post_name("\u{fa19}田通信")
+    expect added.status() == 201 and added.text_at("name") == "\u{795e}田通信"
+    expect is_refused(post_name("\u{795e}田通信"), 409, "name_taken")
+  })
 }
 
 test "a label and a name that were stored with a separate accent stay taken, and as they were" {

@@ -55,6 +55,17 @@ test "no name runs as a formula in the sheet" {
   })
 }
 
+test "a label that a spreadsheet would alter is quoted on the sheet, and nowhere else" {
+  with_room(room => {
+    confirm_address(room.zoe)
+    (a_port, z_port) = (new_port(room.ann.tenant_id, "007"), new_port(room.zoe.tenant_id, "x,=1+1"))
+    id = approve(Room { ..room, a_ports: [a_port], z_ports: [z_port] }, 0)
+    expect sheet_rows(admin()).map(row => (row[2], row[4])) == [("'007", "'x,'=1+1")]
+    shown = admin().get("/cross-connects/{id}")
+    expect shown.text_at("a_port") == "007" and shown.text_at("z_port") == "x,=1+1"
+  })
+}
+
 test "an expired letter is off the sheet and refused, before the nightly check" {
   with_room(room => {
     confirm_address(room.zoe)
