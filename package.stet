@@ -19,7 +19,8 @@ limits src/main.stet
   nobody may use db.unchecked
 
   // One of these mails codes, and the other notices.
-  only src/code_mail, src/notice_mail may use server/mail
+  only src/code_mail, src/notice_mail may use server/mail except mail.relay, mail.Relay.with_login_from_env
+  only src/mailer may use mail.relay, mail.Relay.with_login_from_env
 
   // The library's callers don't look at their token again. Take one from src/access.stet.
   nobody may use http.SignedIn.admit, http.Staff.admit, verbs.HasRole.admit

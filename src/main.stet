@@ -39,12 +39,10 @@
 import cores
 import keys
 import settings
-import smtp
 import system
 import server/config
 import server/db { Db, Tx }
 import server/http
-import server/mail
 import ./access { Role, Session }
 import ./accounts
 import ./addresses
@@ -58,6 +56,7 @@ import ./lapses
 import ./ledger
 import ./letters
 import ./mail_rules
+import ./mailer { Mailer }
 import ./notice_mail
 import ./notices
 import ./ports
@@ -165,13 +164,8 @@ claim before codes.end_all(_, contact_id) inside db.change {
   last ledger.find_caller returned caller and caller.id == contact_id
 }
 
-fn add_routes(
-  edit router: http.Router<Session>,
-  relay: mail.Relay,
-  sender: smtp.Address,
-  read_committed: db.Database,
-) {
-  from relay, read_committed
+fn add_routes(edit router: http.Router<Session>, mailer: Mailer, read_committed: db.Database) {
+  from mailer, read_committed
 
   accounts.add_routes(edit router)
   tenants.add_routes(edit router)
@@ -182,8 +176,8 @@ fn add_routes(
   letters.add_routes(edit router)
   work_orders.add_routes(edit router)
   notices.add_routes(edit router)
-  router.background(() => code_mail.run(relay, sender))
-  router.background(() => notice_mail.run(relay, sender))
+  router.background(() => code_mail.run(mailer))
+  router.background(() => notice_mail.run(mailer))
   router.background(notice_mail.take_cues)
   router.background(lapses.start_checks)
   router.background(lapses.run_checks)
@@ -204,8 +198,7 @@ fn main() {
 
   // Check the settings first, since a migration can't be undone.
   http_config.validate(host)
-  sender = code_mail.sender_from_settings()
-  _ = code_mail.relay_from_settings()
+  _ = Mailer.from_settings()
 
   // Transactions behave as if they ran one at a time, across all copies of the server. So what a
   // handler has checked is still true when it commits.
@@ -222,7 +215,7 @@ fn main() {
   // Up to four cores serve requests. They share what's created above, and the database's
   // connections. Each has its own copy of anything that's created inside this call.
   cores.each(config.core_count(port), _ => {
-    relay = code_mail.relay_from_settings()
+    mailer = Mailer.from_settings()
     with Db = opened {
       http.serve(
         host,
@@ -230,7 +223,7 @@ fn main() {
         http_config,
         request => access.sign_in(request, admin_token),
         http.json_errors,
-        router => add_routes(edit router, relay, sender, read_committed),
+        router => add_routes(edit router, mailer, read_committed),
       )
     }
   })

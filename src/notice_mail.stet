@@ -13,6 +13,7 @@ import ./details
 import ./ledger
 import ./mail_rules { Attempt, Outbox, Outcome }
 import ./mail_text { Entry, Wording }
+import ./mailer { Mailer }
 import ./notices { MailCues, Notice }
 
 const max_listed = 100
@@ -40,7 +41,7 @@ fn make_due(edit tx: Tx, contact_id: Int) {
     """)
 }
 
-pub fn run(relay: mail.Relay, sender: smtp.Address) {
+pub fn run(mailer: Mailer) {
   // The pace is exact, so that one contact's failures never delay another's mail.
   jobs_sql.run_due(
     "notice mail",
@@ -48,7 +49,7 @@ pub fn run(relay: mail.Relay, sender: smtp.Address) {
     "due_at",
     once_per: "id",
     (tx, outbox, _) => begin(edit tx, outbox),
-    job => send(relay, sender, job.value),
+    job => send(mailer, job.value),
     settle,
     jobs.Options { waits, try_timeout: mail.try_timeout },
     pace: :exact,
@@ -121,7 +122,7 @@ fn write_full(edit tx: Tx, attempt: Attempt) -> Wording {
   mail_text.full(name, entries, attempt.last - attempt.first + 1)
 }
 
-fn send(relay: mail.Relay, sender: smtp.Address, draft: Draft) -> (Attempt, Outcome) {
+fn send(mailer: Mailer, draft: Draft) -> (Attempt, Outcome) {
   // Its words go to its address, and to nobody else.
   claim before mail.try_send_smtp_if(_, _, sent) {
     sent.to.size == 1
@@ -134,15 +135,10 @@ fn send(relay: mail.Relay, sender: smtp.Address, draft: Draft) -> (Attempt, Outc
 
   attempt = draft.attempt
   address = smtp.Address.parse(attempt.email) else return (attempt, :refused)
-  message = smtp.Mail {
-    sender: smtp.Mailbox { name: "Cross-Connect Portal", address: sender },
-    to: [smtp.Mailbox { name: "", address }],
-    subject: draft.wording.subject,
-    text: draft.wording.text,
-  }
+  message = mailer.compose(address, draft.wording.subject, draft.wording.text)
 
   // The next try may have more notices, so it has no key by which a mailbox could hide a repeat.
-  verdict = mail.try_send_smtp_if(relay, "", message, confirm: () => {
+  verdict = mail.try_send_smtp_if(mailer.relay, "", message, confirm: () => {
     db.transaction(tx => hand_over(edit tx, attempt))
   })
 
