@@ -8,8 +8,7 @@ limits src/main.stet
 
   // One file says which rows a statement can reach.
   only src/access may use server/tables
-  only src/code_limit may use src/access.code_requests
-  only src/codes may use src/access.codes
+  only src/codes may use src/access.codes, src/access.code_requests
   only src/details may use src/access.ports_for_details
   only src/lapses may use src/access.cross_connects_for_lapses
   only src/notices may use src/access.all_notices, src/access.inboxes_for_notices
@@ -19,7 +18,7 @@ limits src/main.stet
   nobody may use db.unchecked
 
   // One of these mails codes, and the other notices.
-  only src/code_mail, src/notice_mail may use server/mail except mail.relay, mail.Relay.with_login_from_env
+  only src/codes, src/notice_mail may use server/mail except mail.relay, mail.Relay.with_login_from_env
   only src/mailer may use mail.relay, mail.Relay.with_login_from_env
 
   // The library's callers don't look at their token again. Take one from src/access.stet.

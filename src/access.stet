@@ -204,7 +204,7 @@ pub fn directory() -> sql.Rows<DirectoryEntry> {
 pub type CodeRequests {}
 CodeRequests is tables.Shared { name = "code_request" }
 
-// Everyone's, to clear out the old ones. package.stet lets only code_limit.stet call it.
+// Everyone's, to clear out the old ones. package.stet lets only codes.stet call it.
 pub fn code_requests() -> sql.Writable<CodeRequests, sql.Everyone> { CodeRequests.rows() }
 
 pub type Codes {}

@@ -33,8 +33,8 @@
 //     database refuses one that's untrue, repeated, changed or deleted.
 // 12. Mail that's due is given up on. Every try sets a time for the next, which a claim below only
 //     lets be cleared when none is due.
-// 13. One contact's code works for another, or spoils theirs. codes.stet and code_limit.stet go by
-//     the contact, and the claims below cover using a code and ending the rest.
+// 13. One contact's code works for another, or spoils theirs. codes.stet goes by the contact, and
+//     the claims below cover using a code and ending the rest.
 
 import cores
 import keys
@@ -46,8 +46,6 @@ import server/http
 import ./access { Role, Session }
 import ./accounts
 import ./addresses
-import ./code_limit
-import ./code_mail
 import ./codes
 import ./contacts
 import ./cross_connects
@@ -75,8 +73,8 @@ claim never uses Db.write except [
   ledger.save_contact,
   accounts.insert,
   accounts.replace_token,
-  code_limit.spend,
   codes.add,
+  codes.count_at_address,
   codes.end_all,
   notice_mail.make_due,
   notice_mail.save,
@@ -171,12 +169,13 @@ fn add_routes(edit router: http.Router<Session>, mailer: Mailer, read_committed:
   tenants.add_routes(edit router)
   ports.add_routes(edit router)
   contacts.add_routes(edit router)
+  codes.add_routes(edit router)
   addresses.add_routes(edit router, read_committed)
   cross_connects.add_routes(edit router)
   letters.add_routes(edit router)
   work_orders.add_routes(edit router)
   notices.add_routes(edit router)
-  router.background(() => code_mail.run(mailer))
+  router.background(() => codes.run_mail(mailer))
   router.background(() => notice_mail.run(mailer))
   router.background(notice_mail.take_cues)
   router.background(lapses.start_checks)
