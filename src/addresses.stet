@@ -14,21 +14,16 @@ pub fn add_routes(edit router: http.Router<Session>, read_committed: db.Database
   from read_committed
 
   // A change of address lapses all of its contact's letters, and there may be thousands.
-  router.writes(own_address_route, call => {
+  router.writes(locking.route("PUT /me/email", change_own_address), call => {
     with Db = read_committed { locking.change(call, change_own_address) }
   }, before_body: locking.require_contact)
 
-  router.writes(contacts_address_route, call => {
+  router.writes(locking.route("PUT /contacts/:id/email", change_contacts_address), call => {
     with Db = read_committed { locking.change(call, change_contacts_address) }
   })
 }
 
 data NewAddress is Json { email: Email }
-data OwnAddress { new: NewAddress }
-data ContactsAddress { id: Int, new: NewAddress }
-
-const own_address_route = locking.route<AsContact, OwnAddress>("PUT /me/email")
-const contacts_address_route = locking.route<Staff, ContactsAddress>("PUT /contacts/:id/email")
 
 // These two are inline so that the proofs of main.stet's claims look inside them.
 inline fn change_own_address(me: AsContact, edit tx: Tx, new: NewAddress) -> Profile {
