@@ -1,6 +1,7 @@
-// Whose a code is, and how many a contact gets.
+// Asking for a code, and using it. tokens.tests has what one does for a new token.
 import random
-import server/scenarios { Reply, checkpoint, kill, move_clock, start, wait }
+import tasks
+import server/scenarios { Reply, becomes_true, checkpoint, kill, move_clock, set_peer, start, wait }
 import ./scenes {
   Person, admin, approve, confirm_address, sheet_rows, with_room, write_rows, is_refused,
   mailed_code, new_contact, new_tenant, send_code, set_address, with_server,
@@ -30,6 +31,106 @@ fn try_for_code(person: Person) -> Text? {
   mails.first().map(mail => copy (mail.body.words().get(3) else panic("it has a code")))
 }
 
+// ## Whose a code is, and how long it lasts
+
+test "a code confirms its own address once, and goes nowhere else" {
+  with_server(() => {
+    zenith = new_tenant("Zenith")
+    (zoe, zak) = (new_contact(zenith, "zoe"), new_contact(zenith, "zak"))
+    since = checkpoint()
+    code = mailed_code(zoe)
+
+    expect is_refused(send_code(zoe, "aaaa-bbbb-cccc"), 403, "bad_code")
+    expect is_refused(send_code(zak, code), 403, "bad_code")
+    expect zoe.client.get("/me").json_at("is_confirmed") == "false"
+    expect send_code(zoe, code).json_at("is_confirmed") == "true"
+    expect is_refused(send_code(zoe, code), 403, "bad_code")
+    expect zak.client.get("/me").json_at("is_confirmed") == "false"
+    expect since.places_reached(code) == [:mail("zoe@example.com")]
+  })
+}
+
+test "a code lasts an hour" {
+  with_server(() => {
+    zoe = new_contact(new_tenant("Zenith"), "zoe")
+    code = mailed_code(zoe)
+    move_clock(61m)
+    expect is_refused(send_code(zoe, code), 403, "bad_code")
+  })
+}
+
+test "using a code ends its contact's other codes, and no other contact's" {
+  with_server(() => {
+    zenith = new_tenant("Zenith")
+    (zoe, zak) = (new_contact(zenith, "zoe"), new_contact(zenith, "zak"))
+    (codes, zaks) = (List.filled_by(3, _ => mailed_code(zoe)), mailed_code(zak))
+    expect send_code(zoe, codes[1]).status() == 200
+    for code in codes { expect is_refused(send_code(zoe, code), 403, "bad_code") }
+    expect send_code(zak, zaks).status() == 200
+  })
+}
+
+test "when its contact twice and a colleague race to use one code, it's used once, by its contact" {
+  set_time_limit(5m)
+  with_server(() => {
+    zenith = new_tenant("Zenith")
+    people = [new_contact(zenith, "zoe"), new_contact(zenith, "zak")]
+    expect set_address(people[1], "zoe@example.com").status() == 200
+    code = mailed_code(people[0])
+    statuses =
+      simulate(only: [], () => tasks.map_index(3, i => send_code(people[i % 2], code).status()))
+
+    expect statuses.sorted() == [200, 403, 403]
+    for i, person in people {
+      expect person.client.get("/me").json_at("is_confirmed") == "{i == 0}"
+    }
+  })
+}
+
+test "a code that races a change of address never confirms the new one" {
+  set_time_limit(5m)
+  is_by_staff = each(false, true)
+  with_server(() => {
+    zoe = new_contact(new_tenant("Zenith"), "zoe")
+    code = mailed_code(zoe)
+    (confirmed, changed) = simulate(
+      only: [],
+      () => tasks.all(
+        () => send_code(zoe, code),
+        () => {
+          if not is_by_staff { return set_address(zoe, "z@example.com") }
+          admin().put("/contacts/{zoe.id}/email", `{"email":"z@example.com"}`)
+        },
+      ),
+    )
+
+    if confirmed.status() == 200 {
+      expect confirmed.text_at("email") == "zoe@example.com"
+    } else {
+      expect is_refused(confirmed, 403, "bad_code")
+    }
+
+    me = zoe.client.get("/me")
+    expect me.text_at("email") == "z@example.com" and me.json_at("is_confirmed") == "false"
+    expect changed.body == me.body
+  })
+}
+
+test "a new address has to be confirmed by a code of its own" {
+  with_server(() => {
+    zoe = new_contact(new_tenant("Zenith"), "zoe")
+    expect send_code(zoe, mailed_code(zoe)).status() == 200
+    expect set_address(zoe, "ZOE@Example.com").json_at("is_confirmed") == "true"
+
+    old_code = mailed_code(zoe)
+    expect set_address(zoe, "nonsense").status() == 400
+    expect set_address(zoe, "Z@example.com").text_at("email") == "z@example.com"
+    expect is_refused(send_code(zoe, old_code), 403, "bad_code")
+    expect zoe.client.get("/me").json_at("is_confirmed") == "false"
+    expect send_code(zoe, mailed_code(zoe)).json_at("is_confirmed") == "true"
+  })
+}
+
 test "contacts who share an address each have their own codes, in their own name" {
   with_server(() => {
     zenith = new_tenant("Zenith")
@@ -48,24 +149,6 @@ test "contacts who share an address each have their own codes, in their own name
   })
 }
 
-test "someone who takes my address uses up their own five codes, and none of mine" {
-  with_server(() => {
-    zoe = new_contact(new_tenant("Zenith"), "zoe")
-    bob = contact_at("zoe@example.com", new_tenant("Bolt"), "bob")
-    bobs = List.filled_by(5, _ => mailed_code(bob))
-    expect try_for_code(bob) is none
-
-    zoes = mailed_code(zoe)
-    expect is_refused(send_code(zoe, bobs[0]), 403, "bad_code")
-    expect send_code(zoe, zoes).status() == 200
-    for email in ["bob@example.com", "zoe@example.com"] {
-      expect set_address(bob, email).status() == 200
-    }
-
-    expect try_for_code(bob) is none
-  })
-}
-
 test "a code can be typed in capitals and with spaces, and only its hash is stored" {
   with_server(() => {
     zoe = new_contact(new_tenant("Zenith"), "zoe")
@@ -74,23 +157,6 @@ test "a code can be typed in capitals and with spaces, and only its hash is stor
     for text in [code, code.replace("-", "")] {
       expect scenarios.count_writes_containing(text) == 0
     }
-  })
-}
-
-test "a code that's waiting for the relay is dropped after an hour, or once another is used" {
-  is_used = each(false, true)
-  with_server(() => {
-    zoe = new_contact(new_tenant("Zenith"), "zoe")
-    code = mailed_code(zoe)
-    scenarios.set_peer("smtp", :down)
-    expect try_for_code(zoe) is none
-    if is_used { expect send_code(zoe, code).status() == 200 } else { move_clock(1h) }
-
-    since = checkpoint()
-    scenarios.set_peer("smtp", :ok)
-    wait(2m)
-    _ = mailed_code(zoe)
-    expect since.outgoing_calls("MAIL").size == 1
   })
 }
 
@@ -124,6 +190,108 @@ test "a code outlasts a restart but not a restore, which ends nothing else" {
     expect sheet_rows(admin()).map(row => row[0]) == ["{id}"]
     expect room.zoe.client.get("/me").json_at("may_issue_letters") == "true"
     expect send_code(room.zoe, mailed_code(room.zoe)).status() == 200
+  })
+}
+
+// ## When the relay is down
+
+test "a code is mailed once the relay is back" {
+  with_server(() => {
+    zoe = new_contact(new_tenant("Zenith"), "zoe")
+    set_peer("smtp", :down)
+    expect zoe.client.post("/me/email/code", "").status() == 202
+    wait(10s)
+    since = checkpoint()
+    set_peer("smtp", :ok)
+    expect becomes_true(5m, () => not since.outgoing_calls("MAIL zoe@example.com").is_empty())
+  })
+}
+
+test "a code that's waiting for the relay is dropped after an hour, or once another is used" {
+  is_used = each(false, true)
+  with_server(() => {
+    zoe = new_contact(new_tenant("Zenith"), "zoe")
+    code = mailed_code(zoe)
+    set_peer("smtp", :down)
+    expect try_for_code(zoe) is none
+    if is_used { expect send_code(zoe, code).status() == 200 } else { move_clock(1h) }
+
+    since = checkpoint()
+    set_peer("smtp", :ok)
+    wait(2m)
+    _ = mailed_code(zoe)
+    expect since.outgoing_calls("MAIL").size == 1
+  })
+}
+
+// ## How many a contact gets
+
+test "a contact is sent 5 codes in an hour at one address, and no more" {
+  set_time_limit(5m)
+  with_server(() => {
+    zoe = new_contact(new_tenant("Zenith"), "zoe")
+    since = checkpoint()
+    for _ in 0..5 { _ = mailed_code(zoe) }
+
+    for n in 0..4 {
+      wait(14m, jumps: 2)
+      if n == 2 {
+        kill()
+        start([])
+      }
+
+      expect zoe.client.post("/me/email/code", "").status() == 202
+      wait(10s)
+      expect since.outgoing_calls("MAIL zoe@example.com").size == 5
+    }
+
+    wait(5m)
+    expect send_code(zoe, mailed_code(zoe)).status() == 200
+  })
+}
+
+test "requests for codes that come at once, to two copies, can't pass the limit together" {
+  with_server(() => {
+    zoe = new_contact(new_tenant("Zenith"), "zoe")
+    since = checkpoint()
+    for _ in 0..4 { _ = mailed_code(zoe) }
+    scenarios.main_host().start_service("PORT=8200")
+    wait(2s)
+    copies = [zoe.client, zoe.client.with_port(8200)]
+    expect tasks.map_index(4, i => copies[i % 2].post("/me/email/code", "").status()) == [202; 4]
+    wait(20s)
+    expect since.outgoing_calls("MAIL zoe@example.com").size == 5
+  })
+}
+
+test "a contact can't have codes mailed to stranger after stranger" {
+  with_server(() => {
+    zenith = new_tenant("Zenith")
+    zoe = new_contact(zenith, "zoe")
+    for n in 0..=20 {
+      expect set_address(zoe, "stranger{n}@example.com").status() == 200
+      expect zoe.client.post("/me/email/code", "").status() == if n < 20 { 202 } else { 429 }
+    }
+
+    expect new_contact(zenith, "zak").client.post("/me/email/code", "").status() == 202
+  })
+}
+
+test "someone who takes my address uses up their own five codes, and none of mine" {
+  with_server(() => {
+    zoe = new_contact(new_tenant("Zenith"), "zoe")
+    bob = contact_at("zoe@example.com", new_tenant("Bolt"), "bob")
+    bobs = List.filled_by(5, _ => mailed_code(bob))
+    expect try_for_code(bob) is none
+
+    zoes = mailed_code(zoe)
+    expect is_refused(send_code(zoe, bobs[0]), 403, "bad_code")
+    expect send_code(zoe, zoes).status() == 200
+    for email in ["bob@example.com", "zoe@example.com"] {
+      expect set_address(bob, email).status() == 200
+    }
+
+    expect try_for_code(bob) is none
   })
 }
 
@@ -200,7 +368,7 @@ test "whatever goes wrong with a request, I can still be sent five codes" {
     since = checkpoint()
     simulate(() => { _ = zoe.client.post("/me/email/code", "") })
     expect request_status(zoe) == 202
-    expect scenarios.becomes_true(15m, () => not since.outgoing_calls("MAIL").is_empty())
+    expect becomes_true(15m, () => not since.outgoing_calls("MAIL").is_empty())
   })
 }
 

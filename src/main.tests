@@ -320,7 +320,7 @@ test "each route keeps tenants apart" {
   ])
 }
 
-// The search can't read mail, so it can't replay a confirmation. addresses.tests covers that route.
+// The search can't read mail, so it can't replay a confirmation. codes.tests covers that route.
 test "no request breaks one of the database's rules or gets a 500" (seed: request_search.Seed) {
   set_time_limit(10m)
   request_search.run(with_server, seed, set_up_customer, requests: 250)

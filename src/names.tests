@@ -1,7 +1,8 @@
-// Labels and tenants' names that an earlier build stored.
+// Which labels and tenants' names count as the same, and so are taken.
 import json
 import random
 import sql
+import tasks
 import unicode
 import server/scenarios { Reply }
 import ./scenes {
@@ -11,16 +12,11 @@ import ./scenes {
 
 with scenarios
 
-// How many migrations two builds had. The first stored a name just as it was typed, and the other
-// in one spelling, which it only compared with the bytes of the rest.
-const first_build = 20
-const later_build = 45
-
 fn post_label(label: Str) -> Reply {
   admin().post("/ports", json.object().put("tenant_id", 1).put("label", label).finish())
 }
 
-fn post_name(name: Str) -> Reply {
+fn post_tenant(name: Str) -> Reply {
   admin().post("/tenants", json.object().put("name", name).finish())
 }
 
@@ -29,12 +25,92 @@ fn listed(path: Str, field: Str) -> List<Text> {
   List.filled_by(page.int_at("items.size"), at => page.text_at("items.{at}.{field}"))
 }
 
+test "a tenant's name ignores case, and is shown as it was typed" {
+  with_server(() => {
+    _ = new_tenant("Acme")
+    for name in ["ACME", "acme"] { expect is_refused(post_tenant(name), 409, "name_taken") }
+    expect post_tenant("Acme 2").status() == 201
+    expect listed("/tenants", "name") == ["Acme", "Acme 2"]
+  })
+}
+
+// These come with text that's pasted from a web page, a spreadsheet or a file's name.
+test "a hidden character or another spelling of a letter doesn't make a second port or tenant" {
+  with_server(() => {
+    _ = new_port(new_tenant("Ä 1"), "Ä 1")
+    statuses = ["Ä 1\u{a0}", "Ä\u{a0}1", "Ä \u{200b}1", "\u{feff}Ä 1", "A\u{308} 1"].map(twin => [
+      admin()
+        .post("/ports", json.object().put("tenant_id", 1).put("label", twin).finish())
+        .status(),
+      admin().post("/tenants", json.object().put("name", twin).finish()).status(),
+    ])
+
+    expect statuses == [[400, 400], [400, 400], [400, 400], [400, 400], [409, 409]]
+  })
+}
+
 test "an older form of a character is stored as its usual one, which is then taken" {
   with_server(() => {
-    added = post_name("\u{fa19}田通信")
+    added = post_tenant("\u{fa19}田通信")
     expect added.status() == 201 and added.text_at("name") == "\u{795e}田通信"
-    expect is_refused(post_name("\u{795e}田通信"), 409, "name_taken")
+    expect is_refused(post_tenant("\u{795e}田通信"), 409, "name_taken")
   })
+}
+
+// Which letters beyond ASCII have a case depends on the database's locale, so for those this only
+// asks that names and labels agree.
+test "a name is taken just when it would be as a label, in whatever case it's typed" {
+  set_time_limit(5m)
+  var rng = random.new(each(1, 2, 3))
+  letters = ["a", "A", "i", "I", "ä", "Ä", "A\u{308}", "σ", "ς", "Σ", "%", "_"]
+  with_server(() => {
+    var accepted: List<Text> = []
+    for _ in 0..80 {
+      name = List.filled_by(2, _ => letters[rng.below(letters.size)]).join("")
+      status = post_tenant(name).status()
+      port = json.object().put("tenant_id", 1).put("label", name).finish()
+      expect status == admin().post("/ports", port).status()
+      if name.is_ascii() {
+        expect status
+          == if accepted.any(other => other.equals_no_case_ascii(name)) { 409 } else { 201 }
+      }
+
+      if status == 201 { accepted.push(unicode.nfc(name)) }
+    }
+
+    expect listed("/tenants", "name") == accepted
+  })
+}
+
+test "when staff race to add one name in three cases, only one is added" {
+  set_time_limit(5m)
+  with_server(() => {
+    names = ["Acme", "ACME", "acme"]
+    replies = simulate(only: [], () => tasks.map_index(3, i => post_tenant(names[i])))
+    expect replies.count(reply => is_refused(reply, 409, "name_taken")) == 2
+    expect listed("/tenants", "name").size == 1
+  })
+}
+
+// ## Those that an earlier build stored
+
+// How many migrations two builds had. The first stored a name just as it was typed, and the other
+// in one spelling, which it only compared with the bytes of the rest.
+const first_build = 20
+const later_build = 45
+
+test "tenants whose names already differ only by case go on working, and keep the name taken" {
+  with_old_database(
+    29,
+    ["insert into tenant (name) values ('Acme'), ('Zenith'), ('ACME'), ('aCme')"],
+    () => {
+      expect listed("/tenants", "name") == ["Acme", "Zenith", "ACME", "aCme"]
+      expect [1, 3, 4].map(id => new_port(id, "P-{id}")) == [1, 2, 3]
+      for name in ["acme", "ACME", "ZENITH"] {
+        expect is_refused(post_tenant(name), 409, "name_taken")
+      }
+    },
+  )
 }
 
 test "a label and a name that were stored with a separate accent stay taken, and as they were" {
@@ -49,7 +125,7 @@ test "a label and a name that were stored with a separate accent stay taken, and
       expect is_refused(post_label(twin), 409, "label_taken")
     }
 
-    for twin in [name, "Z\u{e9}nith"] { expect is_refused(post_name(twin), 409, "name_taken") }
+    for twin in [name, "Z\u{e9}nith"] { expect is_refused(post_tenant(twin), 409, "name_taken") }
     expect post_label("Sud-1").status() == 201
     expect listed("/ports", "label") == [label, "Sud-1"] and listed("/tenants", "name") == [name]
   })
@@ -74,12 +150,12 @@ test "twins that were already stored go on working, and keep out a third" {
     }
 
     for label in labels { expect is_refused(post_label(label), 409, "label_taken") }
-    for name in names { expect is_refused(post_name(name), 409, "name_taken") }
+    for name in names { expect is_refused(post_tenant(name), 409, "name_taken") }
   })
 }
 
 // Each of these is one letter, in the ways that it can be typed.
-const letters: List<List<Text>> = [
+const spellings: List<List<Text>> = [
   ["u"],
   ["\u{fc}", "u\u{308}"],
   ["\u{1ec7}", "\u{1eb9}\u{302}", "\u{ea}\u{323}", "e\u{323}\u{302}", "e\u{302}\u{323}"],
@@ -90,8 +166,8 @@ const letters: List<List<Text>> = [
 
 // Returns which two letters it has, and one way to type them.
 fn draw_word(edit rng: random.Rng) -> (List<Int>, Text) {
-  word = List.filled_by(2, _ => rng.below(letters.size))
-  (copy word, word.map(at => copy letters[at][rng.below(letters[at].size)]).join(""))
+  word = List.filled_by(2, _ => rng.below(spellings.size))
+  (copy word, word.map(at => copy spellings[at][rng.below(spellings[at].size)]).join(""))
 }
 
 test "a label or a name is taken just if one with the same letters is stored, by whichever build" {
@@ -114,7 +190,7 @@ test "a label or a name is taken just if one with the same letters is stored, by
     for _ in 0..80 {
       (word, typed) = draw_word(edit rng)
       status = if taken.has(word) { 409 } else { 201 }
-      expect post_label(typed).status() == status and post_name(typed).status() == status
+      expect post_label(typed).status() == status and post_tenant(typed).status() == status
       taken.add(word)
     }
 

@@ -1,4 +1,3 @@
-import json
 import tasks
 import server/scenarios { Reply, day, kill, move_clock, start, wait }
 import ./scenes {
@@ -27,21 +26,6 @@ test "only staff register a port, and only once" {
     expect admin().post("/ports", `{"tenant_id":9,"label":"A-2"}`).status() == 404
     ann = new_contact(acme, "ann")
     expect ann.client.post("/ports", `{"tenant_id":1,"label":"A-2"}`).status() == 403
-  })
-}
-
-// These come with text that's pasted from a web page, a spreadsheet or a file's name.
-test "a hidden character or another spelling of a letter doesn't make a second port or tenant" {
-  with_server(() => {
-    _ = new_port(new_tenant("Ä 1"), "Ä 1")
-    statuses = ["Ä 1\u{a0}", "Ä\u{a0}1", "Ä \u{200b}1", "\u{feff}Ä 1", "A\u{308} 1"].map(twin => [
-      admin()
-        .post("/ports", json.object().put("tenant_id", 1).put("label", twin).finish())
-        .status(),
-      admin().post("/tenants", json.object().put("name", twin).finish()).status(),
-    ])
-
-    expect statuses == [[400, 400], [400, 400], [400, 400], [400, 400], [409, 409]]
   })
 }
 
