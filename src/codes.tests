@@ -3,11 +3,12 @@ import random
 import tasks
 import server/scenarios { Reply, becomes_true, checkpoint, kill, move_clock, set_peer, start, wait }
 import ./scenes {
-  Person, admin, approve, confirm_address, sheet_rows, with_room, write_rows, is_refused,
-  mailed_code, new_contact, new_tenant, send_code, set_address, with_server,
+  Person, admin, approve, confirm_address, sheet_rows, start_second_copy, with_room, write_rows,
+  is_refused, mailed_code, new_contact, new_tenant, send_code, set_address, with_server,
 }
+import ./database
 
-with scenarios
+with scenarios, database
 
 fn contact_at(email: Str, tenant_id: Int, name: Str) -> Person {
   person = new_contact(tenant_id, name)
@@ -18,6 +19,8 @@ fn contact_at(email: Str, tenant_id: Int, name: Str) -> Person {
 fn is_confirmed(person: Person) -> Bool {
   person.client.get("/me").json_at("is_confirmed") == "true"
 }
+
+fn request_status(person: Person) -> Int { person.client.post("/me/email/code", "").status() }
 
 // Asks for a code, which gets 202, and returns it if one is mailed.
 fn try_for_code(person: Person) -> Text? {
@@ -255,10 +258,8 @@ test "requests for codes that come at once, to two copies, can't pass the limit 
     zoe = new_contact(new_tenant("Zenith"), "zoe")
     since = checkpoint()
     for _ in 0..4 { _ = mailed_code(zoe) }
-    scenarios.main_host().start_service("PORT=8200")
-    wait(2s)
-    copies = [zoe.client, zoe.client.with_port(8200)]
-    expect tasks.map_index(4, i => copies[i % 2].post("/me/email/code", "").status()) == [202; 4]
+    copies = [zoe, start_second_copy(zoe)]
+    expect tasks.map_index(4, i => request_status(copies[i % 2])) == [202; 4]
     wait(20s)
     expect since.outgoing_calls("MAIL zoe@example.com").size == 5
   })
@@ -296,8 +297,6 @@ test "someone who takes my address uses up their own five codes, and none of min
 }
 
 // ## Requests that are refused
-
-fn request_status(person: Person) -> Int { person.client.post("/me/email/code", "").status() }
 
 // What a proxy passes on of a client at this IP address.
 fn forwarded_for(person: Person, ip_address: Str) -> Person {

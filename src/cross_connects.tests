@@ -5,7 +5,7 @@ import ./scenes {
   with_room,
 }
 
-with scenarios
+with scenarios, database
 
 test "a request names the requester's own port and another tenant's contact" {
   with_room(room => {

@@ -3,7 +3,7 @@ import sql
 import server/scenarios
 import ./scenes { age_letters, approve, ask, complaint, confirm_address, with_room, write_rows }
 
-with scenarios
+with scenarios, database
 
 // Cross-connect 1 is a work order from port 1 to port 3, and 2 is a request from port 2. Ann is
 // contact 2 of tenant 1, and Zoe, who is confirmed, is contact 3 of tenant 2.

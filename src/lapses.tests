@@ -2,11 +2,11 @@ import tasks
 import server/scenarios { becomes_true, day, kill, move_clock, start }
 import server/test_db
 import ./scenes {
-  admin, approve, ask, confirm_address, is_refused, new_contact, send_letter, set_address,
+  admin, approve, ask, confirm_address, is_refused, new_contact, race, send_letter, set_address,
   status_of, with_room,
 }
 
-with scenarios
+with scenarios, database
 
 fn saved_statuses() -> Text {
   rows = test_db.rows("select status from cross_connect order by id")
@@ -67,9 +67,7 @@ test "the nightly check goes on until it has had every letter, however small its
 
     kill()  // so that this test's is the only check
     move_clock(day * 86)
-    with db.Pool = db.new_pool(), db.Db = test_db.of_scene() {
-      check_letters(limit) catch e { panic("the check failed: {e.operator_message()}") }
-    }
+    check_letters(limit) catch e { panic("the check failed: {e.operator_message()}") }
 
     expect saved_statuses() == "lapsed lapsed lapsed approved approved approved"
     warned = test_db.rows("select cross_connect_id from notice where kind = 'expiring' order by 1")
@@ -135,19 +133,12 @@ test "a letter that had already expired keeps that reason when its contact's add
 
 test "a letter that races a change of address never stands" {
   set_time_limit(5m)
-  head_start = each(0s, 1ms, 5ms)  // Without one, the letter seldom wins.
   with_room(room => {
     confirm_address(room.zoe)
     id = ask(room.ann, room.a_ports[0], room.zoe).int_at("id")
-    (letter, change) = simulate(
-      only: [],
-      () => tasks.all(
-        () => send_letter(room.zoe, id, room.z_ports[0]),
-        () => {
-          if head_start > 0s { scenarios.wait(head_start) }
-          set_address(room.zoe, "z@example.com")
-        },
-      ),
+    (letter, change) = race(
+      () => send_letter(room.zoe, id, room.z_ports[0]),
+      () => set_address(room.zoe, "z@example.com"),
     )
     expect change.status() == 200
     if letter.status() == 201 {

@@ -1,36 +1,22 @@
 // Which labels and tenants' names count as the same, and so are taken.
-import json
 import random
 import sql
 import tasks
 import unicode
-import server/scenarios { Reply }
+import server/scenarios
 import ./scenes {
-  admin, ask, hand_over, is_refused, new_contact, new_port, new_tenant, with_old_database,
-  with_server,
+  admin, all_labels, post_port, post_tenant, tenant_names, ask, hand_over, is_refused, new_contact,
+  new_port, new_tenant, with_old_database, with_server,
 }
 
 with scenarios
-
-fn post_label(label: Str) -> Reply {
-  admin().post("/ports", json.object().put("tenant_id", 1).put("label", label).finish())
-}
-
-fn post_tenant(name: Str) -> Reply {
-  admin().post("/tenants", json.object().put("name", name).finish())
-}
-
-fn listed(path: Str, field: Str) -> List<Text> {
-  page = admin().get(path)
-  List.filled_by(page.int_at("items.size"), at => page.text_at("items.{at}.{field}"))
-}
 
 test "a tenant's name ignores case, and is shown as it was typed" {
   with_server(() => {
     _ = new_tenant("Acme")
     for name in ["ACME", "acme"] { expect is_refused(post_tenant(name), 409, "name_taken") }
     expect post_tenant("Acme 2").status() == 201
-    expect listed("/tenants", "name") == ["Acme", "Acme 2"]
+    expect tenant_names() == ["Acme", "Acme 2"]
   })
 }
 
@@ -38,13 +24,8 @@ test "a tenant's name ignores case, and is shown as it was typed" {
 test "a hidden character or another spelling of a letter doesn't make a second port or tenant" {
   with_server(() => {
     _ = new_port(new_tenant("Ä 1"), "Ä 1")
-    statuses = ["Ä 1\u{a0}", "Ä\u{a0}1", "Ä \u{200b}1", "\u{feff}Ä 1", "A\u{308} 1"].map(twin => [
-      admin()
-        .post("/ports", json.object().put("tenant_id", 1).put("label", twin).finish())
-        .status(),
-      admin().post("/tenants", json.object().put("name", twin).finish()).status(),
-    ])
-
+    twins = ["Ä 1\u{a0}", "Ä\u{a0}1", "Ä \u{200b}1", "\u{feff}Ä 1", "A\u{308} 1"]
+    statuses = twins.map(twin => [post_port(1, twin).status(), post_tenant(twin).status()])
     expect statuses == [[400, 400], [400, 400], [400, 400], [400, 400], [409, 409]]
   })
 }
@@ -68,8 +49,7 @@ test "a name is taken just when it would be as a label, in whatever case it's ty
     for _ in 0..80 {
       name = List.filled_by(2, _ => letters[rng.below(letters.size)]).join("")
       status = post_tenant(name).status()
-      port = json.object().put("tenant_id", 1).put("label", name).finish()
-      expect status == admin().post("/ports", port).status()
+      expect status == post_port(1, name).status()
       if name.is_ascii() {
         expect status
           == if accepted.any(other => other.equals_no_case_ascii(name)) { 409 } else { 201 }
@@ -78,7 +58,7 @@ test "a name is taken just when it would be as a label, in whatever case it's ty
       if status == 201 { accepted.push(unicode.nfc(name)) }
     }
 
-    expect listed("/tenants", "name") == accepted
+    expect tenant_names() == accepted
   })
 }
 
@@ -88,7 +68,7 @@ test "when staff race to add one name in three cases, only one is added" {
     names = ["Acme", "ACME", "acme"]
     replies = simulate(only: [], () => tasks.map_index(3, i => post_tenant(names[i])))
     expect replies.count(reply => is_refused(reply, 409, "name_taken")) == 2
-    expect listed("/tenants", "name").size == 1
+    expect tenant_names().size == 1
   })
 }
 
@@ -104,7 +84,7 @@ test "tenants whose names already differ only by case go on working, and keep th
     29,
     ["insert into tenant (name) values ('Acme'), ('Zenith'), ('ACME'), ('aCme')"],
     () => {
-      expect listed("/tenants", "name") == ["Acme", "Zenith", "ACME", "aCme"]
+      expect tenant_names() == ["Acme", "Zenith", "ACME", "aCme"]
       expect [1, 3, 4].map(id => new_port(id, "P-{id}")) == [1, 2, 3]
       for name in ["acme", "ACME", "ZENITH"] {
         expect is_refused(post_tenant(name), 409, "name_taken")
@@ -122,12 +102,12 @@ test "a label and a name that were stored with a separate accent stay taken, and
 
   with_old_database(first_build, old_rows, () => {
     for twin in [label, "S\u{fc}d-1", "s\u{fc}d-1"] {
-      expect is_refused(post_label(twin), 409, "label_taken")
+      expect is_refused(post_port(1, twin), 409, "label_taken")
     }
 
     for twin in [name, "Z\u{e9}nith"] { expect is_refused(post_tenant(twin), 409, "name_taken") }
-    expect post_label("Sud-1").status() == 201
-    expect listed("/ports", "label") == [label, "Sud-1"] and listed("/tenants", "name") == [name]
+    expect post_port(1, "Sud-1").status() == 201
+    expect all_labels() == [label, "Sud-1"] and tenant_names() == [name]
   })
 }
 
@@ -140,7 +120,7 @@ test "twins that were already stored go on working, and keep out a third" {
   ]
 
   with_old_database(later_build, old_rows, () => {
-    expect listed("/ports", "label") == labels and listed("/tenants", "name") == names
+    expect all_labels() == labels and tenant_names() == names
     cy = new_contact(new_tenant("Cora"), "cy")
     for id in [1, 2] {
       asked = ask(new_contact(id, "owner{id}"), id, cy)
@@ -149,7 +129,7 @@ test "twins that were already stored go on working, and keep out a third" {
       expect hand_over(id, cy.tenant_id).text_at("label") == labels[id - 1]
     }
 
-    for label in labels { expect is_refused(post_label(label), 409, "label_taken") }
+    for label in labels { expect is_refused(post_port(1, label), 409, "label_taken") }
     for name in names { expect is_refused(post_tenant(name), 409, "name_taken") }
   })
 }
@@ -190,11 +170,11 @@ test "a label or a name is taken just if one with the same letters is stored, by
     for _ in 0..80 {
       (word, typed) = draw_word(edit rng)
       status = if taken.has(word) { 409 } else { 201 }
-      expect post_label(typed).status() == status and post_tenant(typed).status() == status
+      expect post_port(1, typed).status() == status and post_tenant(typed).status() == status
       taken.add(word)
     }
 
-    expect listed("/ports", "label")[..stored.size] == stored
-    expect listed("/tenants", "name")[..stored.size] == stored
+    expect all_labels()[..stored.size] == stored
+    expect tenant_names()[..stored.size] == stored
   })
 }

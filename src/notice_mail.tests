@@ -1,11 +1,10 @@
 import server/scenarios { Checkpoint, OutgoingCall, checkpoint, move_clock, wait }
-import server/test_db
 import ./scenes {
   admin, approve, ask, confirm_address, finish, listed_in, mail_to, mailed_code, new_port,
   new_technician, notices_of, set_address, with_five_people, with_new_token,
 }
 
-with scenarios
+with scenarios, database
 
 test "both sides are mailed each notice once, whatever their token, and nobody else is" {
   with_five_people((room, _) => {
@@ -170,11 +169,7 @@ test "mail about notices uses up none of an address's codes" {
 // Asks about Zoe's first notice, as a try does once the relay has all but the mail's last line.
 fn would_hand_over(kind: mail_rules.MailKind) -> Bool {
   attempt = Attempt { kind, contact_id: 3, email: "zoe@example.com", first: 1, last: 1 }
-  with db.Pool = db.new_pool(), db.Db = test_db.of_scene() {
-    db.transaction(tx => hand_over(edit tx, attempt)) catch e {
-      panic("the transaction failed: {e.operator_message()}")
-    }
-  }
+  database.in_transaction(tx => hand_over(edit tx, attempt))
 }
 
 test "a mail is only finished once, and only if its address is still the same and as confirmed" {

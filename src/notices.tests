@@ -1,14 +1,14 @@
 import tasks
-import server/db { Db }
+import server/db
 import server/scenarios { checkpoint, day, move_clock, wait }
-import server/test_db
 import ./scenes {
   Person, admin, age_letters, approve, ask, confirm_address, finish, is_refused, new_port,
   new_technician, notices_of, send_letter, set_address, with_five_people, with_new_token,
   with_old_database, with_room, with_token,
 }
+import ./database
 
-with scenarios
+with scenarios, database
 
 fn cancel(person: Person, id: Int) -> Int {
   person.client.post("/cross-connects/{id}/cancel", "").status()
@@ -140,14 +140,10 @@ test "a warning is due from 336 hours before a letter runs out until it does, to
   with_room(room => {
     confirm_address(room.zoe)
     expect approve(room, 0) == 1 and finish(admin(), approve(room, 1)).status() == 200
-    with db.Pool = db.new_pool(), Db = test_db.of_scene() {
-      db.transaction(tx => {
-        for statement in age_letters(2160h - left) { tx.execute(db.unchecked(statement)) }
-        _ = tell_of_expiring(edit tx, access.cross_connects_for_lapses(), limit: 1)
-      }) catch e {
-        panic("the transaction failed: {e.operator_message()}")
-      }
-    }
+    database.in_transaction(tx => {
+      for statement in age_letters(2160h - left) { tx.execute(db.unchecked(statement)) }
+      _ = tell_of_expiring(edit tx, access.cross_connects_for_lapses(), limit: 1)
+    })
 
     expect notices_of(room.ann).has("1 expiring") == is_due
   })

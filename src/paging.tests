@@ -2,8 +2,9 @@
 import json
 import server/scenarios { TestClient }
 import ./scenes { Person, admin, new_contact, new_tenant, with_server, write_rows }
+import ./database
 
-with scenarios
+with scenarios, database
 
 const row_count = 330
 

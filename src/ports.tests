@@ -2,8 +2,8 @@ import tasks
 import server/scenarios { Reply, day, kill, move_clock, start, wait }
 import ./scenes {
   Person, Room, admin, approve, ask, confirm_address, finish, hand_over, is_refused, labels_of,
-  new_contact, new_port, new_technician, new_tenant, notices_of, send_letter, sheet_rows, status_of,
-  with_old_database, with_room, with_server, with_token,
+  new_contact, new_port, new_technician, new_tenant, notices_of, race, send_letter, sheet_rows,
+  status_of, with_old_database, with_room, with_server, with_token,
 }
 
 with scenarios
@@ -180,25 +180,6 @@ test "a letter that has run out doesn't hold up a handover, which saves its laps
   })
 }
 
-// Sends a request while staff hand the port to Bob's tenant, with a head start for each in some
-// runs. Returns its reply, and the handover's.
-fn race_handover(port: Int, bob: Person, send: concurrent fn() -> Reply) -> (Reply, Reply) {
-  head_start = each(-5ms, -1ms, 0s, 1ms, 5ms)
-  simulate(
-    only: [],
-    () => tasks.all(
-      () => {
-        if head_start < 0s { wait(-head_start) }
-        send()
-      },
-      () => {
-        if head_start > 0s { wait(head_start) }
-        hand_over(port, bob.tenant_id)
-      },
-    ),
-  )
-}
-
 fn expect_one_winner(taken: Reply, handed: Reply, bob: Person) {
   if taken.status() == 201 {
     expect is_refused(handed, 409, "port_in_use") and labels_of(bob) == []
@@ -211,7 +192,8 @@ test "of a request and a handover of its port at once, just one succeeds" {
   set_time_limit(5m)
   with_bob((room, bob) => {
     port = room.a_ports[0]
-    (asked, handed) = race_handover(port, bob, () => ask(room.ann, port, room.zoe))
+    (asked, handed) =
+      race(() => ask(room.ann, port, room.zoe), () => hand_over(port, bob.tenant_id))
     expect_one_winner(asked, handed, bob)
   })
 }
@@ -220,7 +202,8 @@ test "of a letter and a handover of its port at once, just one succeeds" {
   set_time_limit(5m)
   with_bob((room, bob) => {
     (id, port) = (ask(room.ann, room.a_ports[0], room.zoe).int_at("id"), room.z_ports[0])
-    (letter, handed) = race_handover(port, bob, () => send_letter(room.zoe, id, port))
+    (letter, handed) =
+      race(() => send_letter(room.zoe, id, port), () => hand_over(port, bob.tenant_id))
     expect_one_winner(letter, handed, bob)
   })
 }

@@ -6,8 +6,9 @@ import ./scenes {
   Person, Room, admin, approve, ask, confirm_address, finish, hand_over, mailed_code, new_contact,
   new_port, new_room, new_tenant, send_code, send_letter, set_address, with_server, write_rows,
 }
+import ./database
 
-with scenarios
+with scenarios, database
 
 // Eve has asked Zoe for a cross-connect, and Ann has asked Eve for `awaiting_letter`.
 data Outsider { eve: Person, free_port: Int, awaiting_letter: Int }

@@ -7,11 +7,12 @@ import server/scenarios {
 import ./mail_text
 import ./scenes {
   Person, admin, approve, ask, confirm_address, listed_in, mail_to, mailed_code, new_contact,
-  new_port, notices_of, send_letter, set_address, with_five_people, with_old_database, with_room,
-  write_rows,
+  new_port, notices_of, send_letter, set_address, start_second_copy, with_five_people,
+  with_old_database, with_room, write_rows,
 }
+import ./database
 
-with scenarios
+with scenarios, database
 
 test "mail outlasts an outage and a restart, and goes by the address at each try" {
   outage = each(scenarios.PeerResponse.down, :stall)
@@ -40,13 +41,6 @@ test "mail outlasts an outage and a restart, and goes by the address at each try
     wait(2m)
     expect mail_to("zoe@zenith.example", confirmed).map(listed_in) == [both]
   })
-}
-
-// Ann's client at a second copy of the server, on the same database.
-fn start_second_copy(ann: Person) -> Person {
-  scenarios.main_host().start_service("PORT=8200")
-  wait(2s)
-  Person { ..ann, client: ann.client.with_port(8200) }
 }
 
 test "two copies send one mail for 250 notices, which lists the oldest 100" {

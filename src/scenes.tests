@@ -4,10 +4,11 @@ import csv
 import json { Json }
 import smtp
 import sql
-import server/db { Db, Schema }
+import tasks
+import server/db { Schema }
 import server/scenarios {
   Checkpoint, OutgoingCall, Reply, TestClient, as_user, becomes_true, checkpoint, last_as_reply,
-  mail_relay_address,
+  mail_relay_address, wait,
 }
 import server/test_db
 import ./database
@@ -42,9 +43,11 @@ pub fn is_refused(reply: Reply, status: Int, code: Str) -> Bool {
   reply.status() == status and reply.text_at("code") == code
 }
 
-pub fn new_tenant(name: Str) -> Int {
-  admin().post("/tenants", json.object().put("name", name).finish()).int_at("id")
+pub fn post_tenant(name: Str) -> Reply {
+  admin().post("/tenants", json.object().put("name", name).finish())
 }
+
+pub fn new_tenant(name: Str) -> Int { post_tenant(name).int_at("id") }
 
 pub fn sign_in(name: Str, account_id: Int) -> TestClient {
   with_token(name, admin().post("/accounts/{account_id}/token", "").text_at("token"))
@@ -90,19 +93,25 @@ pub fn set_address(person: Person, email: Str) -> Reply {
   person.client.put("/me/email", json.object().put("email", email).finish())
 }
 
-pub fn new_port(tenant_id: Int, label: Str) -> Int {
-  body = json.object().put("tenant_id", tenant_id).put("label", label).finish()
-  admin().post("/ports", body).int_at("id")
+pub fn post_port(tenant_id: Int, label: Str) -> Reply {
+  admin().post("/ports", json.object().put("tenant_id", tenant_id).put("label", label).finish())
 }
+
+pub fn new_port(tenant_id: Int, label: Str) -> Int { post_port(tenant_id, label).int_at("id") }
 
 pub fn hand_over(port_id: Int, tenant_id: Int, by: TestClient = admin()) -> Reply {
   by.put("/ports/{port_id}/tenant", json.object().put("tenant_id", tenant_id).finish())
 }
 
-pub fn labels_of(person: Person) -> List<Text> {
-  listed = person.client.get("/ports")
-  List.filled_by(listed.int_at("items.size"), at => listed.text_at("items.{at}.label"))
+// One field of each item on a list's first page.
+fn listed(client: TestClient, path: Str, field: Str) -> List<Text> {
+  page = client.get(path)
+  List.filled_by(page.int_at("items.size"), at => page.text_at("items.{at}.{field}"))
 }
+
+pub fn labels_of(person: Person) -> List<Text> { listed(person.client, "/ports", "label") }
+pub fn all_labels() -> List<Text> { listed(admin(), "/ports", "label") }
+pub fn tenant_names() -> List<Text> { listed(admin(), "/tenants", "name") }
 
 // Ann works for Acme, whose ports are A-1 and A-2, and Zoe for Zenith, which has Z-1 and Z-2.
 pub data Room { ann: Person, zoe: Person, a_ports: List<Int>, z_ports: List<Int> }
@@ -165,6 +174,35 @@ pub fn finish(technician: TestClient, id: Int) -> Reply {
   technician.post("/work-orders/{id}/done", "")
 }
 
+// Does two things at once. The test is run with a head start for each, and with none, or one of
+// them would seldom win.
+pub fn race<A: Owned, B: Owned>(
+  first: concurrent fn() -> A,
+  second: concurrent fn() -> B,
+) -> (A, B) {
+  head_start = each(-5ms, -1ms, 0s, 1ms, 5ms)
+  simulate(
+    only: [],
+    () => tasks.all(
+      () => {
+        if head_start < 0s { wait(-head_start) }
+        first()
+      },
+      () => {
+        if head_start > 0s { wait(head_start) }
+        second()
+      },
+    ),
+  )
+}
+
+// Starts a second copy of the server on the same database, and returns the person's client there.
+pub fn start_second_copy(person: Person) -> Person {
+  scenarios.main_host().start_service("PORT=8200")
+  wait(2s)
+  Person { ..person, client: person.client.with_port(8200) }
+}
+
 // All of the person's notices, in words such as "2 canceled z_side".
 pub fn notices_of(person: Person) -> List<Text> {
   var found = List<Text>(), cursor = ""
@@ -217,12 +255,10 @@ pub fn sheet_rows(technician: TestClient) -> List<List<Text>> {
 
 // Runs the statements as one transaction, straight on the database, and returns its complaint.
 pub fn complaint(statements: [Sql]) -> Text {
-  with db.Pool = db.new_pool(), Db = test_db.of_scene() {
-    db.transaction(
-      tx => for statement in statements { tx.execute(db.unchecked(statement)) }
-    ) catch e {
-      return e.operator_message()
-    }
+  db.transaction(
+    tx => for statement in statements { tx.execute(db.unchecked(statement)) }
+  ) catch e {
+    return e.operator_message()
   }
 
   "none"

@@ -5,8 +5,8 @@ import tasks
 import server/scenarios { Reply, kill, start, wait }
 import ./scenes {
   Person, Room, admin, ask, confirm_address, finish, is_refused, mailed_code, new_contact, new_port,
-  send_code, send_letter, set_address, sheet_rows, status_of, with_new_token, with_old_database,
-  with_room, with_token,
+  race, send_code, send_letter, set_address, sheet_rows, status_of, with_new_token,
+  with_old_database, with_room, with_token,
 }
 
 with scenarios
@@ -109,31 +109,12 @@ test "a new token affects no colleague, and its refusal has its place among the 
 
 // ## Requests that overlap a replacement
 
-// Sends a request while staff replace the person's token, with a head start for each in some runs.
-// Returns its reply, and the person with their new token.
-fn race_new_token(person: Person, send: concurrent fn() -> Reply) -> (Reply, Person) {
-  head_start = each(-5ms, -1ms, 0s, 1ms, 5ms)
-  simulate(
-    only: [],
-    () => tasks.all(
-      () => {
-        if head_start < 0s { wait(-head_start) }
-        send()
-      },
-      () => {
-        if head_start > 0s { wait(head_start) }
-        with_new_token(person)
-      },
-    ),
-  )
-}
-
 test "a code that's on its way when its token is replaced never counts for the next token" {
   set_time_limit(5m)
   with_requests(room => {
     zoe = with_new_token(room.zoe)
     code = mailed_code(zoe)
-    (confirmed, successor) = race_new_token(zoe, () => send_code(zoe, code))
+    (confirmed, successor) = race(() => send_code(zoe, code), () => with_new_token(zoe))
     expect confirmed.status() is 200 | 401
     expect standing(successor) == (true, false)
     expect is_refused(send_letter(successor, 2, room.z_ports[1]), 403, "token_unconfirmed")
@@ -159,7 +140,8 @@ test "a code whose body is still arriving when its token is replaced is refused,
 test "a letter that races its token's replacement either stands or is refused" {
   set_time_limit(5m)
   with_requests(room => {
-    (letter, _) = race_new_token(room.zoe, () => send_letter(room.zoe, 2, room.z_ports[1]))
+    (letter, _) =
+      race(() => send_letter(room.zoe, 2, room.z_ports[1]), () => with_new_token(room.zoe))
     if letter.status() == 201 {
       expect orders_on_sheet() == ["1", "2"]
     } else {

@@ -1,8 +1,7 @@
 import tasks
-import server/db { Db }
+import server/db
 import server/row
 import server/scenarios { day, move_clock, wait }
-import server/test_db
 import ./lapses
 import ./rules { Contact }
 import ./scenes {
@@ -10,7 +9,7 @@ import ./scenes {
   new_port, new_technician, new_tenant, send_letter, set_address, sheet_rows, status_of, with_room,
 }
 
-with scenarios
+with scenarios, database
 
 test "the sheet has just the approved work orders, and each is done once" {
   with_room(room => {
@@ -83,37 +82,33 @@ test "an expired letter is off the sheet and refused, before the nightly check" 
 data Verdicts { is_installable: Bool, is_on_sheet: Bool, shown: Details, saved: Details }
 
 fn verdicts_at(age: Duration, time_zone: Str) -> Verdicts {
-  with db.Pool = db.new_pool(), Db = test_db.of_scene() {
-    db.transaction(tx => {
-      for statement in age_letters(age) { tx.execute(db.unchecked(statement)) }
-      tx.execute(db.unchecked("select set_config('timezone', {time_zone}, true)"))
-      rows = access.cross_connects_for_lapses()
-      (order, now) = (row.required(tx.find<CrossConnect>(rows, 1)), database.now(edit tx))
-      shown = details.get(edit tx, rows.read_only(), 1)
-      expect order.issued_at == some(now - age) and shown.expires_at == some(now - age + 2160h)
+  database.in_transaction(tx => {
+    for statement in age_letters(age) { tx.execute(db.unchecked(statement)) }
+    tx.execute(db.unchecked("select set_config('timezone', {time_zone}, true)"))
+    rows = access.cross_connects_for_lapses()
+    (order, now) = (row.required(tx.find<CrossConnect>(rows, 1)), database.now(edit tx))
+    shown = details.get(edit tx, rows.read_only(), 1)
+    expect order.issued_at == some(now - age) and shown.expires_at == some(now - age + 2160h)
 
-      zoe = Contact { id: 3, tenant_id: 2, email: "zoe@example.com", is_confirmed: true }
-      is_installable = {
-        _ = rules.install(order, zoe, now)
-        true
-      } catch _ {
-        false
-      }
-
-      is_on_sheet = not installable(edit tx, rows.read_only()).is_empty()
-      _ = lapses.lapse_expired(edit tx, limit: 1)
-      checked = row.required(tx.find<CrossConnect>(rows, 1))
-      expect checked.status == shown.status
-      Verdicts {
-        is_installable,
-        is_on_sheet,
-        shown,
-        saved: details.get(edit tx, rows.read_only(), 1),
-      }
-    }) catch e {
-      panic("the transaction failed: {e.operator_message()}")
+    zoe = Contact { id: 3, tenant_id: 2, email: "zoe@example.com", is_confirmed: true }
+    is_installable = {
+      _ = rules.install(order, zoe, now)
+      true
+    } catch _ {
+      false
     }
-  }
+
+    is_on_sheet = not installable(edit tx, rows.read_only()).is_empty()
+    _ = lapses.lapse_expired(edit tx, limit: 1)
+    checked = row.required(tx.find<CrossConnect>(rows, 1))
+    expect checked.status == shown.status
+    Verdicts {
+      is_installable,
+      is_on_sheet,
+      shown,
+      saved: details.get(edit tx, rows.read_only(), 1),
+    }
+  })
 }
 
 // New York's clocks go forward on March 14, so ninety of its days are an hour short.
