@@ -1,13 +1,10 @@
 """Work on thousands of letters at once, while other people go on using the portal."""
 import concurrent.futures
-import itertools
 import json
 import threading
 import time
 
-from harness import ADMIN, add_orders, add_port, add_tenant, call, confirm, notices, post, psql, sheet, wait_for
-
-serial = itertools.count(1)
+from harness import ADMIN, Person, add_orders, add_tenant, call, notices, post, psql, serial, sheet, wait_for
 
 
 def put(token, path, body):
@@ -24,20 +21,6 @@ def age_letters(which, days):
         alter table cross_connect enable trigger user;
         commit;
         """)
-
-
-class Person:
-    """The confirmed contact of a new tenant."""
-
-    def __init__(self, name):
-        self.tenant, self.id, self.token = add_tenant(f"{name} {next(serial)}", f"{next(serial)}@example.com")
-        confirm(self.token)
-
-    def new_port(self):
-        return add_port(self.tenant, f"{self.id}-{next(serial)}")
-
-    def ask(self, port, other):
-        return post(self.token, "/cross-connects", {"a_port_id": port, "z_contact_id": other.id})["id"]
 
 
 class Room:

@@ -2,6 +2,7 @@
 import contextlib
 import csv
 import io
+import itertools
 import json
 import os
 import re
@@ -12,6 +13,7 @@ import urllib.request
 
 ADMIN = "the-admin-token-for-this-script"
 PORTS = [int(os.environ["PORT"]), int(os.environ["PORT"]) + 1]
+serial = itertools.count(1)
 
 
 @contextlib.contextmanager
@@ -108,6 +110,21 @@ def add_tenant(name, email="noc@example.com"):
 
 def add_port(tenant, label):
     return post(ADMIN, "/ports", {"tenant_id": tenant, "label": label})["id"]
+
+
+class Person:
+    """The confirmed contact of a new tenant. Their name is made up to the longest that's allowed."""
+
+    def __init__(self, name):
+        name = f"{name} {next(serial)} ".ljust(100, "Ž")
+        self.tenant, self.id, self.token = add_tenant(name, f"{next(serial)}@example.com")
+        confirm(self.token)
+
+    def new_port(self):
+        return add_port(self.tenant, f"{self.id}-{next(serial)}")
+
+    def ask(self, port, other):
+        return post(self.token, "/cross-connects", {"a_port_id": port, "z_contact_id": other.id})["id"]
 
 
 def add_orders(count, requester_id, z_contact_id, first_port):

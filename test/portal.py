@@ -1,16 +1,17 @@
 #!/usr/bin/env python3
-"""Runs two copies of the built server on one database: a whole cross-connect, a race for one port
-through both copies, races against a handover, and a sheet of 20,000 work orders with the longest
-names, which outlast a new token, and whose lapses are told in one mail."""
+"""Runs two copies of the built server on one database, through the stories that are listed at the
+end. Each has tenants of its own, and leaves the sheet empty."""
 import concurrent.futures
 import json
 import time
 
 from harness import (
-    ADMIN, add_orders, add_port, add_tenant, call, confirm, logs, notices, post, psql, sheet, two_copies, wait_for,
+    ADMIN, Person, add_orders, add_port, add_tenant, call, confirm, logs, notices, post, psql, sheet, two_copies,
+    wait_for,
 )
 
 ORDERS = 20_000
+FIRST_PORT = 1000
 
 
 def all_is_mailed():
@@ -32,68 +33,93 @@ def race_handover(port, tenant, token, path, body, head_start):
     assert (taken.result()[0], handed) in [(201, 409), (404, 200)], (taken.result(), handed)
 
 
-def check():
-    acme, ann_id, ann = add_tenant("Ä" * 100)
-    zenith, zoe_id, zoe = add_tenant("Ž" * 100)
-    confirm(ann)
-    confirm(zoe)
-
-    # Seven letters and one request of Zoe's own all want her one port.
-    z_port = add_port(zenith, "Z")
-    racers = [("/cross-connects", {"a_port_id": z_port, "z_contact_id": ann_id})]
-    for n in range(7):
-        asked = post(ann, "/cross-connects", {"a_port_id": add_port(acme, f"A{n}"), "z_contact_id": zoe_id})
-        racers.append((f"/cross-connects/{asked['id']}/letter", {"z_port_id": z_port}))
+def one_of_eight_racers_gets_the_port(ann, zoe):
+    """Seven letters and one request of Zoe's own all want her one port, through both copies."""
+    z_port = zoe.new_port()
+    racers = [("/cross-connects", {"a_port_id": z_port, "z_contact_id": ann.id})]
+    for _ in range(7):
+        racers.append((f"/cross-connects/{ann.ask(ann.new_port(), zoe)}/letter", {"z_port_id": z_port}))
     with concurrent.futures.ThreadPoolExecutor(8) as pool:
-        replies = list(pool.map(lambda n: call(zoe, "POST", *racers[n], copy=n % 2), range(8)))
+        replies = list(pool.map(lambda n: call(zoe.token, "POST", *racers[n], copy=n % 2), range(8)))
     assert sorted(status for status, _ in replies) == [201] + [409] * 7, replies
-    winner = next(json.loads(text) for status, text in replies if status == 201)
-    post(zoe, f"/cross-connects/{winner['id']}/cancel")
 
-    order = post(ann, "/cross-connects", {"a_port_id": add_port(acme, "A"), "z_contact_id": zoe_id})["id"]
-    post(zoe, f"/cross-connects/{order}/letter", {"z_port_id": z_port})
+    # None of the losers holds it once the winner has let go.
+    winner = next(json.loads(text) for status, text in replies if status == 201)
+    post(zoe.token, f"/cross-connects/{winner['id']}/cancel")
+    order = ann.ask(ann.new_port(), zoe)
+    post(zoe.token, f"/cross-connects/{order}/letter", {"z_port_id": z_port})
+    post(zoe.token, f"/cross-connects/{order}/cancel")
+
+
+def a_cable_is_installed(ann, zoe):
+    order = ann.ask(add_port(ann.tenant, "A"), zoe)
+    post(zoe.token, f"/cross-connects/{order}/letter", {"z_port_id": add_port(zoe.tenant, "Z")})
     assert [(row["work_order"], row["a_port"], row["z_port"]) for row in sheet()] == [(str(order), "A", "Z")]
     assert post(ADMIN, f"/work-orders/{order}/done")["status"] == "installed"
     assert sheet() == []
 
-    for n in range(20):
-        port = add_port(acme, f"RA{n}")
-        race_handover(port, zenith, ann, "/cross-connects", {"a_port_id": port, "z_contact_id": zoe_id}, n / 10_000)
-        order = post(ann, "/cross-connects", {"a_port_id": add_port(acme, f"RB{n}"), "z_contact_id": zoe_id})["id"]
-        port = add_port(zenith, f"RZ{n}")
-        race_handover(port, acme, zoe, f"/cross-connects/{order}/letter", {"z_port_id": port}, n / 10_000)
-        post(zoe, f"/cross-connects/{order}/cancel")
 
-    add_orders(ORDERS, ann_id, zoe_id, first_port=1000)
+def requests_and_letters_race_handovers(ann, zoe):
+    for n in range(20):
+        port = ann.new_port()
+        request = {"a_port_id": port, "z_contact_id": zoe.id}
+        race_handover(port, zoe.tenant, ann.token, "/cross-connects", request, n / 10_000)
+
+        order, port = ann.ask(ann.new_port(), zoe), zoe.new_port()
+        race_handover(port, ann.tenant, zoe.token, f"/cross-connects/{order}/letter", {"z_port_id": port}, n / 10_000)
+        post(zoe.token, f"/cross-connects/{order}/cancel")
+
+
+def many_orders_stand_until_the_address_changes(ann, zoe):
+    """These steps share their orders, which are slow to make."""
+    add_orders(ORDERS, ann.id, zoe.id, FIRST_PORT)
+    the_sheet_has_them_all()
+    assert hand_over(FIRST_PORT, zoe.tenant) == 409
+    a_new_token_costs_none_of_them(ann, zoe)
+
+    # So that the lapses are all that the next mail has, and it can go at once.
+    wait_for(all_is_mailed)
+    psql("update outbox set not_before = now()")
+    earlier = len(notices(ann.token))
+
+    a_new_address_lapses_them_all(zoe)
+    assert hand_over(FIRST_PORT, zoe.tenant) == 200
+    their_lapses_are_told_in_one_mail(ann, zoe, earlier)
+
+
+def the_sheet_has_them_all():
     began = time.monotonic()
     assert len(sheet()) == ORDERS
     print(f"the sheet took {time.monotonic() - began:.1f} s")
-    assert hand_over(1000, zenith) == 409
 
-    # A new token costs none of them, and the other copy won't take a letter from it.
-    zoe = post(ADMIN, f"/accounts/{zoe_id}/token")["token"]
-    order = post(ann, "/cross-connects", {"a_port_id": add_port(acme, "B"), "z_contact_id": zoe_id})["id"]
-    status, text = call(zoe, "POST", f"/cross-connects/{order}/letter", {"z_port_id": add_port(zenith, "Y")}, copy=1)
+
+def a_new_token_costs_none_of_them(ann, zoe):
+    """The other copy won't take a letter from it, though."""
+    zoe.token = post(ADMIN, f"/accounts/{zoe.id}/token")["token"]
+    order = ann.ask(ann.new_port(), zoe)
+    status, text = call(zoe.token, "POST", f"/cross-connects/{order}/letter", {"z_port_id": zoe.new_port()}, copy=1)
     assert (status, json.loads(text)["code"]) == (403, "token_unconfirmed"), text
     assert len(sheet()) == ORDERS
 
-    wait_for(all_is_mailed)
-    psql("update outbox set not_before = now()")
-    earlier = len(notices(ann))
+
+def a_new_address_lapses_them_all(zoe):
+    """Someone else confirms a code meanwhile."""
     _, _, zak = add_tenant("Zak's")
     with concurrent.futures.ThreadPoolExecutor(1) as pool:
         began = time.monotonic()
-        change = pool.submit(call, zoe, "PUT", "/me/email", {"email": "zoe@example.com"})
+        change = pool.submit(call, zoe.token, "PUT", "/me/email", {"email": "zoe@example.com"})
         time.sleep(0.5)
         confirm(zak)
         print(f"a code meanwhile took {time.monotonic() - began - 0.5:.1f} s")
         assert change.result()[0] == 200
     print(f"lapsing them all took {time.monotonic() - began:.1f} s")
     assert sheet() == []
-    assert hand_over(1000, zenith) == 200
 
-    for token in (ann, zoe):
-        lapses = notices(token)[earlier:]
+
+def their_lapses_are_told_in_one_mail(ann, zoe, earlier):
+    """Each had `earlier` notices before. Zoe's new address is unconfirmed, so the mail is Ann's."""
+    for person in (ann, zoe):
+        lapses = notices(person.token)[earlier:]
         assert len({notice["cross_connect_id"] for notice in lapses}) == len(lapses) == ORDERS
         assert {(notice["kind"], notice["lapse_reason"]) for notice in lapses} == {("lapsed", "address_changed")}
     wait_for(lambda: f"There are {ORDERS - 100} more in the portal" in logs())
@@ -101,4 +127,10 @@ def check():
 
 
 with two_copies():
-    check()
+    for story in (
+        one_of_eight_racers_gets_the_port,
+        a_cable_is_installed,
+        requests_and_letters_race_handovers,
+        many_orders_stand_until_the_address_changes,
+    ):
+        story(Person("Acme"), Person("Zenith"))
