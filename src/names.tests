@@ -4,9 +4,10 @@ import sql
 import tasks
 import unicode
 import server/scenarios
+import ./old_builds { Build, with_old_database }
 import ./scenes {
   admin, all_labels, post_port, post_tenant, tenant_names, ask, hand_over, is_refused, new_contact,
-  new_port, new_tenant, with_old_database, with_server,
+  new_port, new_tenant, with_server,
 }
 
 with scenarios
@@ -74,23 +75,20 @@ test "when staff race to add one name in three cases, only one is added" {
 
 // ## Those that an earlier build stored
 
-// How many migrations two builds had. The first stored a name just as it was typed, and the other
-// in one spelling, which it only compared with the bytes of the rest.
-const first_build = 20
-const later_build = 45
+// The first build stored a name just as it was typed. The last before hourly retries stored it in
+// one spelling, which it only compared with the bytes of the rest.
 
 test "tenants whose names already differ only by case go on working, and keep the name taken" {
-  with_old_database(
-    29,
-    ["insert into tenant (name) values ('Acme'), ('Zenith'), ('ACME'), ('aCme')"],
-    () => {
-      expect tenant_names() == ["Acme", "Zenith", "ACME", "aCme"]
-      expect [1, 3, 4].map(id => new_port(id, "P-{id}")) == [1, 2, 3]
-      for name in ["acme", "ACME", "ZENITH"] {
-        expect is_refused(post_tenant(name), 409, "name_taken")
-      }
-    },
-  )
+  old_rows: List<Sql> = [
+    "insert into tenant (name) values ('Acme'), ('Zenith'), ('ACME'), ('aCme')",
+  ]
+  with_old_database(:before_confirmed_tokens, old_rows, () => {
+    expect tenant_names() == ["Acme", "Zenith", "ACME", "aCme"]
+    expect [1, 3, 4].map(id => new_port(id, "P-{id}")) == [1, 2, 3]
+    for name in ["acme", "ACME", "ZENITH"] {
+      expect is_refused(post_tenant(name), 409, "name_taken")
+    }
+  })
 }
 
 test "a label and a name that were stored with a separate accent stay taken, and as they were" {
@@ -100,7 +98,7 @@ test "a label and a name that were stored with a separate accent stay taken, and
     "insert into port (tenant_id, label) values (1, {label})",
   ]
 
-  with_old_database(first_build, old_rows, () => {
+  with_old_database(:first, old_rows, () => {
     for twin in [label, "S\u{fc}d-1", "s\u{fc}d-1"] {
       expect is_refused(post_port(1, twin), 409, "label_taken")
     }
@@ -119,7 +117,7 @@ test "twins that were already stored go on working, and keep out a third" {
     "insert into port (tenant_id, label) values (1, {labels[0]}), (2, {labels[1]})",
   ]
 
-  with_old_database(later_build, old_rows, () => {
+  with_old_database(:before_hourly_retries, old_rows, () => {
     expect all_labels() == labels and tenant_names() == names
     cy = new_contact(new_tenant("Cora"), "cy")
     for id in [1, 2] {
@@ -166,7 +164,7 @@ test "a label or a name is taken just if one with the same letters is stored, by
   }
 
   expect taken.size < stored.size  // Some are twins already.
-  with_old_database(each(first_build, later_build), old_rows, () => {
+  with_old_database(each(Build.first, :before_hourly_retries), old_rows, () => {
     for _ in 0..80 {
       (word, typed) = draw_word(edit rng)
       status = if taken.has(word) { 409 } else { 201 }

@@ -1,10 +1,10 @@
 import tasks
 import server/db
 import server/scenarios { checkpoint, day, move_clock, wait }
+import ./old_builds { with_old_room }
 import ./scenes {
   Person, admin, age_letters, approve, ask, confirm_address, finish, is_refused, new_port,
-  new_technician, notices_of, send_letter, set_address, with_five_people, with_new_token,
-  with_old_database, with_room, with_token,
+  new_technician, notices_of, send_letter, set_address, with_five_people, with_new_token, with_room,
 }
 import ./database
 
@@ -159,33 +159,22 @@ test "only a work order gets a warning" {
   })
 }
 
-// Order 1 has ten days left, 2 ran out an hour ago, and 3 is a request. Tokens are people's names.
-const old_rows: List<Sql> = [
+// Order 1 has ten days left, 2 ran out an hour ago, and 3 is a request.
+const old_orders: Sql = """
+  update contact set is_confirmed = true;
+  alter table cross_connect disable trigger user;
+  insert into cross_connect (a_tenant_id, a_port_id, requested_by, z_tenant_id, z_contact_id,
+      status, z_port_id, letter_email, issued_at)
+    values (1, 1, 2, 2, 3, 'approved', 4, 'zoe@example.com', now() - interval '1920 hours'),
+      (1, 2, 2, 2, 3, 'approved', 5, 'zoe@example.com', now() - interval '2160 hours'),
+      (1, 3, 2, 2, 3, 'requested', null, null, null);
+  alter table cross_connect enable trigger user
   """
-    insert into tenant (name) values ('Acme'), ('Zenith');
-    insert into account (name, role, token_hash)
-      values ('ann', 'contact', sha256('ann')), ('zoe', 'contact', sha256('zoe'));
-    insert into contact (id, tenant_id, email)
-      values (2, 1, 'ann@example.com'), (3, 2, 'zoe@example.com');
-    insert into port (tenant_id, label)
-      values (1, 'A-1'), (1, 'A-2'), (1, 'A-3'), (2, 'Z-1'), (2, 'Z-2');
-    set constraints all immediate;
-    update contact set is_confirmed = true;
-    alter table cross_connect disable trigger user;
-    insert into cross_connect (a_tenant_id, a_port_id, requested_by, z_tenant_id, z_contact_id,
-        status, z_port_id, letter_email, issued_at)
-      values (1, 1, 2, 2, 3, 'approved', 4, 'zoe@example.com', now() - interval '1920 hours'),
-        (1, 2, 2, 2, 3, 'approved', 5, 'zoe@example.com', now() - interval '2160 hours'),
-        (1, 3, 2, 2, 3, 'requested', null, null, null);
-    alter table cross_connect enable trigger user
-    """,
-]
 
 test "an older database gets no notices for the past, but its work orders get a warning" {
-  with_old_database(32, old_rows, () => {
+  with_old_room(:before_notices, [old_orders], (ann, zoe) => {
     pass_nights(1)
-    for at, name in ["ann", "zoe"] {
-      person = Person { id: at + 2, tenant_id: at + 1, client: with_token(name, name) }
+    for person in [ann, zoe] {
       expect notices_of(person) == ["2 lapsed expired", "1 expiring"]
     }
   })

@@ -1,9 +1,10 @@
 import tasks
 import server/scenarios { Reply, day, kill, move_clock, start, wait }
+import ./old_builds { insert_contact, old_contact, with_old_room }
 import ./scenes {
   Person, Room, admin, approve, ask, confirm_address, finish, hand_over, is_refused, labels_of,
   new_contact, new_port, new_technician, new_tenant, notices_of, race, send_letter, sheet_rows,
-  status_of, with_old_database, with_room, with_server, with_token,
+  status_of, with_room, with_server,
 }
 
 with scenarios
@@ -208,39 +209,33 @@ test "of a letter and a handover of its port at once, just one succeeds" {
   })
 }
 
-// Cross-connect 1, from A-1 to Z-1, has lapsed, and 2 is a request from A-2. Tokens are people's
-// names.
-const old_rows: List<Sql> = [
+// Cross-connect 1, from A-1 to Z-1, has lapsed, and 2 is a request from A-2.
+const old_cross_connects: Sql = """
+  update contact set is_confirmed = true;
+  alter table cross_connect disable trigger user;
+  insert into cross_connect (a_tenant_id, a_port_id, requested_by, z_tenant_id, z_contact_id,
+      status, z_port_id, letter_email, issued_at, lapse_reason, ended_at)
+    values
+      (1, 1, 2, 2, 3, 'lapsed', 4, 'zoe@example.com', now() - interval '2160 hours', 'expired', now()),
+      (1, 2, 2, 2, 3, 'requested', null, null, null, null, null);
+  alter table cross_connect enable trigger user
   """
-    insert into tenant (name) values ('Acme'), ('Zenith'), ('Bolt');
-    insert into account (name, role, token_hash)
-      select name, 'contact', sha256(name::bytea) from unnest(array['ann', 'zoe', 'bob']) name;
-    insert into contact (id, tenant_id, email)
-      select id, id - 1, name || '@example.com' from account where id > 1;
-    insert into port (tenant_id, label) values (1, 'A-1'), (1, 'A-2'), (2, 'Z-1'), (2, 'Z-2');
-    set constraints all immediate;
-    update contact set is_confirmed = true;
-    alter table cross_connect disable trigger user;
-    insert into cross_connect (a_tenant_id, a_port_id, requested_by, z_tenant_id, z_contact_id,
-        status, z_port_id, letter_email, issued_at, lapse_reason, ended_at)
-      values
-        (1, 1, 2, 2, 3, 'lapsed', 3, 'zoe@example.com', now() - interval '2160 hours', 'expired', now()),
-        (1, 2, 2, 2, 3, 'requested', null, null, null, null, null);
-    alter table cross_connect enable trigger user
-    """,
-]
 
 test "a port in an older database is handed over for good, and its label stays taken" {
-  with_old_database(38, old_rows, () => {
-    zoe = Person { id: 3, tenant_id: 2, client: with_token("zoe", "zoe") }
-    bob = Person { id: 4, tenant_id: 3, client: with_token("bob", "bob") }
+  rows: List<Sql> = [
+    "insert into tenant (name) values ('Bolt')",
+    insert_contact("bob", tenant_id: 3),
+    old_cross_connects,
+  ]
+  with_old_room(:before_handovers, rows, (_, zoe) => {
+    bob = old_contact("bob", id: 4, tenant_id: 3)
     lapsed = zoe.client.get("/cross-connects/1")
-    expect hand_over(3, bob.tenant_id).status() == 200
+    expect hand_over(4, bob.tenant_id).status() == 200
     expect is_refused(hand_over(2, bob.tenant_id), 409, "port_in_use")
 
     kill()
     start([])
-    expect labels_of(bob) == ["Z-1"] and labels_of(zoe) == ["Z-2"]
+    expect labels_of(bob) == ["Z-1"] and labels_of(zoe) == ["Z-2", "Z-3"]
     expect lapsed.status() == 200 and zoe.client.get("/cross-connects/1").body == lapsed.body
     expect is_refused(admin().post("/ports", `{"tenant_id":2,"label":"z-1"}`), 409, "label_taken")
   })

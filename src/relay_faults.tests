@@ -5,10 +5,11 @@ import server/scenarios {
   becomes_true, checkpoint, host, kill, move_clock, send_sigterm, set_peer, start, wait,
 }
 import ./mail_text
+import ./old_builds { insert_contact, with_old_room }
 import ./scenes {
   Person, admin, approve, ask, confirm_address, listed_in, mail_to, mailed_code, new_contact,
-  new_port, notices_of, send_letter, set_address, start_second_copy, with_five_people,
-  with_old_database, with_room, write_rows,
+  new_port, notices_of, send_letter, set_address, start_second_copy, with_five_people, with_room,
+  write_rows,
 }
 import ./database
 
@@ -166,28 +167,20 @@ test "while one contact's refused mail waits its hour, another's goes as usual" 
 }
 
 // An earlier build gave up on Ann's bare mail and on Zoe's full one, half an hour before the scene.
-// Bob has had his.
-const given_up: List<Sql> = [
+// Bob, who is contact 4, has had his.
+const given_up: Sql = """
+  update contact set is_confirmed = true where id = 3;
+  insert into cross_connect (a_tenant_id, a_port_id, requested_by, z_tenant_id, z_contact_id)
+    values (1, 1, 2, 2, 3), (1, 2, 2, 2, 4);
+  insert into notice (contact_id, id, cross_connect_id, kind, at)
+    select *, 'requested', now() from (values (2, 1, 1), (2, 2, 2), (3, 1, 1), (4, 1, 2)) told;
+  insert into inbox values (2, 2), (3, 1), (4, 1);
+  insert into outbox (id, due_at, not_before) select id, null, now() + interval '31 minutes' from inbox;
+  insert into bare_mail values (4, 'bob@example.com', 1)
   """
-    insert into tenant (name) values ('Acme'), ('Zenith');
-    insert into account (name, role) values ('ann', 'contact'), ('zoe', 'contact'), ('bob', 'contact');
-    insert into contact (id, tenant_id, email)
-      select id, least(id - 1, 2), name || '@example.com' from account where id > 1;
-    insert into port (tenant_id, label) values (1, 'A-1'), (1, 'A-2');
-    set constraints all immediate;
-    update contact set is_confirmed = true where id = 3;
-    insert into cross_connect (a_tenant_id, a_port_id, requested_by, z_tenant_id, z_contact_id)
-      values (1, 1, 2, 2, 3), (1, 2, 2, 2, 4);
-    insert into notice (contact_id, id, cross_connect_id, kind, at)
-      select *, 'requested', now() from (values (2, 1, 1), (2, 2, 2), (3, 1, 1), (4, 1, 2)) told;
-    insert into inbox values (2, 2), (3, 1), (4, 1);
-    insert into outbox (id, due_at, not_before) select id, null, now() + interval '31 minutes' from inbox;
-    insert into bare_mail values (4, 'bob@example.com', 1)
-    """,
-]
 
 test "mail that an earlier build gave up on is tried an hour after it was refused" {
-  with_old_database(45, given_up, () => {
+  with_old_room(:before_hourly_retries, [insert_contact("bob", tenant_id: 2), given_up], (_, _) => {
     since = checkpoint()
     wait(28m, jumps: 2)
     expect mail_to("", since).is_empty()

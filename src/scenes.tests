@@ -16,17 +16,17 @@ import ./main
 
 const admin_token: Str = "the admin's token for tests"
 
-pub fn with_server(scene: fn()) { with_old_database(database.Migrations.steps.size, [], scene) }
+pub fn with_server(scene: fn()) { with_database(database.Migrations.steps, [], scene) }
 
 pub fn good_settings() -> List<Text> {
   ["ADMIN_TOKEN={admin_token}", "SMTP={mail_relay_address("smtp")}", "MAIL_FROM=portal@example.com"]
 }
 
-// The database has had this many migrations and holds these rows, and the server runs the rest.
-pub fn with_old_database(migrations: Int, inserts: [Sql], scene: fn()) {
+// The database has had these migrations and holds these rows, and the server runs the rest.
+pub fn with_database(migrations: [db.Step], inserts: [Sql], scene: fn()) {
   test_db.run(
     main.main,
-    database.Migrations.steps[..migrations],
+    migrations,
     settings: good_settings().map(setting => setting[..]),
     inserts: inserts,
     scene,

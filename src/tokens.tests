@@ -3,10 +3,10 @@ import json
 import sql
 import tasks
 import server/scenarios { Reply, kill, start, wait }
+import ./old_builds { with_old_room }
 import ./scenes {
   Person, Room, admin, ask, confirm_address, finish, is_refused, mailed_code, new_contact, new_port,
-  race, send_code, send_letter, set_address, sheet_rows, status_of, with_new_token,
-  with_old_database, with_room, with_token,
+  race, send_code, send_letter, set_address, sheet_rows, status_of, with_new_token, with_room,
 }
 
 with scenarios
@@ -206,29 +206,19 @@ test "a letter only bears an address that its token has confirmed, and outlasts 
 
 // ## A database from before tokens were confirmed
 
-// These are the rows of `with_requests` and a tenant ACME. Ann's and Zoe's tokens are their names.
-const old_rows: List<Sql> = [
+// What `with_requests` has, and a tenant ACME.
+const old_requests: Sql = """
+  insert into tenant (name) values ('ACME');
+  update contact set is_confirmed = true where id = 3;
+  insert into cross_connect (a_tenant_id, a_port_id, requested_by, z_tenant_id, z_contact_id)
+    values (1, 1, 2, 2, 3), (1, 2, 2, 2, 3), (1, 3, 2, 2, 3);
+  update cross_connect
+    set status = 'approved', z_port_id = 4, letter_email = 'zoe@example.com', issued_at = now()
+    where id = 1
   """
-    insert into tenant (name) values ('Acme'), ('Zenith'), ('ACME');
-    insert into account (name, role, token_hash)
-      values ('ann', 'contact', sha256('ann')), ('zoe', 'contact', sha256('zoe'));
-    insert into contact (id, tenant_id, email)
-      values (2, 1, 'ann@example.com'), (3, 2, 'zoe@example.com');
-    update contact set is_confirmed = true where id = 3;
-    insert into port (tenant_id, label)
-      values (1, 'A-1'), (1, 'A-2'), (1, 'A-3'), (2, 'Z-1'), (2, 'Z-2'), (2, 'Z-3');
-    insert into cross_connect (a_tenant_id, a_port_id, requested_by, z_tenant_id, z_contact_id)
-      values (1, 1, 2, 2, 3), (1, 2, 2, 2, 3), (1, 3, 2, 2, 3);
-    update cross_connect
-      set status = 'approved', z_port_id = 4, letter_email = 'zoe@example.com', issued_at = now()
-      where id = 1
-    """,
-]
 
 test "a contact who was already confirmed issues letters until their token is next replaced" {
-  with_old_database(29, old_rows, () => {
-    zoe = Person { id: 3, tenant_id: 2, client: with_token("zoe", "zoe") }
-    ann = Person { id: 2, tenant_id: 1, client: with_token("ann", "ann") }
+  with_old_room(:before_confirmed_tokens, [old_requests], (ann, zoe) => {
     expect standing(zoe) == (true, true) and standing(ann) == (false, false)
     expect send_letter(zoe, 2, 5).status() == 201
 
