@@ -260,7 +260,7 @@ test "requests for codes that come at once, to two copies, can't pass the limit 
     for _ in 0..4 { _ = mailed_code(zoe) }
     copies = [zoe, start_second_copy(zoe)]
     expect tasks.map_index(4, i => request_status(copies[i % 2])) == [202; 4]
-    wait(20s)
+    wait(20s)  // for a sixth mail, if there were one
     expect since.outgoing_calls("MAIL zoe@example.com").size == 5
   })
 }

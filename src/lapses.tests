@@ -3,7 +3,7 @@ import server/scenarios { becomes_true, day, kill, move_clock, start }
 import server/test_db
 import ./scenes {
   admin, approve, ask, confirm_address, is_refused, new_contact, race, send_letter, set_address,
-  status_of, with_room,
+  status_of, wait_for_nightly_check, with_room,
 }
 
 with scenarios, database
@@ -23,6 +23,7 @@ test "a letter lapses at ninety days, and the nightly check saves that" {
     move_clock(day)
     newer = approve(room, 1)
 
+    // The check that this makes due runs meanwhile, and has to leave the letter alone.
     move_clock(day * 89 - 5m)
     expect scenarios.consistently(20s, () => status_of(older) == "approved")
     move_clock(5m)
@@ -80,7 +81,7 @@ test "an expired letter's ports are free before the nightly check" {
     confirm_address(room.zoe)
     _ = (approve(room, 0), approve(room, 1))
     move_clock(day * 90 - 5m)
-    scenarios.wait(20s)
+    wait_for_nightly_check()
     move_clock(5m)
     expect saved_statuses() == "approved approved"
 
@@ -119,7 +120,7 @@ test "a letter that had already expired keeps that reason when its contact's add
     move_clock(day)
     newer = approve(room, 1)
     move_clock(day * 89 - 5m)
-    scenarios.wait(20s)
+    wait_for_nightly_check()
     move_clock(10m)
     shown = admin().get("/cross-connects/{older}")
     expect saved_statuses() == "approved approved"

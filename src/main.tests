@@ -6,9 +6,9 @@ import server/request_search
 import server/scenarios { anonymous, day, kill, move_clock, start, wait }
 import server/test_db
 import ./scenes {
-  good_settings, Person, Room, admin, approve, ask, confirm_address, finish, hand_over, labels_of,
+  Person, Room, admin, approve, ask, confirm_address, finish, good_settings, hand_over, labels_of,
   new_contact, new_port, new_technician, new_tenant, notices_of, send_letter, set_address,
-  sheet_rows, with_new_token, with_server,
+  sheet_rows, wait_for_nightly_check, with_new_token, with_server,
 }
 
 with scenarios
@@ -257,7 +257,7 @@ test "the server agrees with the model on a long walk" {
     // An expiry is told when it's saved, so only the order of each link's own notices is fixed.
     // The clock steps over a letter's last two weeks, so none gets a warning.
     move_clock(day)
-    wait(20s)
+    wait_for_nightly_check()
     for who, person in world.people {
       listed = notices_of(person)
       theirs = model.notices.filter(

@@ -4,7 +4,8 @@ import server/scenarios { checkpoint, day, move_clock, wait }
 import ./old_builds { with_old_room }
 import ./scenes {
   Person, admin, age_letters, approve, ask, confirm_address, finish, is_refused, new_port,
-  new_technician, notices_of, send_letter, set_address, with_five_people, with_new_token, with_room,
+  new_technician, notices_of, send_letter, set_address, wait_for_nightly_check, with_five_people,
+  with_new_token, with_room,
 }
 import ./database
 
@@ -65,7 +66,7 @@ test "a change of address tells each requester why their letter lapsed, and when
     move_clock(day)
     expect approve(scenes.Room { ..room, ann: others.abe }, 1) == 2
     move_clock(day * 89 - 5m)
-    wait(20s)
+    wait_for_nightly_check()
     move_clock(10m)
     expect set_address(room.zoe, "z@example.com").status() == 200
 
@@ -107,7 +108,7 @@ fn go_to_check(early_by: Duration = 0s) {
 fn pass_nights(count: Int) {
   move_clock(day * (count - 1))
   go_to_check()
-  wait(20s)
+  wait_for_nightly_check()
 }
 
 test "a letter gets one warning, and one notice of its lapse, dated when it ran out" {

@@ -4,7 +4,7 @@ import ./old_builds { insert_contact, old_contact, with_old_room }
 import ./scenes {
   Person, Room, admin, approve, ask, confirm_address, finish, hand_over, is_refused, labels_of,
   new_contact, new_port, new_technician, new_tenant, notices_of, race, send_letter, sheet_rows,
-  status_of, with_room, with_server,
+  status_of, wait_for_nightly_check, with_room, with_server,
 }
 
 with scenarios
@@ -159,7 +159,7 @@ test "a letter that has run out doesn't hold up a handover, which saves its laps
     (port, owner) = each((room.a_ports[0], room.ann), (room.z_ports[0], room.zoe))
     id = approve(room, 0)
     move_clock(day * 90 - 5m)
-    wait(20s)
+    wait_for_nightly_check()
     expect_held(port, owner, [bob])
     move_clock(5m)
     (shown, told) = (admin().get("/cross-connects/{id}"), notices_of(owner))

@@ -174,6 +174,11 @@ pub fn finish(technician: TestClient, id: Int) -> Reply {
   technician.post("/work-orders/{id}/done", "")
 }
 
+// Moving the clock past 02:00 makes a nightly check due, and the server takes up to ten seconds to
+// notice. So a test that needs a letter to have run out, but not yet been lapsed by a check, stops
+// the clock just short of that, waits here while the letter is still good, and then moves it on.
+pub fn wait_for_nightly_check() { wait(20s) }
+
 // Does two things at once. The test is run with a head start for each, and with none, or one of
 // them would seldom win.
 pub fn race<A: Owned, B: Owned>(

@@ -6,7 +6,8 @@ import ./lapses
 import ./rules { Contact }
 import ./scenes {
   Room, admin, age_letters, approve, ask, confirm_address, finish, is_refused, new_contact,
-  new_port, new_technician, new_tenant, send_letter, set_address, sheet_rows, status_of, with_room,
+  new_port, new_technician, new_tenant, send_letter, set_address, sheet_rows, status_of,
+  wait_for_nightly_check, with_room,
 }
 
 with scenarios, database
@@ -70,7 +71,7 @@ test "an expired letter is off the sheet and refused, before the nightly check" 
     confirm_address(room.zoe)
     (in_time, late) = (approve(room, 0), approve(room, 1))
     move_clock(day * 90 - 1m)
-    wait(20s)
+    wait_for_nightly_check()
     expect finish(admin(), in_time).status() == 200 and sheet_rows(admin()).size == 1
     move_clock(1m)
     expect sheet_rows(admin()).is_empty()
@@ -149,7 +150,7 @@ test "an installed cable outlasts its letter, and keeps its ports until staff re
     expect set_address(room.zoe, "z@example.com").status() == 200
     expect is_refused(finish(tess, pending), 409, "letter_lapsed")
     move_clock(day * 100)
-    wait(20s)
+    wait_for_nightly_check()
     expect is_refused(room.zoe.client.post("/cross-connects/{id}/cancel", ""), 409, "not_pending")
     expect is_refused(ask(room.ann, room.a_ports[0], room.zoe), 409, "port_in_use")
     expect is_refused(ask(room.zoe, room.z_ports[0], room.ann), 409, "port_in_use")
