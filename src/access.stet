@@ -80,7 +80,7 @@ pub AsContact is verbs.Caller<Session> {
   }
 
   fn admit(take by: SignedIn<Session>, _given: (), edit tx: Tx) -> AsContact {
-    contact = find_contact(edit tx, require_current(edit tx, by.id))
+    contact = calling_contact(edit tx, require_current(edit tx, by.id))
     AsContact { contact, token: by.id.token_hash else panic("the admin isn't a contact") }
   }
 }
@@ -116,11 +116,12 @@ pub User is verbs.Caller<Session> {
     id = require_current(edit tx, by.id)
     if by.role == Int(Role.staff) { return User { side: :staff } }
     if by.role == Int(Role.technician) { return User { side: :technician } }
-    User { side: :tenant(find_contact(edit tx, id).tenant_id) }
+    User { side: :tenant(calling_contact(edit tx, id).tenant_id) }
   }
 }
 
-fn find_contact(edit tx: Tx, id: Int) -> rules.Contact {
+// Fails with 403 if the caller's account isn't a contact's.
+fn calling_contact(edit tx: Tx, id: Int) -> rules.Contact {
   tx.find<rules.Contact>(Contacts.rows(), id)
     else fail error.forbidden("only a tenant's contact may do that")
 }

@@ -166,7 +166,7 @@ data Confirmation is Json { code: Text }
 // The code has to be for the address that they have in this transaction, and not an earlier one.
 // It only counts for the token that sent it, so replacing a token needs no change to the contact.
 fn confirm(me: AsContact, edit tx: Tx, sent: Confirmation) -> Profile {
-  was = ledger.find_caller(edit tx, me)
+  was = ledger.lock_caller(edit tx, me)
   if find(edit tx, sent.code) != some(Asker { contact_id: was.id, email: was.email }) {
     fail error.new(403, code: "bad_code")
   }

@@ -58,7 +58,7 @@ test "the database keeps a port to one active cross-connect, and to its own tena
   })
 }
 
-fn hand_over(port: Int, tenant: Int) -> Sql {
+fn set_tenant(port: Int, tenant: Int) -> Sql {
   "update port set tenant_id = {tenant} where id = {port}"
 }
 
@@ -71,24 +71,24 @@ test "the database lets a port change hands only while it's in no active cross-c
   with_rows(() => {
     write_rows([add_third_tenant])
     for (port, tenant) in [(1, 3), (2, 3), (3, 3), (3, 1)] {
-      expect complaint([hand_over(port, tenant)]).contains("port_has_one_cross_connect_of_its_own")
+      expect complaint([set_tenant(port, tenant)]).contains("port_has_one_cross_connect_of_its_own")
     }
 
-    write_rows([install_now(1), hand_over(1, 1)])
+    write_rows([install_now(1), set_tenant(1, 1)])
     for port in [1, 3] {
-      expect complaint([hand_over(port, 3)]).contains("port_has_one_cross_connect_of_its_own")
+      expect complaint([set_tenant(port, 3)]).contains("port_has_one_cross_connect_of_its_own")
     }
 
-    write_rows([end_first("removed", none, "now()"), hand_over(1, 3), hand_over(3, 3)])
+    write_rows([end_first("removed", none, "now()"), set_tenant(1, 3), set_tenant(3, 3)])
     expect complaint([zoe_asks_from(3), cancel_all]).contains("a_port_is_a_sides")
     expect complaint([approve_second(3), cancel_all]).contains("z_port_is_z_sides")
-    expect complaint([hand_over(1, 2), approve_second(1)]) == "none"
+    expect complaint([set_tenant(1, 2), approve_second(1)]) == "none"
   })
 }
 
 test "the database keeps the tenants and ports of a cross-connect that has ended" {
   with_rows(() => {
-    write_rows([add_third_tenant, cancel_all, hand_over(1, 3), hand_over(3, 3)])
+    write_rows([add_third_tenant, cancel_all, set_tenant(1, 3), set_tenant(3, 3)])
     expect complaint(["delete from port where id = 1"]).contains("a_port_exists")
     expect complaint(["delete from port where id = 3"]).contains("z_port_exists")
 

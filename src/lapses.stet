@@ -44,7 +44,7 @@ spec fn was_lapsed(order: CrossConnect) -> Bool {
 pub fn lapse_expired(edit tx: Tx, limit: Int) -> Int {
   // No work order that it finds is left standing once it has run out.
   claim if succeeds {
-    last ledger.find_expired returned orders
+    last ledger.lock_expired returned orders
       and last database.now returned at
       and every order in orders {
         if order.status is :approved and rules.has_run_out(order, at) { was_lapsed(order) }
@@ -52,7 +52,7 @@ pub fn lapse_expired(edit tx: Tx, limit: Int) -> Int {
   }
 
   rows = access.cross_connects_for_lapses()
-  found = ledger.find_expired(edit tx, rows, limit)
+  found = ledger.lock_expired(edit tx, rows, limit)
   now = database.now(edit tx)
   expired = found.filter(order => order.has_expired(now))
   ledger.lapse(edit tx, rows, expired, :expired)
@@ -62,13 +62,13 @@ pub fn lapse_expired(edit tx: Tx, limit: Int) -> Int {
 pub fn lapse_for_new_address(edit tx: Tx, contact_id: Int) {
   // None of the contact's work orders that it finds is left standing.
   claim if succeeds {
-    last ledger.find_work_orders(_, _, contact_id) returned orders and every order in orders {
+    last ledger.lock_work_orders(_, _, contact_id) returned orders and every order in orders {
       if order.status is :approved { was_lapsed(order) }
     }
   }
 
   rows = access.cross_connects_for_lapses()
-  found = ledger.find_work_orders(edit tx, rows, contact_id)
+  found = ledger.lock_work_orders(edit tx, rows, contact_id)
   notices.lock_inboxes(edit tx, rows.where("status = 'approved' and z_contact_id = {contact_id}"))
   now = database.now(edit tx)
 

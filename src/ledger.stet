@@ -2,8 +2,12 @@
 // cross-connect or a contact, or changes a port, so this is also where each change of status gets
 // its notices.
 //
-// Work on thousands of letters isn't serializable (locking.stet), so it locks what it reads. To
-// keep clear of deadlocks, take a contact first, then work orders by age, and then inboxes by id.
+// Work on thousands of letters isn't serializable (locking.stet), so it locks what it reads. A
+// `lock_` function holds what it returns until the commit, and a `find_` one locks nothing. To keep
+// clear of deadlocks, take locks in this order:
+// 1. A contact, with lock_contact or lock_caller.
+// 2. Work orders by age, with lock_expired or lock_work_orders, as notices.tell_of_expiring does.
+// 3. Inboxes by id, with notices.lock_inboxes, or by making notices.
 import error
 import sql
 import server/db { Tx }
@@ -41,14 +45,14 @@ pub fn has_expired() -> sql.Fragment<CrossConnects> {
   "(status = 'approved' and issued_at <= now() - {rules.letter_lifetime})"
 }
 
-// These two lock what they find, so that none can be installed, canceled or lapsed meanwhile.
-pub fn find_expired(edit tx: Tx, rows: CrossConnectRows, limit: Int) -> List<CrossConnect> {
+// None that these two return can be installed, canceled or lapsed meanwhile.
+pub fn lock_expired(edit tx: Tx, rows: CrossConnectRows, limit: Int) -> List<CrossConnect> {
   tx.all<CrossConnect>("""
     select * from {rows} where {has_expired()} order by issued_at, id limit {limit} for no key update
     """)
 }
 
-pub fn find_work_orders(
+pub fn lock_work_orders(
   edit tx: Tx,
   rows: CrossConnectRows,
   contact_id: Int,
@@ -122,7 +126,7 @@ pub fn find_any_port(edit tx: Tx, staff: Staff, id: Int) -> Port {
   tx.find<Port>(access.ports_for_staff(staff), id) else fail error.not_found("there's no such port")
 }
 
-pub fn hand_over(edit tx: Tx, staff: Staff, port: Port, tenant_id: Int) {
+pub fn hand_over_port(edit tx: Tx, staff: Staff, port: Port, tenant_id: Int) {
   tx.save(access.ports_for_staff(staff), port, Port { ..port, tenant_id })
 }
 
@@ -142,7 +146,7 @@ pub fn lock_contact(edit tx: Tx, rows: ContactRows, id: Int) -> Contact {
 }
 
 // A proof can't tell when `me` was admitted, so whatever rests on their address reads it again.
-pub fn find_caller(edit tx: Tx, me: AsContact) -> Contact {
+pub fn lock_caller(edit tx: Tx, me: AsContact) -> Contact {
   lock_contact(edit tx, access.own_contact(me), me.contact.id)
 }
 

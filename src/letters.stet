@@ -21,7 +21,7 @@ fn issue(me: AsContact, edit tx: Tx, id: Int, new: NewLetter) -> Created<Details
   rows = access.own_cross_connects(me)
   cross_connect = ledger.find(edit tx, rows, id)
   port = ledger.find_own_port(edit tx, me, new.z_port_id)
-  issuer = ledger.find_caller(edit tx, me)
+  issuer = ledger.lock_caller(edit tx, me)
   now = database.now(edit tx)
   permit = rules.authorize(cross_connect, issuer, me.token, port, now) catch refusal {
     fail explain(refusal)

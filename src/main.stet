@@ -68,7 +68,7 @@ claim never uses Db.write except [
   ledger.add,
   ledger.save,
   ledger.lapse,
-  ledger.hand_over,
+  ledger.hand_over_port,
   ledger.add_contact,
   ledger.save_contact,
   accounts.insert,
@@ -146,20 +146,20 @@ claim before ledger.save_contact(_, _, was, new) {
 claim never uses notices.tell_of_change except [ledger.add, ledger.save, ledger.lapse]
 
 // Rule 9
-claim before ledger.hand_over(_, _, port, _) inside db.change {
+claim before ledger.hand_over_port(_, _, port, _) inside db.change {
   promises.hands_over_only_free_port(port)
 }
 
 // Rule 12. A contact's mail is only set aside when none is due.
 claim before notice_mail.save(_, was, new) inside notice_mail.begin,
-    notice_mail.hand_over,
+    notice_mail.run_last_check,
     notice_mail.settle {
   if new.due_at is none and was.due_at is not none { last mail_rules.next_step returned :rest }
 }
 
 // Rule 13. Nobody ends any codes but their own.
 claim before codes.end_all(_, contact_id) inside db.change {
-  last ledger.find_caller returned caller and caller.id == contact_id
+  last ledger.lock_caller returned caller and caller.id == contact_id
 }
 
 fn add_routes(edit router: http.Router<Session>, mailer: Mailer, read_committed: db.Database) {

@@ -139,7 +139,7 @@ fn send(mailer: Mailer, draft: Draft) -> (Attempt, Outcome) {
 
   // The next try may have more notices, so it has no key by which a mailbox could hide a repeat.
   verdict = mail.try_send_smtp_if(mailer.relay, "", message, confirm: () => {
-    db.transaction(tx => hand_over(edit tx, attempt))
+    db.transaction(tx => run_last_check(edit tx, attempt))
   })
 
   (outcome, problem) = match verdict {
@@ -154,8 +154,9 @@ fn send(mailer: Mailer, draft: Draft) -> (Attempt, Outcome) {
 }
 
 // The relay has all but the mail's last line, and discards it unless this returns true. A relay can
-// be slow to get that far, and the address may have changed meanwhile.
-fn hand_over(edit tx: Tx, attempt: Attempt) -> Bool {
+// be slow to get that far, and the address may have changed meanwhile. A mail that passes is
+// saved as in doubt.
+fn run_last_check(edit tx: Tx, attempt: Attempt) -> Bool {
   claim if succeeds and result { fits_contact(attempt) }
 
   outbox = row.required(tx.find<Outbox>(access.outboxes(), attempt.contact_id))

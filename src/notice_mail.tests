@@ -167,9 +167,9 @@ test "mail about notices uses up none of an address's codes" {
 // ## The last moment
 
 // Asks about Zoe's first notice, as a try does once the relay has all but the mail's last line.
-fn would_hand_over(kind: mail_rules.MailKind) -> Bool {
+fn passes_last_check(kind: mail_rules.MailKind) -> Bool {
   attempt = Attempt { kind, contact_id: 3, email: "zoe@example.com", first: 1, last: 1 }
-  database.in_transaction(tx => hand_over(edit tx, attempt))
+  database.in_transaction(tx => run_last_check(edit tx, attempt))
 }
 
 test "a mail is only finished once, and only if its address is still the same and as confirmed" {
@@ -185,8 +185,8 @@ test "a mail is only finished once, and only if its address is still the same an
     // With the server stopped, this test's is the only try.
     scenarios.send_sigterm()
     move_clock(2m)
-    if changes != 2 { expect not would_hand_over(:bare) }
-    expect would_hand_over(:full) == (changes == 0)
-    expect not would_hand_over(:full)
+    if changes != 2 { expect not passes_last_check(:bare) }
+    expect passes_last_check(:full) == (changes == 0)
+    expect not passes_last_check(:full)
   })
 }

@@ -20,18 +20,18 @@ pub fn add_routes(edit router: http.Router<Session>) {
   router.change("PUT /ports/:id/tenant", set_tenant)
 }
 
-data Port is Json, Row { id: Id<Ports>, tenant_id: Int, label: Text }
+data LabeledPort is Json, Row { id: Id<Ports>, tenant_id: Int, label: Text }
 
-fn list_ports(user: User, edit tx: Tx, paging: owned.Wanted<100>) -> Page<Port> {
-  tx.page<Port>(access.visible_ports(user), "id", paging.page())
+fn list_ports(user: User, edit tx: Tx, paging: owned.Wanted<100>) -> Page<LabeledPort> {
+  tx.page<LabeledPort>(access.visible_ports(user), "id", paging.page())
 }
 
 data NewPort is Json { tenant_id: Int, label: Name }
 
 // A technician finds a port by its label alone, so no two in the room may share one.
-fn add_port(staff: Staff, edit tx: Tx, new: NewPort) -> Created<Port> {
+fn add_port(staff: Staff, edit tx: Tx, new: NewPort) -> Created<LabeledPort> {
   access.require_tenant(edit tx, new.tenant_id)
-  added = tx.execute_one<Port>("""
+  added = tx.execute_one<LabeledPort>("""
     insert into {access.ports_for_staff(staff)} (tenant_id, label)
     values ({new.tenant_id}, {unicode.nfc(new.label)})
     on conflict do nothing returning *
@@ -43,7 +43,7 @@ data Handover is Json { tenant_id: Int }
 
 // A port that's in use stays where it is, or its new tenant would get a cable that none of its
 // contacts agreed to.
-fn set_tenant(staff: Staff, edit tx: Tx, id: Int, new: Handover) -> Port {
+fn set_tenant(staff: Staff, edit tx: Tx, id: Int, new: Handover) -> LabeledPort {
   // Rule 9. It ends nothing but a work order whose letter has run out, and rewrites nothing.
   claim ledger.save never called and ledger.save_contact never called
   claim every ledger.lapse(_, _, _, reason) returned _ { reason is :expired }
@@ -52,9 +52,9 @@ fn set_tenant(staff: Staff, edit tx: Tx, id: Int, new: Handover) -> Port {
   claim if succeeds {
     last ledger.find_any_port(_, _, id) returned found
       and if found.tenant_id == new.tenant_id {
-        ledger.hand_over never called and ledger.lapse never called
+        ledger.hand_over_port never called and ledger.lapse never called
       } else {
-        ledger.hand_over(_, _, found, new.tenant_id) returned _
+        ledger.hand_over_port(_, _, found, new.tenant_id) returned _
       }
   }
 
@@ -65,8 +65,8 @@ fn set_tenant(staff: Staff, edit tx: Tx, id: Int, new: Handover) -> Port {
       cross_connects.lapse_or_refuse(edit tx, access.cross_connects_for_staff(staff), holder)
     }
 
-    ledger.hand_over(edit tx, staff, port, new.tenant_id)
+    ledger.hand_over_port(edit tx, staff, port, new.tenant_id)
   }
 
-  row.required(tx.find<Port>(access.ports_for_staff(staff), id))
+  row.required(tx.find<LabeledPort>(access.ports_for_staff(staff), id))
 }

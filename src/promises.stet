@@ -56,14 +56,14 @@ spec fn has_same_letter(was: CrossConnect, new: CrossConnect) -> Bool {
 pub spec fn only_confirmed_contact_authorizes(was: CrossConnect, new: CrossConnect) -> Bool {
   if new.status is :approved or not has_same_letter(was, new) {
     was.status is :requested
-      and last ledger.find_caller(_, me) returned issuer
+      and last ledger.lock_caller(_, me) returned issuer
       and issuer.id == was.z_contact_id
       and issuer.tenant_id == was.z_tenant_id
       and issuer.is_confirmed
       and issuer.confirmed_with == some(me.token)
       and last ledger.find_own_port returned port
       and port.tenant_id == issuer.tenant_id
-      and ledger.hand_over never called
+      and ledger.hand_over_port never called
       and any database.now(_) returned now { new.issued_at == some(now) }
       and new == CrossConnect {
         ..was,
@@ -78,7 +78,7 @@ pub spec fn only_confirmed_contact_authorizes(was: CrossConnect, new: CrossConne
 // The code was their own, which is rule 13.
 pub spec fn confirms_only_by_code(was: Contact, new: Contact) -> Bool {
   if new.is_confirmed {
-    last ledger.find_caller(_, me) returned caller
+    last ledger.lock_caller(_, me) returned caller
       and caller == was
       and new == Contact { ..was, is_confirmed: true, confirmed_with: me.token }
       and last codes.find returned found
@@ -115,8 +115,8 @@ pub spec fn lapses_for_true_reason(orders: [CrossConnect], reason: LapseReason) 
 spec fn was_read(order: CrossConnect) -> Bool {
   (last ledger.find_holder returned holder and holder == some(order))
     or (last ledger.find_any_holder returned holder and holder == some(order))
-    or (last ledger.find_expired returned expired and expired.has(order))
-    or (last ledger.find_work_orders returned issued and issued.has(order))
+    or (last ledger.lock_expired returned expired and expired.has(order))
+    or (last ledger.lock_work_orders returned issued and issued.has(order))
 }
 
 pub spec fn new_address_lapses_letters(was: Contact, new: Contact) -> Bool {
@@ -141,7 +141,7 @@ pub spec fn requests_only_own_free_port(me: AsContact, port: Port) -> Bool {
   last ledger.find_own_port returned found
     and found == port
     and port.tenant_id == me.contact.tenant_id
-    and ledger.hand_over never called
+    and ledger.hand_over_port never called
     and is_free(port.id)
     and after ledger.add(_, _, _, _, _) returned _ { ledger.find_holder called }
     and ledger.save never called
