@@ -5,11 +5,12 @@ import server/db { Page, Tx }
 import server/http { Created }
 import server/owned
 import server/verbs { Verbs }
-import ./access { AsContact, CrossConnectRows, DirectoryEntry, Session, User }
+import ./access { AsContact, DirectoryEntry, Session, User }
 import ./database
 import ./details { Details }
 import ./ledger
-import ./rules { CrossConnect, Port, Status }
+import ./port_use
+import ./rules { CrossConnect, Status }
 
 pub fn add_routes(edit router: http.Router<Session>) {
   router.query("GET /cross-connects", list)
@@ -40,25 +41,9 @@ fn request(me: AsContact, edit tx: Tx, new: NewRequest) -> Created<Details> {
     fail error.bad_request("the Z side has to be another tenant", code: "same_tenant")
   }
 
-  require_free(edit tx, me, port)
+  port_use.require_free(edit tx, me, port)
   id = ledger.add(edit tx, me, port, z_contact.tenant_id, z_contact.id)
   Created(details.get(edit tx, access.own_cross_connects(me).read_only(), id))
-}
-
-// The database would refuse a port that's in use too, but couldn't say what's using it.
-// These two are inline so that the proofs of main.stet's claims look inside them.
-pub inline fn require_free(edit tx: Tx, me: AsContact, port: Port) {
-  holder = ledger.find_holder(edit tx, me, port) else return
-  lapse_or_refuse(edit tx, access.own_cross_connects(me), holder)
-}
-
-// A cross-connect only gives up a port that's wanted if its letter has run out.
-pub inline fn lapse_or_refuse(edit tx: Tx, rows: CrossConnectRows, holder: CrossConnect) {
-  if not holder.has_expired(database.now(edit tx)) {
-    fail error.conflict("that port is part of cross-connect {holder.id}", code: "port_in_use")
-  }
-
-  ledger.lapse(edit tx, rows, [holder], :expired)
 }
 
 // For the Z side, this is also how to decline a request or to withdraw a letter.

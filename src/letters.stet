@@ -5,10 +5,10 @@ import server/db { Tx }
 import server/http { Created }
 import server/verbs { Verbs }
 import ./access { AsContact, CrossConnectRows, Session }
-import ./cross_connects
 import ./database
 import ./details { Details }
 import ./ledger
+import ./port_use
 import ./rules { Authorization, CrossConnect, IssueRefusal }
 
 pub fn add_routes(edit router: http.Router<Session>) {
@@ -27,7 +27,7 @@ fn issue(me: AsContact, edit tx: Tx, id: Int, new: NewLetter) -> Created<Details
     fail explain(refusal)
   }
 
-  cross_connects.require_free(edit tx, me, port)
+  port_use.require_free(edit tx, me, port)
   save(edit tx, rows, permit)
   Created(details.get(edit tx, rows.read_only(), id))
 }

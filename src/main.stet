@@ -15,7 +15,7 @@
 //    database refuses a new address that leaves one standing, or a status that goes back. A change
 //    of address locks its rows, so other people's writes don't make it start again (locking.stet).
 //    test/busy_lapses.py tries that with 20,000 letters.
-// 4. A port is in two active cross-connects. The database refuses that.
+// 4. A port is in two active cross-connects. port_use.stet refuses that, and so does the database.
 // 5. An installed cable lapses or is forgotten. The database only lets it become removed.
 // 6. A tenant reaches another's rows. A statement can only name a table through access.stet.
 //    main.tests tries each route as each kind of caller, and privacy.tests looks for leaks.
@@ -25,8 +25,8 @@
 //    of address makes a contact unconfirmed.
 // 9. A port is given away by someone but staff, or while it's in use, or loses its label or its
 //    history. Writing one takes a Staff, which only access.stet makes, and that lets no statement
-//    set a label. ports.stet refuses one that's in use. So does the database, which also refuses a
-//    change to a cross-connect that has ended.
+//    set a label. port_use.stet refuses one that's in use. So does the database, which also refuses
+//    a change to a cross-connect that has ended.
 // 10. News of a cross-connect is mailed to a stranger. notice_mail.stet reads the contact as it
 //     writes a mail, and again before the relay can take it. package.stet says who may send mail.
 // 11. A change has no notice, or a notice is false. The ledger makes them as it saves, and the

@@ -10,9 +10,9 @@ import server/row
 import server/row_ids { Id }
 import server/verbs { Verbs }
 import ./access { Ports, Session, Staff, User }
-import ./cross_connects
 import ./ledger
 import ./names { Name }
+import ./port_use
 
 pub fn add_routes(edit router: http.Router<Session>) {
   router.query("GET /ports", list_ports)
@@ -61,10 +61,7 @@ fn set_tenant(staff: Staff, edit tx: Tx, id: Int, new: Handover) -> LabeledPort 
   port = ledger.find_any_port(edit tx, staff, id)
   access.require_tenant(edit tx, new.tenant_id)
   if port.tenant_id != new.tenant_id {
-    if ledger.find_any_holder(edit tx, staff, port) is some(holder) {
-      cross_connects.lapse_or_refuse(edit tx, access.cross_connects_for_staff(staff), holder)
-    }
-
+    port_use.require_free_for_staff(edit tx, staff, port)
     ledger.hand_over_port(edit tx, staff, port, new.tenant_id)
   }
 
