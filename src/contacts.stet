@@ -26,7 +26,8 @@ pub fn add_routes(edit router: http.Router<Session>) {
 // It's stored in lower case, so that another spelling isn't taken for a change of address.
 pub type Email = Text where can_be_sent_a_code(it.lower_ascii()), "must be an email address"
 
-// The library for codes and the one for mail each refuse some addresses that the other takes.
+// `is_email` asks for an ordinary address, with a dot in its domain, and `parse` for one that a
+// relay can be given, which is ASCII. Each refuses some that the other takes.
 fn can_be_sent_a_code(email: Str) -> Bool {
   account.is_email(email) and smtp.Address.parse(email) is not none
 }

@@ -116,10 +116,8 @@ pub fn Outbox.after(self, attempt: Attempt, outcome: Outcome, wanted: Step, now:
       @bare_not_before
     }
 
-  // Whatever the relay said, the contact's mail is looked at again within the hour.
-  claim result.due_at is some(time) and time <= now + 1h
-
-  // Only a mail that was refused, and would be just the same again, waits that long.
+  // Whatever the relay said, the contact's mail is looked at again. It only waits an hour if it was
+  // refused, and would be just the same again.
   claim result.due_at
     == some(if outcome is :refused and wanted == :send(attempt) { now + 1h } else { now + 1m })
 

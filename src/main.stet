@@ -199,8 +199,9 @@ fn main() {
   http_config.validate(host)
   _ = Mailer.from_settings()
 
-  // Transactions behave as if they ran one at a time, across all copies of the server. So what a
-  // handler has checked is still true when it commits.
+  // Transactions at this level behave as if they ran one at a time, across all copies of the
+  // server, so what a handler has checked is still true when it commits. That leaves out a change
+  // of address and the nightly check, which lock their rows instead, and the making of a code.
   var opened = db.open_from_settings(db.all_serializable())
   opened.migrate<database.Migrations>()
 

@@ -152,7 +152,7 @@ test "a new address gets no bare mail while nothing is waiting" {
   })
 }
 
-test "mail about notices uses up none of an address's codes" {
+test "mail about notices uses up none of a contact's codes" {
   with_five_people((room, others) => {
     since = checkpoint()
     expect ask(room.ann, room.a_ports[0], others.zak).status() == 201

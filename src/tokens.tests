@@ -170,7 +170,7 @@ test "a letter only bears an address that its token has confirmed, and outlasts 
           confirmed_by_token.clear()
         }
         :confirm => {
-          wait(1h, jumps: 2)  // so that the address isn't past its limit of codes
+          wait(1h, jumps: 2)  // so that she isn't past her limit of codes
           confirm_address(zoe)
           confirmed_by_token.push(address)
         }
