@@ -1,4 +1,5 @@
-// The tables, and the rules that the database keeps whichever route, job or program writes to it.
+// The steps that made the database, in the order that they run. A later step may undo part of an
+// earlier one, so read schema.sql for the tables and the rules as they are today.
 import server/db
 import server/db_rules
 import server/idempotency_sql
@@ -9,7 +10,7 @@ import server/row
 pub type Migrations {}
 
 // At startup the server runs any of these that it hasn't run before. To change a table, add a step
-// at the end, and never edit one that has run.
+// at the end, and bring schema.sql up to date. Never edit a step that has run.
 pub Migrations is db.Schema {
   steps = [
     // Another app has another id, so neither starts on the other's database.
@@ -42,6 +43,8 @@ pub Migrations is db.Schema {
         """,
     ),
     jobs_sql.create_calls_table,
+
+    // Its table has been unused since give_codes_to_contacts.
     members_sql.create_email_code_table,
     db_rules.on_update(
       "new_address_is_unconfirmed",
@@ -59,6 +62,9 @@ pub Migrations is db.Schema {
         create unique index port_by_label on port (lower(label))
         """,
     ),
+
+    // let_ports_change_hands drops the constraints a_port_is_a_sides and z_port_is_z_sides from
+    // these two steps. The rules that now have those names come further down.
     db.step(
       "create_cross_connect",
       """
@@ -105,8 +111,7 @@ pub Migrations is db.Schema {
         """,
     ),
 
-    // The two unique indexes can't see a port that's on the A side of one and the Z side of
-    // another.
+    // This was dropped, for port_has_one_cross_connect_of_its_own.
     db_rules.always(
       "port_has_one_cross_connect",
       "port",
@@ -348,8 +353,10 @@ pub Migrations is db.Schema {
         """,
     ),
 
-    // The tenants that have a port in an active cross-connect are nobody, or its own, once. So it
-    // can't change hands while it's in one. That's one rule and not two, to keep lapses fast.
+    // The two unique indexes can't see a port that's on the A side of one cross-connect and the Z
+    // side of another. So the tenants that have a port in an active one are nobody, or its own,
+    // once, and it can't change hands while it's in one. That's one rule and not two, to keep
+    // lapses fast.
     db_rules.always(
       "port_has_one_cross_connect_of_its_own",
       "port",
@@ -361,7 +368,9 @@ pub Migrations is db.Schema {
     ),
     db_rules.drop("port_has_one_cross_connect"),
 
-    // That rule wouldn't see a cross-connect that takes a port and ends in one transaction.
+    // The rule that was just added wouldn't see a cross-connect that takes a port and ends in one
+    // transaction. These two replace the foreign keys of the same names, which also held after it
+    // had ended, and so kept its ports from ever changing hands.
     db_rules.on_insert(
       "a_port_is_a_sides",
       "cross_connect",

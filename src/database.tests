@@ -1,7 +1,11 @@
-// These send what no route should, straight to the database, to see that it refuses.
+// Most of these send what no route should, straight to the database, to see that it refuses.
 import sql
 import server/scenarios
-import ./scenes { age_letters, approve, ask, complaint, confirm_address, with_room, write_rows }
+import server/test_db
+import ./main
+import ./scenes {
+  age_letters, approve, ask, complaint, confirm_address, with_room, with_server, write_rows,
+}
 
 with scenarios, database
 
@@ -272,5 +276,51 @@ test "the database takes a notice only once, for a party to something that happe
     expect complaint(["update notice set at = now()"]).contains("notice_is_final")
     expect complaint(["delete from notice"]).contains("notice_stays_on_record")
     expect complaint(expired + [tell(2, "lapsed", "ended_at", "expired")]) == "none"
+  })
+}
+
+// ## schema.sql
+
+const schema: Sql = embed "schema.sql"
+const schema_text: Str = embed "schema.sql"
+
+fn values_of(query: Sql) -> List<Text> {
+  test_db.rows(query).map(row => copy (row[0] else panic("it isn't null")))
+}
+
+// A line for each column, constraint and index of the tables that aren't the library's.
+fn describe_tables() -> List<Text> {
+  values_of("""
+    select concat_ws(' ', relname, part) from pg_class, lateral (
+      select concat_ws(' ', column_name, data_type, is_nullable, column_default, generation_expression)
+        from information_schema.columns where table_schema = 'public' and table_name = relname
+      union all select conname || ' ' || pg_get_constraintdef(oid)
+        from pg_constraint where conrelid = pg_class.oid and contype <> 't'
+      union all select pg_get_indexdef(indexrelid) from pg_index where indrelid = pg_class.oid
+    ) parts (part)
+    where relnamespace = 'public'::regnamespace and relkind = 'r'
+      and relname <> 'acted_once' and not starts_with(relname, 'st_')
+    """)
+}
+
+test "schema.sql has the tables that the steps end in, and no others" {
+  var made = List<Text>(), shown = List<Text>()
+  with_server(() => made = describe_tables())
+  test_db.run(main.main, [], autostart: false, existing: [schema], () => shown = describe_tables())
+
+  expect made.has("port label text NO")
+  expect made.filter(line => not shown.has(line)) == []
+  expect shown.filter(line => not made.has(line)) == []
+}
+
+// The triggers for a rule are called st_rule_NAME_1 and so on.
+test "schema.sql names the rules that the steps end in, and no others" {
+  listed = schema_text.lines()
+    .filter_map(line => line.strip_prefix("-- Rule ").map(rest => copy rest.cut(':').0))
+  with_server(() => {
+    made = values_of("""
+      select distinct substring(tgname from '^st_rule_(.*)_[0-9]+$') from pg_trigger where not tgisinternal
+      """)
+    expect listed.sorted() == made.sorted()
   })
 }

@@ -1,5 +1,5 @@
 // A portal where a data center's tenants request cross-connects, and authorize each other's. Any
-// number of copies can share the database. database.stet has the tables, and access.stet says who
+// number of copies can share the database. schema.sql shows the tables, and access.stet says who
 // may reach which rows.
 //
 // What must never happen, by the numbers of the rules in NOTES.md, and what stops it. A claim below
