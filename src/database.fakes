@@ -5,7 +5,8 @@ import server/db { Db, Tx }
 import server/marks
 import server/test_db
 
-with db.Pool = db.new_pool(), Db = test_db.of_scene()
+// Don't provide a db.Pool here. The server would use it too, in place of a new one at each start.
+with Db = test_db.of_scene()
 
 // Runs a transaction that has to succeed.
 pub fn in_transaction<R: Owned>(
