@@ -2,11 +2,11 @@
 import random
 import tasks
 import server/scenarios { Reply, becomes_true, checkpoint, kill, move_clock, set_peer, start, wait }
-import ./scenes {
-  Person, admin, approve, confirm_address, sheet_rows, start_second_copy, with_room, write_rows,
-  is_refused, mailed_code, new_contact, new_tenant, send_code, set_address, with_server,
-}
 import ./database
+import ./scenes {
+  Person, admin, approve, confirm_address, is_refused, mailed_code, new_contact, new_tenant,
+  send_code, set_address, sheet_rows, start_second_copy, with_room, with_server, write_rows,
+}
 
 with scenarios, database
 

@@ -6,8 +6,8 @@ import unicode
 import server/scenarios
 import ./old_builds { Build, with_old_database }
 import ./scenes {
-  admin, all_labels, post_port, post_tenant, tenant_names, ask, hand_over, is_refused, new_contact,
-  new_port, new_tenant, with_server,
+  admin, all_labels, ask, hand_over, is_refused, new_contact, new_port, new_tenant, post_port,
+  post_tenant, tenant_names, with_server,
 }
 
 with scenarios

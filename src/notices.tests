@@ -1,13 +1,13 @@
 import tasks
 import server/db
 import server/scenarios { checkpoint, day, move_clock, wait }
+import ./database
 import ./old_builds { with_old_room }
 import ./scenes {
   Person, admin, age_letters, approve, ask, confirm_address, finish, is_refused, new_port,
   new_technician, notices_of, send_letter, set_address, wait_for_nightly_check, with_five_people,
   with_new_token, with_room,
 }
-import ./database
 
 with scenarios, database
 

@@ -1,8 +1,8 @@
 // Lists of more than a page, whose rows are mixed in with other tenants'.
 import json
 import server/scenarios { TestClient }
-import ./scenes { Person, admin, new_contact, new_tenant, with_server, write_rows }
 import ./database
+import ./scenes { Person, admin, new_contact, new_tenant, with_server, write_rows }
 
 with scenarios, database
 

@@ -2,11 +2,11 @@
 // business with both, and every reply to her has to be the same, refusals included.
 import server/scenarios
 import server/two_worlds
+import ./database
 import ./scenes {
   Person, Room, admin, approve, ask, confirm_address, finish, hand_over, mailed_code, new_contact,
   new_port, new_room, new_tenant, send_code, send_letter, set_address, with_server, write_rows,
 }
-import ./database
 
 with scenarios, database
 

@@ -4,6 +4,7 @@ import tasks
 import server/scenarios {
   becomes_true, checkpoint, host, kill, move_clock, send_sigterm, set_peer, start, wait,
 }
+import ./database
 import ./mail_text
 import ./old_builds { insert_contact, with_old_room }
 import ./scenes {
@@ -11,7 +12,6 @@ import ./scenes {
   new_port, notices_of, send_letter, set_address, start_second_copy, with_five_people, with_room,
   write_rows,
 }
-import ./database
 
 with scenarios, database
 
